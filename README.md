@@ -1,0 +1,3 @@
+# Pipe Organ Action
+
+A simulated pipe organ that consoles play over UDP.

@@ -1,0 +1,34 @@
+// A simulated pipe organ that consoles play over UDP. README.md describes it.
+import cli
+import net
+import serving
+import shared_state
+import tasks
+import server/config
+import ./organ { Organ }
+import ./server { Instrument }
+
+data Options is cli.Cli {
+  listen: net.Address,     // where consoles send their datagrams
+  timeout: Duration = 3s,  // how long a console may be silent before its keys come up
+}
+
+// The exit code is 2 for a bad option, and 1 for any other failure.
+fn main() {
+  Options { listen: address, timeout } = cli.read<Options>("organ")
+  if timeout <= 0s { fail cli.invalid("organ", "--timeout must be more than 0s") }
+
+  _serving = serving.begin()
+  socket = net.listen_udp(address.host, address.port)
+  Console.line("listening on {address}")
+  with Instrument = shared_state.new(Organ(timeout)) {
+    was_told_to_stop = tasks.cancel_when(
+      () => {
+        server.serve(socket)
+        tasks.is_canceled()
+      },
+      () => { _ = Signal.wait_for_term() },
+    )
+    if not was_told_to_stop { fail config.exit_error(1, "the socket failed") }
+  }
+}

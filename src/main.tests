@@ -1,0 +1,97 @@
+// These tests run the real main on a simulated network and clock. An exchange takes 100 ms there.
+import server/scenarios { checkpoint, send_sigterm, udp_connect_to, wait, write_bytes }
+
+with scenarios
+
+fn with_server(timeout: Str = "3s", scenario: fn()) {
+  scenarios.run(main, settings: ["--listen", "127.0.0.1:8090", "--timeout", timeout], scenario)
+}
+
+// Sends a datagram from the named socket, unless it's empty, and returns the next one to arrive.
+fn exchange(socket: Str, text: Str) -> Text {
+  write_bytes(socket, text, 100ms).bytes().utf8_lossy()
+}
+
+type Client { name: Text, token: Text, number: Int = 0 }
+
+fn connect(name: Str) -> Client {
+  udp_connect_to(name, 8090)
+  reply = exchange(name, "hello pipe-organ-action/1 {name}")
+  Client { name, token: reply.trim().strip_prefix("ok ") else panic("no welcome: {reply}") }
+}
+
+// Sends a request under any number, and returns its reply without that number.
+fn Client.send_as(self, number: Int, command: Str) -> Text {
+  reply = exchange(@name, "{@token} {number} {command}")
+  reply.strip_prefix("{number} ") else panic("not the reply to {number}: {reply}")
+}
+
+fn Client.send(edit self, command: Str) -> Text {
+  @number += 1
+  @send_as(@number, command)
+}
+
+test "requests are carried out once each, and in order" {
+  with_server(() => {
+    console = connect("console")
+    expect console.send_as(2, "ping") == "resend 1\n"
+    expect console.send_as(1, "dance") == "error bad-command\n"
+    expect console.send_as(1, "ping") == "error bad-command\n"
+    expect console.send_as(2, "ping") == "ok\n"
+    expect console.send_as(1, "bye") == "old\n"
+    expect console.send_as(Int.max_value(), "bye") == "resend 3\n"
+    expect console.send_as(3, "bye") == "ok\n"
+    expect console.send_as(4, "ping") == "no-session\n"
+  })
+}
+
+test "a console that pings is kept, and a silent one is dropped" {
+  with_server(() => {
+    var console = connect("console")
+    for _ in 0..3 {
+      wait(2.5s)
+      expect console.send("ping") == "ok\n"
+    }
+
+    since = checkpoint()
+    wait(4.5s)
+    expect since.was_logged("console console vanished")
+    expect console.send("ping") == "no-session\n"
+  })
+}
+
+test "a token works only from its own address" {
+  with_server(() => {
+    var console = connect("console")
+    udp_connect_to("thief", 8090)
+    expect exchange("thief", "{console.token} 1 bye") == "1 no-session\n"
+    expect console.send("ping") == "ok\n"
+  })
+}
+
+test "a stranger is never sent more than it sent" {
+  with_server(() => {
+    udp_connect_to("stranger", 8090)
+    for shortest in ["hello pipe-organ-action/1 a", "{"a".repeat(22)} 1"] {
+      expect 0 < exchange("stranger", shortest).size <= shortest.size
+    }
+  })
+}
+
+test "other protocols, and the server's own replies, get no reply" {
+  with_server(() => {
+    token = connect("console").token
+    for text in ["hello", "hello other/1 a", "ok {token}\n", "1 no-session\n", "{token} 0 ping"] {
+      expect exchange("console", text) == ""
+    }
+  })
+}
+
+test "a shutdown doesn't wait for a console" {
+  with_server(() => {
+    _ = connect("console")
+    since = checkpoint()
+    send_sigterm()
+    expect since.exit_codes() == [0] and checkpoint().at - since.at < 1000
+  })
+}

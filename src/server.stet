@@ -1,0 +1,62 @@
+// Receives datagrams, hands them to the organ, and sends the replies.
+import codec
+import net
+import shared_state { SharedState }
+import tasks
+import ./sessions { SessionId }
+import ./organ { Organ }
+import ./protocol
+
+pub shared port Instrument = SharedState<Organ>
+
+data Datagram { sender: net.Peer, bytes: List<u8> }
+
+// Time passes for the organ even when nobody sends anything.
+type Event = datagram(Datagram) | silence
+
+// Runs until it's canceled or the socket fails. Each event has a task, so a panic ends only that.
+pub fn serve(socket: net.Socket) {
+  tasks.workers<Event>(
+    limits: tasks.request_limits,
+    () => next_event(socket),
+    event => match event {
+      :datagram(datagram) => handle_datagram(socket, datagram)
+      :silence => change_organ((_, _) => {})
+    },
+  )
+}
+
+fn next_event(socket: net.Socket) -> tasks.Next<Event> {
+  var bytes = List<u8>()
+  match tasks.limit_waits(1s, () => Udp.receive(socket, edit bytes, protocol.max_request_size)) {
+    :ok(_, sender) => :ok(:datagram(Datagram { sender, bytes }))
+    :timed_out | :refused => :ok(:silence)
+    :closed | :canceled | :malformed => :done
+  }
+}
+
+// Makes one change to the organ, at the present moment. Nobody can see it half done.
+fn change_organ<R: Owned>(change: pure fn(edit Organ, MonotonicTime) -> R) -> R {
+  shared_state.change(Instrument, (organ, tx) => {
+    now = Clock.monotonic()
+    for session in organ.catch_up(now) { tx.log_after_commit("console {session.name} vanished") }
+
+    change(edit organ, now)
+  })
+}
+
+fn handle_datagram(socket: net.Socket, datagram: Datagram) {
+  message = protocol.parse(datagram.bytes) else return
+  address = "{datagram.sender.endpoint() else return}"
+  reply = match message {
+    :hello(name) => {
+      id = SessionId { address, token: codec.base64_url(Random.bytes(16)) }
+      change_organ((organ, now) => organ.greet(id, name, now))
+    }
+    :request(request) =>
+      "{request.number} {change_organ((organ, now) => organ.answer(address, request, now))}"
+  }
+
+  // If the reply isn't sent, the console asks again, as it does when one is lost.
+  _ = Udp.reply(socket, datagram.sender, reply)
+}

@@ -1,0 +1,66 @@
+// A session for each connected console. Datagrams can be lost, repeated and reordered, so a console
+// numbers its requests, and they're carried out once each and in order.
+import ./names { Name }
+import ./protocol { Refusal }
+
+const max_consoles = 256
+
+// A token only works from the address that it was sent to. Otherwise its owner could forge a
+// victim's address, and have long replies sent there.
+pub data SessionId { address: Text, token: Text }
+
+pub type Session {
+  pub readonly name: Name,
+  pub readonly expires_at: MonotonicTime,
+  pub readonly last_number: Int = 0,
+  last_reply: Frozen<Text> = Frozen.of(""),  // It can be long, and each change copies the session.
+}
+
+pub type Sessions {
+  pub readonly timeout: Duration,
+  pub readonly by_id: Map<SessionId, Session> = Map(),
+}
+
+pub fn Sessions.new(timeout: Duration) -> Sessions { Sessions { timeout } }
+
+// When there's no room, this replaces the oldest console that has only said hello, since a hello's
+// address may be forged.
+pub fn Sessions.join(edit self, id: SessionId, name: Name, now: MonotonicTime) fails Refusal {
+  if @by_id.size >= max_consoles {
+    oldest = @by_id.entry_list()
+        .filter(entry => entry.value.last_number == 0)
+        .min_by(entry => entry.value.expires_at)
+      else fail :too_many_consoles
+    @leave(oldest.key)
+  }
+
+  @by_id[id] = Session { name, expires_at: now + @timeout }
+}
+
+pub fn Sessions.leave(edit self, id: SessionId) { @by_id.swap_remove(id) }
+
+// How a request's number compares with those that its console has already sent.
+pub type Turn = next | repeat(reply: Text) | old | early(missing: Int) | no_session
+
+pub fn Sessions.turn(self, id: SessionId, number: Int) -> Turn {
+  session = @by_id.get(id) else return :no_session
+  if number < session.last_number { return :old }
+  if number == session.last_number { return :repeat(session.last_reply.value) }
+  if number - 1 == session.last_number { :next } else { :early(session.last_number + 1) }
+}
+
+// Records that a console's next request was carried out. Nothing else keeps a console alive, so
+// one that never makes good a lost request is dropped, however much it sends.
+pub fn Sessions.advance(edit self, id: SessionId, reply: Str, now: MonotonicTime) {
+  edit session = @by_id.get(id) else return  // The request was `bye`.
+  session.last_number += 1
+  session.last_reply = Frozen.of(copy reply)
+  session.expires_at = now + @timeout
+}
+
+// Drops the consoles whose time has run out, and returns them.
+pub fn Sessions.expire(edit self, now: MonotonicTime) -> List<Session> {
+  vanished = @by_id.values().filter(session => session.expires_at <= now)
+  @by_id.retain((_, session) => now < session.expires_at)
+  vanished
+}
