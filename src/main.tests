@@ -1,10 +1,16 @@
 // These tests run the real main on a simulated network and clock. An exchange takes 100 ms there.
 import server/scenarios { checkpoint, send_sigterm, udp_connect_to, wait, write_bytes }
+import ./village
 
 with scenarios
 
 fn with_server(timeout: Str = "3s", scenario: fn()) {
-  scenarios.run(main, settings: ["--listen", "127.0.0.1:8090", "--timeout", timeout], scenario)
+  scenarios.run(
+    main,
+    settings: ["--listen", "127.0.0.1:8090", "--organ", "organ.json", "--timeout", timeout],
+    files: [("organ.json", village.file)],
+    scenario,
+  )
 }
 
 // Sends a datagram from the named socket, unless it's empty, and returns the next one to arrive.
@@ -93,5 +99,26 @@ test "a shutdown doesn't wait for a console" {
     since = checkpoint()
     send_sigterm()
     expect since.exit_codes() == [0] and checkpoint().at - since.at < 1000
+  })
+}
+
+test "a console can ask how the organ is built" {
+  with_server(() => {
+    var console = connect("console")
+    lines = console.send("layout").lines().map(line => copy line)
+    expect lines[..3] == ["ok", "timeout 3000", "bellows main 800"]
+    expect lines.has("rank celeste 48 96") and lines.has("keyboard pedal 36 67")
+    expect lines.has("stop mixture great") and lines.has("coupler great-to-pedal pedal")
+  })
+}
+
+test "a bad organ file or timeout stops the server from starting" {
+  text = village.file.replace(`"plays": "great"`, `"plays": "choir"`)
+  scenarios.run(main, autostart: false, files: [("bad.json", text)], () => {
+    bad_file = scenarios.run_command("--listen 127.0.0.1:8090 --organ bad.json")
+    expect bad_file.exit_code == 2 and bad_file.stderr.contains("there's no keyboard named choir")
+
+    no_time = scenarios.run_command("--listen 127.0.0.1:8090 --organ bad.json --timeout 0s")
+    expect no_time.exit_code == 2 and no_time.stderr.contains("--timeout must be more than 0s")
   })
 }

@@ -1,11 +1,15 @@
 // The whole instrument, and what each message does to it. Nothing here waits or reads the clock.
 import ./sessions { Session, SessionId, Sessions }
+import ./layout { Layout }
 import ./names { Name }
 import ./protocol { Command, Refusal, Request }
+import ./reports
 
-pub type Organ { sessions: Sessions }
+pub type Organ { layout: Frozen<Layout>, sessions: Sessions }
 
-pub fn Organ.new(timeout: Duration) -> Organ { Organ { sessions: Sessions(timeout) } }
+pub fn Organ.new(take layout: Layout, timeout: Duration) -> Organ {
+  Organ { layout: Frozen.of(layout), sessions: Sessions(timeout) }
+}
 
 // Brings the organ up to the present, and returns the consoles that vanished on the way. Call it
 // before each message.
@@ -36,6 +40,7 @@ fn Organ.run(edit self, id: SessionId, command: Command?) -> Text fails Refusal 
   match (command else fail :bad_command) {
     :ping => {}
     :bye => @sessions.leave(id)
+    :layout => return "ok\ntimeout {@sessions.timeout.ms()}\n{reports.parts(@layout.value)}"
   }
 
   "ok\n"

@@ -2,9 +2,10 @@
 import ./names { Name }
 
 pub const max_request_size = 8192
-pub const token_size = 22  // 16 random bytes, in base64
+const max_part_size = 1200  // With its heading, a part fits in one Ethernet frame.
+pub const token_size = 22   // 16 random bytes, in base64
 
-pub type Command = ping | bye
+pub type Command = ping | bye | layout
 
 // `command` is none if the rest of the datagram isn't a command.
 pub data Request { token: Text, number: Int, command: Command? }
@@ -42,6 +43,15 @@ fn parse_command(words: [Str]) -> Command? {
   match words {
     ["ping"] => :ping
     ["bye"] => :bye
+    ["layout"] => :layout
     else => none
   }
+}
+
+// Returns the datagrams for the reply to request `number`. A long reply is cut into parts.
+pub fn datagrams(number: Int, reply: Str) -> List<List<u8>> {
+  if reply.size <= max_part_size { return [concat(["{number} ", reply])] }
+
+  parts = reply.bytes.chunks(max_part_size).list()
+  List.filled_by(parts.size, i => concat(["{number} part {i + 1}/{parts.size}\n", parts[i]]))
 }

@@ -48,15 +48,17 @@ fn change_organ<R: Owned>(change: pure fn(edit Organ, MonotonicTime) -> R) -> R 
 fn handle_datagram(socket: net.Socket, datagram: Datagram) {
   message = protocol.parse(datagram.bytes) else return
   address = "{datagram.sender.endpoint() else return}"
-  reply = match message {
+  match message {
     :hello(name) => {
       id = SessionId { address, token: codec.base64_url(Random.bytes(16)) }
-      change_organ((organ, now) => organ.greet(id, name, now))
+      send(socket, datagram.sender, change_organ((organ, now) => organ.greet(id, name, now)))
     }
-    :request(request) =>
-      "{request.number} {change_organ((organ, now) => organ.answer(address, request, now))}"
+    :request(request) => {
+      reply = change_organ((organ, now) => organ.answer(address, request, now))
+      for part in protocol.datagrams(request.number, reply) { send(socket, datagram.sender, part) }
+    }
   }
-
-  // If the reply isn't sent, the console asks again, as it does when one is lost.
-  _ = Udp.reply(socket, datagram.sender, reply)
 }
+
+// If this fails the console asks again, as it does when a reply is lost on the way.
+fn send(socket: net.Socket, to: net.Peer, bytes: [u8]) { _ = Udp.reply(socket, to, bytes) }

@@ -1,0 +1,68 @@
+// How the organ is built. This never changes while it runs.
+import ./names { Name }
+
+pub type Note = Int where 0 <= it <= 127      // A MIDI note number, so middle C is 60.
+pub type Shift = Int where -127 <= it <= 127  // in semitones
+
+// These ranges are far beyond any real organ, and keep the wind's arithmetic within an Int.
+pub type Pascals = Int where 1 <= it <= 1_000_000
+pub type Liters = Int where 1 <= it <= 1_000_000
+pub type Milliliters = Int where 1 <= it <= 1_000_000
+
+pub type BellowsId = index of Layout.bellows
+pub type RankId = index of Layout.ranks
+pub type KeyboardId = index of Layout.keyboards
+pub type KnobId = index of Layout.knobs
+
+// The notes that a keyboard has keys for, or a rank has pipes for.
+pub data Compass { low: Note, high: Note }
+
+// Returns none if the shifted note is off either end.
+pub fn Compass.shifted(self, note: Note, shift: Shift) -> Note? {
+  if @low <= note + shift <= @high { note + shift } else { none }
+}
+
+pub data Bellows {
+  name: Name,
+  pressure: Pascals,  // when it's full
+  volume: Liters,
+  blower: Liters,  // the most that comes in each second
+}
+
+// `flow` is what the lowest pipe draws each second, at full pressure.
+pub data Rank { name: Name, bellows: BellowsId, compass: Compass, flow: Milliliters }
+pub data Keyboard { name: Name, compass: Compass }
+
+// What the organist turns on and off, which is a stop or a coupler.
+pub data Knob { name: Name, keyboard: KeyboardId }
+
+// Makes the keys of `from` play those of `to`, which has this compass.
+pub data Coupler { knob: KnobId, from: KeyboardId, to: KeyboardId, shift: Shift, compass: Compass }
+
+// Makes a keyboard play a rank, which has this compass. A mixture's knob has several of these.
+pub data Stop { knob: KnobId, keyboard: KeyboardId, rank: RankId, shift: Shift, compass: Compass }
+
+pub data Layout {
+  bellows: List<Bellows> = [],
+  ranks: List<Rank> = [],
+  keyboards: List<Keyboard> = [],
+  knobs: List<Knob> = [],
+  stops: List<Stop> = [],
+  couplers: List<Coupler> = [],
+}
+
+pub fn Layout.find_bellows(self, name: Str) -> BellowsId? {
+  BellowsId.at(@bellows, try @bellows.find_where(bellows => bellows.name == name))
+}
+
+pub fn Layout.find_rank(self, name: Str) -> RankId? {
+  RankId.at(@ranks, try @ranks.find_where(rank => rank.name == name))
+}
+
+pub fn Layout.find_keyboard(self, name: Str) -> KeyboardId? {
+  KeyboardId.at(@keyboards, try @keyboards.find_where(keyboard => keyboard.name == name))
+}
+
+pub fn Layout.find_knob(self, name: Str) -> KnobId? {
+  KnobId.at(@knobs, try @knobs.find_where(knob => knob.name == name))
+}

@@ -1,0 +1,6 @@
+test "a long reply is cut into numbered parts" {
+  full = "x".repeat(1200)
+  expect datagrams(7, full).map(bytes => bytes.utf8_lossy()) == ["7 {full}"]
+  expect datagrams(7, "{full}y").map(bytes => bytes.utf8_lossy())
+    == ["7 part 1/2\n{full}", "7 part 2/2\ny"]
+}
