@@ -17,9 +17,11 @@ pub type KnobId = index of Layout.knobs
 // The notes that a keyboard has keys for, or a rank has pipes for.
 pub data Compass { low: Note, high: Note }
 
+pub fn Compass.has(self, note: Int) -> Bool { @low <= note <= @high }
+
 // Returns none if the shifted note is off either end.
 pub fn Compass.shifted(self, note: Note, shift: Shift) -> Note? {
-  if @low <= note + shift <= @high { note + shift } else { none }
+  if @has(note + shift) { note + shift } else { none }
 }
 
 pub data Bellows {

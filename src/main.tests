@@ -1,4 +1,5 @@
-// These tests run the real main on a simulated network and clock. An exchange takes 100 ms there.
+// These tests run the real main on a simulated network and clock. An exchange takes 3 ms there.
+import tasks
 import server/scenarios { checkpoint, send_sigterm, udp_connect_to, wait, write_bytes }
 import ./village
 
@@ -35,6 +36,18 @@ fn Client.send_as(self, number: Int, command: Str) -> Text {
 fn Client.send(edit self, command: Str) -> Text {
   @number += 1
   @send_as(@number, command)
+}
+
+// Sends commands that have to succeed.
+fn Client.play(edit self, commands: [Str]) {
+  for command in commands { expect @send(command) == "ok\n" }
+}
+
+// Returns the lines of a poll's answer.
+fn Client.poll(edit self, command: Str) -> List<Text> {
+  lines = @send(command).lines().map(line => copy line)
+  expect lines[0] == "ok"
+  copy lines[1..]
 }
 
 test "requests are carried out once each, and in order" {
@@ -105,8 +118,8 @@ test "a shutdown doesn't wait for a console" {
 test "a console can ask how the organ is built" {
   with_server(() => {
     var console = connect("console")
-    lines = console.send("layout").lines().map(line => copy line)
-    expect lines[..3] == ["ok", "timeout 3000", "bellows main 800"]
+    lines = console.poll("layout")
+    expect lines[..2] == ["timeout 3000", "bellows main 800"]
     expect lines.has("rank celeste 48 96") and lines.has("keyboard pedal 36 67")
     expect lines.has("stop mixture great") and lines.has("coupler great-to-pedal pedal")
   })
@@ -120,5 +133,103 @@ test "a bad organ file or timeout stops the server from starting" {
 
     no_time = scenarios.run_command("--listen 127.0.0.1:8090 --organ bad.json --timeout 0s")
     expect no_time.exit_code == 2 and no_time.stderr.contains("--timeout must be more than 0s")
+  })
+}
+
+// ## Keys and stops
+
+test "stops and couplers change under a held chord" {
+  with_server(() => {
+    var console = connect("console")
+    console.play(["press great 67 60 64"])
+    expect console.poll("pipes").is_empty()
+    console.play(["on swell-to-great gamba-8 principal-8"])
+    expect console.poll("drawn") == ["principal-8", "gamba-8", "swell-to-great"]
+    expect console.poll("pipes") == ["principal 60 64 67", "gamba 60 64 67"]
+    console.play(["off swell-to-great", "release great 64"])
+    expect console.poll("pipes") == ["principal 60 67"]
+    console.play(["cancel"])
+    expect console.poll("pipes").is_empty() and console.poll("drawn").is_empty()
+  })
+}
+
+test "a borrowed pipe sounds until the last key that reaches it comes up" {
+  with_server(() => {
+    var console = connect("console")
+    console.play(["on principal-8 octave-4 bass-8", "press great 48 60", "press pedal 60"])
+    expect console.poll("pipes") == ["principal 48 60 72"]
+    console.play(["release great 60", "release pedal 60"])
+    expect console.poll("pipes") == ["principal 48 60"]
+    console.play(["release great 48"])
+    expect console.poll("pipes").is_empty()
+  })
+}
+
+test "a command with a mistake in it changes nothing" {
+  with_server(() => {
+    var console = connect("console")
+    console.play(["on bass-8", "press pedal 36"])
+    expect console.send("press pedal 67 68") == "error no-such-key 68\n"
+    expect console.send("release pedal 36 35") == "error no-such-key 35\n"
+    expect console.send("press choir 60") == "error no-such-keyboard choir\n"
+    expect console.send("on subbass-16 tuba") == "error no-such-knob tuba\n"
+    expect console.send("off bass-8 tuba") == "error no-such-knob tuba\n"
+    for command in ["press pedal", "press pedal 40 128", "press pedal -1", "on", "cancel all", ""] {
+      expect console.send(command) == "error bad-command\n"
+    }
+
+    expect console.poll("pipes") == ["principal 36"]
+  })
+}
+
+test "a console that vanishes or leaves takes only its own keys with it" {
+  with_server(() => {
+    var gone = connect("gone"), polite = connect("polite"), staying = connect("staying")
+    gone.play(["on principal-8", "press great 60 62"])
+    polite.play(["press great 60 64", "bye"])
+    staying.play(["press great 60", "release great 62"])
+    wait(2s)
+    expect staying.poll("pipes") == ["principal 60 62"]
+    wait(1s)
+    expect staying.poll("pipes") == ["principal 60"]
+    expect gone.send("press great 65") == "no-session\n"
+  })
+}
+
+test "a late copy of a press doesn't undo its release" {
+  with_server(() => {
+    var console = connect("console")
+    console.play(["on principal-8", "press great 60", "release great 60"])
+    expect console.send_as(2, "press great 60") == "old\n"
+    expect console.poll("pipes").is_empty()
+  })
+}
+
+test "a lost release can't leave a note stuck, even if its console goes on sending" {
+  with_server(() => {
+    var console = connect("console")
+    console.play(["on principal-8", "press great 60"])
+    for number in 4..8 {  // Request 3 was the release.
+      wait(700ms)
+      expect console.send_as(number, "ping") == "resend 3\n"
+      expect console.send_as(2, "press great 60") == "ok\n"
+    }
+
+    wait(200ms)
+    var monitor = connect("monitor")
+    expect monitor.poll("pipes").is_empty()
+  })
+}
+
+test "consoles that play at the same time don't disturb one another" {
+  with_server(() => {
+    var clients = List.filled_by(3, i => connect("console-{i}"))
+    clients[0].play(["on principal-8"])
+    simulate(only: [], () => tasks.each(edit clients, (i, client) => {
+      client.play(["press great 48 {60 + i} {70 + i}", "release great {70 + i}"])
+      if i > 0 { client.play(["release great 48"]) }
+    }))
+
+    expect clients[1].poll("pipes") == ["principal 48 60 61 62"]
   })
 }

@@ -1,11 +1,17 @@
 // The whole instrument, and what each message does to it. Nothing here waits or reads the clock.
 import ./sessions { Session, SessionId, Sessions }
-import ./layout { Layout }
+import ./action { Action, Key, Pipe }
+import ./layout { Layout, Note }
 import ./names { Name }
-import ./protocol { Command, Refusal, Request }
+import ./protocol { Change, Command, Poll, Refusal, Request }
+import ./registration { Registration }
 import ./reports
 
-pub type Organ { layout: Frozen<Layout>, sessions: Sessions }
+pub type Organ {
+  layout: Frozen<Layout>,
+  sessions: Sessions,
+  registration: Registration = Registration(),
+}
 
 pub fn Organ.new(take layout: Layout, timeout: Duration) -> Organ {
   Organ { layout: Frozen.of(layout), sessions: Sessions(timeout) }
@@ -36,12 +42,44 @@ pub fn Organ.answer(edit self, address: Str, request: Request, now: MonotonicTim
   }
 }
 
+// A command that's refused changes nothing.
 fn Organ.run(edit self, id: SessionId, command: Command?) -> Text fails Refusal {
   match (command else fail :bad_command) {
     :ping => {}
-    :bye => @sessions.leave(id)
-    :layout => return "ok\ntimeout {@sessions.timeout.ms()}\n{reports.parts(@layout.value)}"
+    :change(change) => @apply(id, change)
+    :poll(poll) => return "ok\n{@report(poll)}"
   }
 
   "ok\n"
+}
+
+fn Organ.apply(edit self, id: SessionId, change: Change) fails Refusal {
+  match change {
+    :press(keyboard, notes) => @sessions.press(id, @keys_named(keyboard, notes))
+    :release(keyboard, notes) => @sessions.release(id, @keys_named(keyboard, notes))
+    :on(knobs) => @registration.draw(@layout.value, knobs)
+    :off(knobs) => @registration.retire(@layout.value, knobs)
+    :cancel => @registration.cancel()
+    :bye => @sessions.leave(id)
+  }
+}
+
+fn Organ.keys_named(self, name: Name, notes: [Note]) -> Set<Key> fails Refusal {
+  keyboard = @layout.find_keyboard(name) else fail :no_such_keyboard(name)
+  compass = @layout.keyboards[keyboard].compass
+  if notes.first_where(note => not compass.has(note)) is some(note) { fail :no_such_key(note) }
+  Set.of(notes.map(note => Key { keyboard, note }))
+}
+
+fn Organ.action(self) -> Action { Action(@layout.value, @registration.drawn) }
+
+// No pipe has a state of its own that could be left on. It's all worked out from keys and knobs.
+fn Organ.sounding(self) -> Set<Pipe> { @action().sounding(@sessions.held_keys().keys()) }
+
+fn Organ.report(self, poll: Poll) -> Text {
+  match poll {
+    :layout => "timeout {@sessions.timeout.ms()}\n{reports.parts(@layout.value)}"
+    :drawn => reports.knobs(@layout.value, @registration.drawn)
+    :pipes => reports.pipes(@layout.value, @sounding())
+  }
 }

@@ -1,23 +1,43 @@
 // Reads datagrams, and words the replies. README.md describes the protocol.
+import ./layout { Note }
 import ./names { Name }
 
 pub const max_request_size = 8192
 const max_part_size = 1200  // With its heading, a part fits in one Ethernet frame.
 pub const token_size = 22   // 16 random bytes, in base64
 
-pub type Command = ping | bye | layout
+// A change alters what sounds, and a poll only asks.
+pub type Command = ping | change(Change) | poll(Poll)
+
+pub type Change =
+  | press(keyboard: Name, notes: List<Note>)
+  | release(keyboard: Name, notes: List<Note>)
+  | on(knobs: List<Name>)
+  | off(knobs: List<Name>)
+  | cancel
+  | bye
+
+pub type Poll = layout | drawn | pipes
 
 // `command` is none if the rest of the datagram isn't a command.
 pub data Request { token: Text, number: Int, command: Command? }
 
 pub type Message = hello(Name) | request(Request)
 
-pub type Refusal = bad_command | too_many_consoles
+pub type Refusal =
+  | bad_command
+  | too_many_consoles
+  | no_such_keyboard(Name)
+  | no_such_key(Note)
+  | no_such_knob(Name)
 
 pub fn Refusal.reply(self) -> Text {
   match self {
     :bad_command => "error bad-command\n"
     :too_many_consoles => "error too-many-consoles\n"
+    :no_such_keyboard(name) => "error no-such-keyboard {name}\n"
+    :no_such_key(note) => "error no-such-key {note}\n"
+    :no_such_knob(name) => "error no-such-knob {name}\n"
   }
 }
 
@@ -42,10 +62,35 @@ fn positive(word: Str) -> Int? {
 fn parse_command(words: [Str]) -> Command? {
   match words {
     ["ping"] => :ping
-    ["bye"] => :bye
-    ["layout"] => :layout
+    ["press", keyboard, _, ..] =>
+      :change(:press(try Name.of(keyboard), try parse_notes(words[2..])))
+    ["release", keyboard, _, ..] =>
+      :change(:release(try Name.of(keyboard), try parse_notes(words[2..])))
+    ["on", _, ..] => :change(:on(try parse_names(words[1..])))
+    ["off", _, ..] => :change(:off(try parse_names(words[1..])))
+    ["cancel"] => :change(:cancel)
+    ["bye"] => :change(:bye)
+    ["layout"] => :poll(:layout)
+    ["drawn"] => :poll(:drawn)
+    ["pipes"] => :poll(:pipes)
     else => none
   }
+}
+
+fn parse_note(word: Str) -> Note? { Note.of(try word.to_u64()) }
+
+fn parse_notes(words: [Str]) -> List<Note>? {
+  var notes = List<Note>()
+  for word in words { notes.push(try parse_note(word)) }
+
+  notes
+}
+
+fn parse_names(words: [Str]) -> List<Name>? {
+  var parsed = List<Name>()
+  for word in words { parsed.push(try Name.of(word)) }
+
+  parsed
 }
 
 // Returns the datagrams for the reply to request `number`. A long reply is cut into parts.

@@ -1,4 +1,5 @@
 // The answers to polls, as lines of words.
+import ./action { Pipe }
 import ./layout { KnobId, Layout }
 
 pub fn parts(layout: Layout) -> Text {
@@ -15,6 +16,24 @@ pub fn parts(layout: Layout) -> Text {
   for id: KnobId, knob in layout.knobs {
     kind = if layout.couplers.any(coupler => coupler.knob == id) { "coupler" } else { "stop" }
     lines.add("{kind} {knob.name} {layout.keyboards[knob.keyboard].name}\n")
+  }
+
+  lines
+}
+
+pub fn knobs(layout: Layout, drawn: Set<KnobId>) -> Text {
+  drawn.keys().sorted().map(knob => "{layout.knobs[knob].name}\n").join("")
+}
+
+// A line for each rank that's sounding, with its notes from low to high.
+pub fn pipes(layout: Layout, sounding: Set<Pipe>) -> Text {
+  var lines = ""
+  in_order = sounding.keys().sorted_by(pipe => (pipe.rank, pipe.note))
+  for of_rank in in_order.chunks_by(pipe => pipe.rank) {
+    lines.add(layout.ranks[of_rank[0].rank].name)
+    for pipe in of_rank { lines.add(" {pipe.note}") }
+
+    lines.add("\n")
   }
 
   lines

@@ -1,5 +1,6 @@
 // A session for each connected console. Datagrams can be lost, repeated and reordered, so a console
 // numbers its requests, and they're carried out once each and in order.
+import ./action { Key }
 import ./names { Name }
 import ./protocol { Refusal }
 
@@ -13,6 +14,7 @@ pub type Session {
   pub readonly name: Name,
   pub readonly expires_at: MonotonicTime,
   pub readonly last_number: Int = 0,
+  pub readonly held: Set<Key> = Set(),
   last_reply: Frozen<Text> = Frozen.of(""),  // It can be long, and each change copies the session.
 }
 
@@ -63,4 +65,20 @@ pub fn Sessions.expire(edit self, now: MonotonicTime) -> List<Session> {
   vanished = @by_id.values().filter(session => session.expires_at <= now)
   @by_id.retain((_, session) => now < session.expires_at)
   vanished
+}
+
+// ## Keys
+// A held key is kept only in its console's session, so it can't outlast that.
+
+pub fn Sessions.press(edit self, id: SessionId, keys: Set<Key>) { @by_id[id].held.add_all(keys) }
+
+pub fn Sessions.release(edit self, id: SessionId, keys: Set<Key>) {
+  @by_id[id].held.remove_all(keys)
+}
+
+pub fn Sessions.held_keys(self) -> Set<Key> {
+  var keys = Set<Key>()
+  for _, session in @by_id { keys.add_all(session.held) }
+
+  keys
 }
