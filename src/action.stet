@@ -73,3 +73,20 @@ pub fn Action.sounding(self, held: [Key]) -> Set<Pipe> {
 
   pipes
 }
+
+// One way in which a pipe is made to sound: `key` is held, and acts through these couplers in turn.
+pub data Reason { key: Key, couplers: List<Coupler>, stop: Stop }
+
+// Returns a reason for each stop through which this key sounds the pipe. If the couplers offer
+// several ways to a stop, it's the shortest.
+pub fn Action.reasons(self, key: Key, pipe: Pipe) -> List<Reason> {
+  routes = find_routes(@couplers, [key])
+  var reasons = List<Reason>()
+  for stop in @stops {
+    if stop.rank != pipe.rank { continue }
+    route = routes.first_where(route => pipe_for(route.end.key, stop) == pipe) else continue
+    reasons.push(Reason { key, couplers: route.couplers, stop })
+  }
+
+  reasons
+}

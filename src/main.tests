@@ -233,3 +233,20 @@ test "consoles that play at the same time don't disturb one another" {
     expect clients[1].poll("pipes") == ["principal 48 60 61 62"]
   })
 }
+
+test "a pipe gives every key and stop that sound it" {
+  with_server(() => {
+    var nave = connect("nave"), loft = connect("loft")
+    nave.play(["on flute-8 flute-4 subbass-16 swell-to-great great-to-swell great-to-pedal"])
+    nave.play(["press pedal 48", "press great 60 61"])
+    loft.play(["press great 60"])
+    expect nave.poll("why bourdon 60") == [
+      "loft great 60 flute-8",
+      "nave great 60 flute-8",
+      "nave pedal 48 great-to-pedal swell-to-great flute-4",
+    ]
+    expect nave.poll("why bourdon 62").is_empty()
+    expect nave.send("why tuba 60") == "error no-such-rank tuba\n"
+    expect nave.send("why celeste 47") == "error no-such-pipe 47\n"
+  })
+}

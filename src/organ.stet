@@ -71,15 +71,22 @@ fn Organ.keys_named(self, name: Name, notes: [Note]) -> Set<Key> fails Refusal {
   Set.of(notes.map(note => Key { keyboard, note }))
 }
 
+fn Organ.pipe_named(self, name: Name, note: Note) -> Pipe fails Refusal {
+  rank = @layout.find_rank(name) else fail :no_such_rank(name)
+  if not @layout.ranks[rank].compass.has(note) { fail :no_such_pipe(note) }
+  Pipe { rank, note }
+}
+
 fn Organ.action(self) -> Action { Action(@layout.value, @registration.drawn) }
 
 // No pipe has a state of its own that could be left on. It's all worked out from keys and knobs.
 fn Organ.sounding(self) -> Set<Pipe> { @action().sounding(@sessions.held_keys().keys()) }
 
-fn Organ.report(self, poll: Poll) -> Text {
+fn Organ.report(self, poll: Poll) -> Text fails Refusal {
   match poll {
     :layout => "timeout {@sessions.timeout.ms()}\n{reports.parts(@layout.value)}"
     :drawn => reports.knobs(@layout.value, @registration.drawn)
     :pipes => reports.pipes(@layout.value, @sounding())
+    :why(rank, note) => reports.why(@layout.value, @action(), @sessions, @pipe_named(rank, note))
   }
 }

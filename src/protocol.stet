@@ -17,7 +17,7 @@ pub type Change =
   | cancel
   | bye
 
-pub type Poll = layout | drawn | pipes
+pub type Poll = layout | drawn | pipes | why(rank: Name, note: Note)
 
 // `command` is none if the rest of the datagram isn't a command.
 pub data Request { token: Text, number: Int, command: Command? }
@@ -30,6 +30,8 @@ pub type Refusal =
   | no_such_keyboard(Name)
   | no_such_key(Note)
   | no_such_knob(Name)
+  | no_such_rank(Name)
+  | no_such_pipe(Note)
 
 pub fn Refusal.reply(self) -> Text {
   match self {
@@ -38,6 +40,8 @@ pub fn Refusal.reply(self) -> Text {
     :no_such_keyboard(name) => "error no-such-keyboard {name}\n"
     :no_such_key(note) => "error no-such-key {note}\n"
     :no_such_knob(name) => "error no-such-knob {name}\n"
+    :no_such_rank(name) => "error no-such-rank {name}\n"
+    :no_such_pipe(note) => "error no-such-pipe {note}\n"
   }
 }
 
@@ -73,6 +77,7 @@ fn parse_command(words: [Str]) -> Command? {
     ["layout"] => :poll(:layout)
     ["drawn"] => :poll(:drawn)
     ["pipes"] => :poll(:pipes)
+    ["why", rank, note] => :poll(:why(try Name.of(rank), try parse_note(note)))
     else => none
   }
 }

@@ -1,6 +1,9 @@
 // The answers to polls, as lines of words.
-import ./action { Pipe }
+import ./action { Action, Pipe, Reason }
 import ./layout { KnobId, Layout }
+import ./sessions { Sessions }
+
+const max_reasons = 1000
 
 pub fn parts(layout: Layout) -> Text {
   var lines = ""
@@ -37,4 +40,28 @@ pub fn pipes(layout: Layout, sounding: Set<Pipe>) -> Text {
   }
 
   lines
+}
+
+// A line for each console, held key and stop that sound the pipe, so a silent pipe has none.
+pub fn why(layout: Layout, action: Action, sessions: Sessions, pipe: Pipe) -> Text {
+  var lines = "", count = 0
+  for key in sessions.held_keys().keys().sorted_by(key => (key.keyboard, key.note)) {
+    holders = sessions.holders_of(key)
+    for reason in action.reasons(key, pipe) {
+      for holder in holders {
+        count += 1
+        if count <= max_reasons { lines.add("{holder} {describe(layout, reason)}\n") }
+      }
+    }
+  }
+
+  if count > max_reasons { lines.add("more {count - max_reasons}\n") }
+  lines
+}
+
+fn describe(layout: Layout, reason: Reason) -> Text {
+  var words = "{layout.keyboards[reason.key.keyboard].name} {reason.key.note}"
+  for coupler in reason.couplers { words.add(" {layout.knobs[coupler.knob].name}") }
+
+  "{words} {layout.knobs[reason.stop.knob].name}"
 }

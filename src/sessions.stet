@@ -82,3 +82,13 @@ pub fn Sessions.held_keys(self) -> Set<Key> {
 
   keys
 }
+
+// Returns the names of the consoles that hold this key down.
+pub fn Sessions.holders_of(self, key: Key) -> List<Name> {
+  var holders = List<Name>()
+  for _, session in @by_id {
+    if session.held.has(key) { holders.push(session.name) }
+  }
+
+  holders.sorted()
+}
