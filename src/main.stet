@@ -27,7 +27,7 @@ fn main() {
   _serving = serving.begin()
   socket = net.listen_udp(address.host, address.port)
   Console.line("listening on {address}")
-  with Instrument = shared_state.new(Organ(layout, timeout)) {
+  with Instrument = shared_state.new(Organ(layout, timeout, Clock.monotonic())) {
     was_told_to_stop = tasks.cancel_when(
       () => {
         server.serve(socket)

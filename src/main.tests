@@ -250,3 +250,46 @@ test "a pipe gives every key and stop that sound it" {
     expect nave.send("why celeste 47") == "error no-such-pipe 47\n"
   })
 }
+
+// ## Wind
+
+fn Client.pressures(edit self) -> List<Int> {
+  @poll("wind")
+    .map(line => (line.words().get(1) else "").to_int() else panic("no pressure: {line}"))
+}
+
+test "a chord sags only the bellows that it draws on, which then recovers" {
+  with_server("1m", () => {
+    var console = connect("console")
+    expect console.poll("wind") == ["main 800 0", "swell-box 950 0"]
+    console.play(["on principal-8", "press great 36 48 60"])
+    wait(10s)
+    expect console.poll("wind") == ["main 794 4186", "swell-box 950 0"]  // 4200 at full pressure
+    console.play(["release great 36 48 60"])
+    wait(10s)
+    expect console.poll("wind") == ["main 800 0", "swell-box 950 0"]
+  })
+}
+
+test "a pipe draws its air once, however many stops borrow it" {
+  with_server("1m", () => {
+    var console = connect("console")
+    console.play(["on octave-4", "press great 36"])
+    wait(10s)
+    alone = console.poll("wind")
+    console.play(["on bass-8", "press pedal 48"])
+    wait(10s)
+    expect console.poll("wind") == alone and alone[0] == "main 798 1199"
+  })
+}
+
+test "pipes go on sounding when an arm on the keys exhausts the wind" {
+  with_server("1m", () => {
+    var console = connect("console")
+    cluster = List.filled_by(24, i => "{36 + i}").join(" ")
+    console.play(["on trombone-16 trumpet-8 swell-to-pedal", "press pedal {cluster}"])
+    pipes = console.poll("pipes")
+    wait(30s)
+    expect console.pressures() == [800, 152] and console.poll("pipes") == pipes
+  })
+}

@@ -36,7 +36,7 @@ fn build(couplers: [Link], stops: [Link]) -> Organ {
      "keyboards": [{keyboards.join(",")}], "ranks": [{ranks.join(",")}],
      "couplers": [{coupler_entries.join(",")}], "stops": [{stop_entries.join(",")}]}
     """
-  Organ(json.decode_strict<OrganFile>(text).layout(), 3s)
+  Organ(json.decode_strict<OrganFile>(text).layout(), 3s, MonotonicTime.distant_past())
 }
 
 data Model {

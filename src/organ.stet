@@ -6,20 +6,34 @@ import ./names { Name }
 import ./protocol { Change, Command, Poll, Refusal, Request }
 import ./registration { Registration }
 import ./reports
+import ./wind { Wind }
 
 pub type Organ {
   layout: Frozen<Layout>,
   sessions: Sessions,
   registration: Registration = Registration(),
+  wind: Wind,
 }
 
-pub fn Organ.new(take layout: Layout, timeout: Duration) -> Organ {
-  Organ { layout: Frozen.of(layout), sessions: Sessions(timeout) }
+pub fn Organ.new(take layout: Layout, timeout: Duration, now: MonotonicTime) -> Organ {
+  wind = Wind(layout, now)
+  Organ { layout: Frozen.of(layout), sessions: Sessions(timeout), wind }
 }
 
-// Brings the organ up to the present, and returns the consoles that vanished on the way. Call it
-// before each message.
-pub fn Organ.catch_up(edit self, now: MonotonicTime) -> List<Session> { @sessions.expire(now) }
+// Brings the organ up to the present, and returns the sessions that ran out on the way. Call it
+// before each message. A vanished console's pipes stop at its deadline, however late this runs.
+pub fn Organ.catch_up(edit self, now: MonotonicTime) -> List<Session> {
+  var vanished = List<Session>()
+  while @sessions.first_deadline() is some(deadline) and deadline <= now {
+    @wind.run_until(deadline)
+    expired = @sessions.expire(deadline)
+    if expired.any(session => not session.held.is_empty()) { @update_wind() }
+    vanished.append(expired)
+  }
+
+  @wind.run_until(now)
+  vanished
+}
 
 pub fn Organ.greet(edit self, id: SessionId, name: Name, now: MonotonicTime) -> Text {
   @sessions.join(id, name, now) catch refusal { return refusal.reply() }
@@ -62,6 +76,8 @@ fn Organ.apply(edit self, id: SessionId, change: Change) fails Refusal {
     :cancel => @registration.cancel()
     :bye => @sessions.leave(id)
   }
+
+  @update_wind()
 }
 
 fn Organ.keys_named(self, name: Name, notes: [Note]) -> Set<Key> fails Refusal {
@@ -82,11 +98,14 @@ fn Organ.action(self) -> Action { Action(@layout.value, @registration.drawn) }
 // No pipe has a state of its own that could be left on. It's all worked out from keys and knobs.
 fn Organ.sounding(self) -> Set<Pipe> { @action().sounding(@sessions.held_keys().keys()) }
 
+fn Organ.update_wind(edit self) { @wind.supply(@layout.value, @sounding()) }
+
 fn Organ.report(self, poll: Poll) -> Text fails Refusal {
   match poll {
     :layout => "timeout {@sessions.timeout.ms()}\n{reports.parts(@layout.value)}"
     :drawn => reports.knobs(@layout.value, @registration.drawn)
     :pipes => reports.pipes(@layout.value, @sounding())
+    :wind => reports.gauges(@layout.value, @wind)
     :why(rank, note) => reports.why(@layout.value, @action(), @sessions, @pipe_named(rank, note))
   }
 }

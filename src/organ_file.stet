@@ -23,7 +23,11 @@ pub type OrganFile {
 
 pub OrganFile is Json
 
-pub type Mistake = repeated(name: Name) | unknown(kind: Text, name: Name) | backward(name: Name)
+pub type Mistake =
+  | repeated(name: Name)
+  | unknown(kind: Text, name: Name)
+  | backward(name: Name)
+  | too_small(name: Name)
 
 Mistake is Shown {
   fn text(self) -> LogLine {
@@ -31,6 +35,7 @@ Mistake is Shown {
       :repeated(name) => "the name {name} is used twice"
       :unknown(kind, name) => "there's no {kind} named {name}"
       :backward(name) => "the low note of {name} is above its high note"
+      :too_small(name) => "the bellows {name} holds less than its blower gives in 10 ms"
     }
   }
 }
@@ -39,6 +44,9 @@ pub fn OrganFile.layout(self) -> Layout fails Mistake {
   var built = Layout {}
   for BellowsEntry { name, pressure, volume, blower } in @bellows {
     if built.find_bellows(name) is not none { fail :repeated(name) }
+
+    // The wind's steps of a millisecond would overshoot in one so small.
+    if volume * 100 < blower { fail :too_small(name) }
     built.bellows.push(Bellows { name, pressure, volume, blower })
   }
 

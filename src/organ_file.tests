@@ -28,5 +28,6 @@ test "a part can't refer to one that isn't there" {
 test "numbers are checked as they're read" {
   expect with_edit(`"high": 67`, `"high": 35`) fails Mistake.backward("pedal")
   expect with_edit(`"high": 67`, `"high": 128`) fails json.Error { path: "keyboards[2].high", .. }
+  expect with_edit(`"blower": 60`, `"blower": 30001`) fails Mistake.too_small("main")
   expect with_edit(`"volume": 300`, `"volume": 0`) fails json.Error { .. }
 }

@@ -17,7 +17,7 @@ pub type Change =
   | cancel
   | bye
 
-pub type Poll = layout | drawn | pipes | why(rank: Name, note: Note)
+pub type Poll = layout | drawn | pipes | wind | why(rank: Name, note: Note)
 
 // `command` is none if the rest of the datagram isn't a command.
 pub data Request { token: Text, number: Int, command: Command? }
@@ -77,6 +77,7 @@ fn parse_command(words: [Str]) -> Command? {
     ["layout"] => :poll(:layout)
     ["drawn"] => :poll(:drawn)
     ["pipes"] => :poll(:pipes)
+    ["wind"] => :poll(:wind)
     ["why", rank, note] => :poll(:why(try Name.of(rank), try parse_note(note)))
     else => none
   }

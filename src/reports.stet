@@ -1,7 +1,8 @@
 // The answers to polls, as lines of words.
 import ./action { Action, Pipe, Reason }
-import ./layout { KnobId, Layout }
+import ./layout { BellowsId, KnobId, Layout }
 import ./sessions { Sessions }
+import ./wind { Wind }
 
 const max_reasons = 1000
 
@@ -37,6 +38,16 @@ pub fn pipes(layout: Layout, sounding: Set<Pipe>) -> Text {
     for pipe in of_rank { lines.add(" {pipe.note}") }
 
     lines.add("\n")
+  }
+
+  lines
+}
+
+pub fn gauges(layout: Layout, wind: Wind) -> Text {
+  var lines = ""
+  for id: BellowsId, bellows in layout.bellows {
+    gauge = wind.gauge(id)
+    lines.add("{bellows.name} {gauge.pressure} {gauge.flow}\n")
   }
 
   lines

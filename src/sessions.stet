@@ -60,6 +60,10 @@ pub fn Sessions.advance(edit self, id: SessionId, reply: Str, now: MonotonicTime
   session.expires_at = now + @timeout
 }
 
+pub fn Sessions.first_deadline(self) -> MonotonicTime? {
+  @by_id.map((_, session) => session.expires_at).min()
+}
+
 // Drops the consoles whose time has run out, and returns them.
 pub fn Sessions.expire(edit self, now: MonotonicTime) -> List<Session> {
   vanished = @by_id.values().filter(session => session.expires_at <= now)

@@ -1,0 +1,24 @@
+import ./village
+
+const id = SessionId { address: "here", token: "token" }
+
+fn organ_with_chord(start: MonotonicTime) -> Organ {
+  var organ = Organ(village.build(), 3s, start)
+  _ = organ.greet(id, "console", start)
+  organ.apply(id, :on(["principal-8"]))
+  organ.apply(id, :press("great", [36, 40, 43]))
+  organ
+}
+
+test "a vanished console's pipes stop drawing air at its deadline, however late that's noticed" {
+  start = Clock.monotonic()
+  var vanishing = organ_with_chord(start), leaving = organ_with_chord(start)
+  expect leaving.catch_up(start + 2999ms).is_empty()
+  leaving.wind.run_until(start + 3s)
+  leaving.apply(id, :bye)
+  _ = leaving.catch_up(start + 3200ms)
+
+  expect vanishing.catch_up(start + 3200ms).size == 1
+  expect vanishing.report(:wind) == leaving.report(:wind)
+  expect vanishing.report(:wind) == "main 794 0\nswell-box 950 0\n"
+}

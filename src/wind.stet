@@ -1,0 +1,91 @@
+// The air in each bellows, simulated a millisecond at a time.
+//
+// A bellows' pressure is in proportion to how full it is. Pipes draw on it with the square root of
+// that pressure. The blower refills it through a valve, which is shut when the bellows is full and
+// wide open once it has fallen by a tenth. So a load that the blower can meet sags the wind by up
+// to a tenth, and a greater one drains the bellows until the pipes take no more than comes in.
+//
+// Air is counted in microliters, since a milliliter a second is a microliter a millisecond.
+import ./action { Pipe }
+import ./layout { Bellows, BellowsId, Layout, Note, Rank }
+
+const million = 1_000_000
+
+// 2 to the power of -n/12, in thousandths.
+const semitone_ratios = [1000, 944, 891, 841, 794, 749, 707, 667, 630, 595, 561, 530]
+
+// What a pipe draws at full pressure, in milliliters a second. It halves with each octave.
+fn pipe_flow(rank: Rank, note: Note) -> Int {
+  semitones = note - rank.compass.low
+  (rank.flow * semitone_ratios[semitones % 12]).ceil_div(1000 << (semitones / 12))
+}
+
+fn capacity(bellows: Bellows) -> Int { bellows.volume * million }
+
+// In millionths.
+fn fullness(bellows: Bellows, air: Size) -> Int { air / bellows.volume }
+
+// In milliliters a second, as `demand` is, which is what the pipes would draw at full pressure.
+fn outflow(bellows: Bellows, air: Size, demand: Size) -> Int {
+  (demand * (fullness(bellows, air) * million).isqrt()).ceil_div(million)
+}
+
+fn inflow(bellows: Bellows, air: Size) -> Int {
+  valve_opening = min(10 * (million - fullness(bellows, air)), million)
+  (bellows.blower * 1000 * valve_opening).ceil_div(million)
+}
+
+// Returns the air that's left a millisecond later. A full bellows spills, and an empty one has
+// nothing to give.
+fn step(bellows: Bellows, air: Size, demand: Size) -> Size {
+  (air + inflow(bellows, air) - outflow(bellows, air, demand)).clamp(0, capacity(bellows))
+}
+
+type Reservoir { bellows: Bellows, air: Size, demand: Size = 0 }
+
+fn Reservoir.run(edit self, milliseconds: Int) {
+  for _ in 0..milliseconds {
+    air = step(@bellows, @air, @demand)
+    if air == @air { return }  // It has settled, so a long rest costs nothing.
+    @air = air
+  }
+}
+
+// `reservoirs` is in the order of the layout's bellows.
+pub type Wind { reservoirs: List<Reservoir>, time: MonotonicTime }
+
+// The organ starts with its bellows full.
+pub fn Wind.new(layout: Layout, now: MonotonicTime) -> Wind {
+  Wind {
+    reservoirs: layout.bellows.map(bellows => Reservoir { bellows, air: capacity(bellows) }),
+    time: now,
+  }
+}
+
+// These are the pipes that draw air from now on.
+pub fn Wind.supply(edit self, layout: Layout, sounding: Set<Pipe>) {
+  for edit reservoir in @reservoirs { reservoir.demand = 0 }
+  for pipe in sounding {
+    rank = layout.ranks[pipe.rank]
+    @reservoirs[Int(rank.bellows)].demand += pipe_flow(rank, pipe.note)
+  }
+}
+
+// What's left of a millisecond is kept for the next call, so polling doesn't alter the wind.
+pub fn Wind.run_until(edit self, time: MonotonicTime) {
+  milliseconds = (time - @time).ms()
+  for edit reservoir in @reservoirs { reservoir.run(milliseconds) }
+
+  @time += Duration.from_ms(milliseconds)
+}
+
+// In pascals, and milliliters a second.
+pub data Gauge { pressure: Int, flow: Int }
+
+pub fn Wind.gauge(self, id: BellowsId) -> Gauge {
+  Reservoir { bellows, air, demand } = @reservoirs[Int(id)]
+  Gauge {
+    pressure: bellows.pressure * fullness(bellows, air) / million,
+    flow: outflow(bellows, air, demand),
+  }
+}
