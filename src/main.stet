@@ -6,35 +6,45 @@ import settings
 import shared_state
 import tasks
 import server/config
+import server/saved_state
 import ./organ { Organ }
 import ./organ_file { OrganFile }
+import ./pistons { database }
 import ./server { Instrument }
 
 data Options is cli.Cli {
   listen: net.Address,     // where consoles send their datagrams
   organ: cli.File,         // the JSON file that describes the organ
+  data: cli.File?,         // the folder that holds the combinations (data by default)
   timeout: Duration = 3s,  // how long a console may be silent before its keys come up
 }
 
-// The exit code is 2 for a bad option or organ file, and 1 for any other failure.
+// The exit code is 2 for a bad option or organ file, 3 if the data is in use, 4 if it's damaged,
+// and 1 for any other failure.
 fn main() {
-  Options { listen: address, organ: file, timeout } = cli.read<Options>("organ")
+  Options { listen: address, organ: file, data, timeout } = cli.read<Options>("organ")
   if timeout <= 0s { fail cli.invalid("organ", "--timeout must be more than 0s") }
   layout = settings.json_file<OrganFile>(file.path()).layout() catch organ_file.Mistake(mistake) {
     fail config.exit_error(2, "{file}: {mistake}")
   }
 
+  data_folder: Path = data?.path() else "data"
+  with saved_state.Store = database.open_in(data_folder),
+      Instrument = shared_state.new(Organ(layout, timeout, Clock.monotonic())) {
+    database.upkeep().run(() => serve_until_stopped(address))
+  }
+}
+
+fn serve_until_stopped(address: net.Address) {
   _serving = serving.begin()
   socket = net.listen_udp(address.host, address.port)
   Console.line("listening on {address}")
-  with Instrument = shared_state.new(Organ(layout, timeout, Clock.monotonic())) {
-    was_told_to_stop = tasks.cancel_when(
-      () => {
-        server.serve(socket)
-        tasks.is_canceled()
-      },
-      () => { _ = Signal.wait_for_term() },
-    )
-    if not was_told_to_stop { fail config.exit_error(1, "the socket failed") }
-  }
+  was_told_to_stop = tasks.cancel_when(
+    () => {
+      server.serve(socket)
+      tasks.is_canceled()
+    },
+    () => { _ = Signal.wait_for_term() },
+  )
+  if not was_told_to_stop { fail config.exit_error(1, "the socket failed") }
 }

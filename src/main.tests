@@ -1,6 +1,8 @@
 // These tests run the real main on a simulated network and clock. An exchange takes 3 ms there.
 import tasks
-import server/scenarios { checkpoint, send_sigterm, udp_connect_to, wait, write_bytes }
+import server/scenarios {
+  checkpoint, power_loss, send_sigterm, set_disk_fault, start, udp_connect_to, wait, write_bytes,
+}
 import ./village
 
 with scenarios
@@ -291,5 +293,108 @@ test "pipes go on sounding when an arm on the keys exhausts the wind" {
     pipes = console.poll("pipes")
     wait(30s)
     expect console.pressures() == [800, 152] and console.poll("pipes") == pipes
+  })
+}
+
+// ## Combinations
+
+test "a recall changes the stops and the wind under a held chord" {
+  with_server("1m", () => {
+    var console = connect("console")
+    console.play(["on gamba-8 swell-to-great", "store 1", "on flute-4", "store 2 swell", "cancel"])
+    console.play(["on principal-8", "press great 60 64", "recall 1"])
+    expect console.poll("pipes") == ["gamba 60 64"]
+    wait(10s)
+    expect console.pressures() == [800, 947]
+    console.play(["on flute-8 trumpet-8", "recall 2"])
+    expect console.poll("drawn") == ["flute-8", "gamba-8", "flute-4", "swell-to-great"]
+    expect console.send("recall 9999") == "error empty-piston\n"
+    expect console.send("store 3 choir") == "error no-such-keyboard choir\n"
+    expect console.send(each("store 0", "recall 10000")) == "error bad-command\n"
+  })
+}
+
+test "a console that polls during recalls never sees half of one" {
+  with_server(() => {
+    var clients = [connect("organist"), connect("monitor")]
+    clients[0].play([
+      "on flute-8 mixture",
+      "store 1",
+      "cancel",
+      "on principal-8 octave-4",
+      "store 2",
+    ])
+    clients[0].play(["press great 60"])
+    whole: List<Text> = ["principal 60 72", "bourdon 60, quint 79, fifteenth 84"]
+    simulate(only: [], () => tasks.each(edit clients, (i, client) => {
+      for piston in [1, 2, 1] {
+        if i == 0 { client.play(["recall {piston}"]) }
+        expect whole.has(client.poll("pipes").join(", "))
+      }
+    }))
+  })
+}
+
+test "combinations outlast a power cut, and keys and stops don't" {
+  with_server(() => {
+    var before = connect("before")
+    before.play(["on mixture", "press great 60", "store 7"])
+    power_loss()
+    start([])
+    expect before.send("ping") == "no-session\n"
+    var after = connect("after")
+    expect after.poll("drawn").is_empty()
+    after.play(["recall 7"])
+    expect after.poll("drawn") == ["mixture"] and after.poll("pipes").is_empty()
+  })
+}
+
+test "whatever fails, a piston holds its old combination or its new one, and the new if it said ok" {
+  with_server(() => {
+    var console = connect("console")
+    console.play(["on flute-8 mixture", "store 1", "cancel", "on gamba-8 celeste-8"])
+    reply = simulate(() => exchange("console", "{console.token} 5 store 1"))
+    power_loss()
+    start([])
+    var after = connect("after")
+    after.play(["recall 1"])
+    drawn = after.poll("drawn")
+    if drawn == ["gamba-8", "celeste-8"] {
+      expect reply != "5 error not-saved\n"
+    } else {
+      expect drawn == ["flute-8", "mixture"] and reply != "5 ok\n"
+    }
+  })
+}
+
+test "a slow disk holds up only the piston that's being saved" {
+  with_server("1m", () => {
+    var storer = connect("storer"), player = connect("player")
+    storer.play(["on principal-8"])
+    set_disk_fault(:slow(2s))
+    expect exchange("storer", "{storer.token} 2 store 1") == ""
+    expect storer.send_as(2, "store 1") == "busy\n"
+    player.play(["on flute-8", "press great 60"])
+    expect player.poll("pipes") == ["principal 60", "bourdon 60"]
+    expect player.send(each("store 1", "recall 1")) == "busy\n"
+
+    wait(10s)
+    expect exchange("storer", "") == "2 ok\n" and storer.send_as(2, "store 1") == "ok\n"
+    expect player.send_as(player.number, "recall 1") == "ok\n"
+    expect player.poll("pipes") == ["principal 60"]
+  })
+}
+
+test "a full disk refuses a store, and the organ plays on" {
+  with_server("1m", () => {
+    var console = connect("console")
+    console.play(["on mixture", "store 1", "cancel"])
+    set_disk_fault(:full)
+    expect console.send("store 1") == "error not-saved\n"
+    console.play(["recall 1"])
+    expect console.poll("drawn") == ["mixture"]
+    set_disk_fault(:ok)
+    wait(30s)
+    console.play(["store 2"])
   })
 }

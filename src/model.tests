@@ -86,11 +86,14 @@ fn Model.reasons(self, rank: Int, note: Int) -> List<Text> {
 type Player { organ: Organ, number: Int = 0 }
 
 const token = "t".repeat(22)
+const id = SessionId { address: "here", token }
 
 fn Player.send(edit self, command: Str) -> List<Text> {
   @number += 1
   some(:request(request)) = protocol.parse("{token} {@number} {command}") else panic("no request")
-  @organ.answer("here", request, MonotonicTime.distant_past()).lines().map(line => copy line)
+  :reply(reply) =
+    @organ.answer(id, request, none, MonotonicTime.distant_past()) else panic("no reply")
+  reply.lines().map(line => copy line)
 }
 
 type KnobNumber = Int where 0 <= it < 10
@@ -141,7 +144,7 @@ test "any small organ sounds and explains what the model does" (
   steps: [Step; 12],
 ) {
   var player = Player { organ: build(couplers, stops) }, model = Model { couplers, stops }
-  _ = player.organ.greet(SessionId { address: "here", token }, "me", MonotonicTime.distant_past())
+  _ = player.organ.greet(id, "me", MonotonicTime.distant_past())
   for n in 0..10 { take_step(edit player, edit model, :knob(n)) }
 
   for step in steps {

@@ -1,18 +1,22 @@
 // The whole instrument, and what each message does to it. Nothing here waits or reads the clock.
-import ./sessions { Session, SessionId, Sessions }
 import ./action { Action, Key, Pipe }
 import ./layout { Layout, Note }
 import ./names { Name }
-import ./protocol { Change, Command, Poll, Refusal, Request }
-import ./registration { Registration }
+import ./protocol { Change, Command, Piston, Poll, Refusal, Request }
+import ./registration { Combination, Registration }
 import ./reports
+import ./sessions { Session, SessionId, Sessions }
 import ./wind { Wind }
+
+const max_saves = 64  // at once, so that a stalled disk can't take up all of the server's tasks
+const busy = "busy\n"
 
 pub type Organ {
   layout: Frozen<Layout>,
   sessions: Sessions,
   registration: Registration = Registration(),
   wind: Wind,
+  saving: Set<Piston> = Set(),
 }
 
 pub fn Organ.new(take layout: Layout, timeout: Duration, now: MonotonicTime) -> Organ {
@@ -40,31 +44,69 @@ pub fn Organ.greet(edit self, id: SessionId, name: Name, now: MonotonicTime) -> 
   "ok {id.token}\n"
 }
 
-// Returns the reply, without the request's number.
-pub fn Organ.answer(edit self, address: Str, request: Request, now: MonotonicTime) -> Text {
-  id = SessionId { address, token: request.token }
+// A combination that has to reach the disk before its request is answered.
+pub data Save { piston: Piston, combination: Combination }
+
+// A reply doesn't include its request's number.
+pub type Answer = reply(Text) | save(Save)
+
+// `stored` is what the piston holds, if the request is to recall one.
+pub fn Organ.answer(
+  edit self,
+  id: SessionId,
+  request: Request,
+  stored: Combination?,
+  now: MonotonicTime,
+) -> Answer {
   match @sessions.turn(id, request.number) {
-    :no_session => "no-session\n"
-    :old => "old\n"
-    :repeat(reply) => reply
-    :early(missing) => "resend {missing}\n"
+    :no_session => :reply("no-session\n")
+    :old => :reply("old\n")
+    :repeat(reply) => :reply(reply)
+    :early(missing) => :reply("resend {missing}\n")
+    :next if @must_wait(request.command) => :reply(busy)
     :next => {
-      reply = @run(id, request.command) catch refusal { refusal.reply() }
-      @sessions.advance(id, reply, now)
-      reply
+      answer = @run(id, request.command, stored) catch refusal { Answer.reply(refusal.reply()) }
+      @sessions.advance(id, if answer is :reply(reply) { reply } else { busy }, now)
+      answer
     }
   }
 }
 
+// A piston that's being saved isn't recalled or stored, so its requests take effect in order.
+// Nothing else waits for the disk.
+fn Organ.must_wait(self, command: Command?) -> Bool {
+  match command {
+    some(:recall(piston)) => @saving.has(piston)
+    some(:store(piston, _)) => @saving.has(piston) or @saving.size >= max_saves
+    else => false
+  }
+}
+
+// Call this once for each Save, however it ended.
+pub fn Organ.finish_save(edit self, id: SessionId, number: Int, piston: Piston, reply: Str) {
+  @saving.swap_remove(piston)
+  @sessions.revise_reply(id, number, reply)
+}
+
 // A command that's refused changes nothing.
-fn Organ.run(edit self, id: SessionId, command: Command?) -> Text fails Refusal {
+fn Organ.run(edit self, id: SessionId, command: Command?, stored: Combination?) -> Answer
+    fails Refusal {
   match (command else fail :bad_command) {
     :ping => {}
+    :poll(poll) => return :reply("ok\n{@report(poll)}")
     :change(change) => @apply(id, change)
-    :poll(poll) => return "ok\n{@report(poll)}"
+    :recall(_) => {
+      @registration.recall(@layout.value, stored else fail :empty_piston)
+      @update_wind()
+    }
+    :store(piston, keyboard) => {
+      combination = @registration.capture(@layout.value, keyboard)
+      @saving.add(piston)
+      return :save(Save { piston, combination })
+    }
   }
 
-  "ok\n"
+  :reply("ok\n")
 }
 
 fn Organ.apply(edit self, id: SessionId, change: Change) fails Refusal {

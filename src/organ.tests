@@ -22,3 +22,22 @@ test "a vanished console's pipes stop drawing air at its deadline, however late 
   expect vanishing.report(:wind) == leaving.report(:wind)
   expect vanishing.report(:wind) == "main 794 0\nswell-box 950 0\n"
 }
+
+test "only so many pistons are saved at once" {
+  now = Clock.monotonic()
+  var organ = organ_with_chord(now)
+  for number in 1..=65 {
+    answer = organ.answer(
+      id,
+      Request { token: id.token, number, command: :store(number, none) },
+      none,
+      now,
+    )
+    expect if number <= 64 { answer is :save(_) } else { answer == :reply("busy\n") }
+  }
+
+  organ.finish_save(id, 1, 1, "ok\n")
+  expect organ.sessions.turn(id, 64) == :repeat("busy\n")
+  last = Request { token: id.token, number: 65, command: :store(65, none) }
+  expect organ.answer(id, last, none, now) is :save(_)
+}

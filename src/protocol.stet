@@ -6,8 +6,15 @@ pub const max_request_size = 8192
 const max_part_size = 1200  // With its heading, a part fits in one Ethernet frame.
 pub const token_size = 22   // 16 random bytes, in base64
 
+pub type Piston = Int where 1 <= it <= 9999
+
 // A change alters what sounds, and a poll only asks.
-pub type Command = ping | change(Change) | poll(Poll)
+pub type Command =
+  | ping
+  | change(Change)
+  | poll(Poll)
+  | store(piston: Piston, keyboard: Name?)
+  | recall(Piston)
 
 pub type Change =
   | press(keyboard: Name, notes: List<Note>)
@@ -32,6 +39,9 @@ pub type Refusal =
   | no_such_knob(Name)
   | no_such_rank(Name)
   | no_such_pipe(Note)
+  | empty_piston
+  | not_saved
+  | maybe_saved
 
 pub fn Refusal.reply(self) -> Text {
   match self {
@@ -42,6 +52,9 @@ pub fn Refusal.reply(self) -> Text {
     :no_such_knob(name) => "error no-such-knob {name}\n"
     :no_such_rank(name) => "error no-such-rank {name}\n"
     :no_such_pipe(note) => "error no-such-pipe {note}\n"
+    :empty_piston => "error empty-piston\n"
+    :not_saved => "error not-saved\n"
+    :maybe_saved => "error maybe-saved\n"
   }
 }
 
@@ -74,6 +87,9 @@ fn parse_command(words: [Str]) -> Command? {
     ["off", _, ..] => :change(:off(try parse_names(words[1..])))
     ["cancel"] => :change(:cancel)
     ["bye"] => :change(:bye)
+    ["store", piston] => :store(try parse_piston(piston), none)
+    ["store", piston, keyboard] => :store(try parse_piston(piston), try Name.of(keyboard))
+    ["recall", piston] => :recall(try parse_piston(piston))
     ["layout"] => :poll(:layout)
     ["drawn"] => :poll(:drawn)
     ["pipes"] => :poll(:pipes)
@@ -82,6 +98,8 @@ fn parse_command(words: [Str]) -> Command? {
     else => none
   }
 }
+
+fn parse_piston(word: Str) -> Piston? { Piston.of(try word.to_u64()) }
 
 fn parse_note(word: Str) -> Note? { Note.of(try word.to_u64()) }
 

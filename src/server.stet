@@ -1,11 +1,13 @@
 // Receives datagrams, hands them to the organ, and sends the replies.
 import codec
+import error
 import net
 import shared_state { SharedState }
 import tasks
+import ./organ { Organ, Save }
+import ./pistons
+import ./protocol { Refusal, Request }
 import ./sessions { SessionId }
-import ./organ { Organ }
-import ./protocol
 
 pub shared port Instrument = SharedState<Organ>
 
@@ -54,10 +56,33 @@ fn handle_datagram(socket: net.Socket, datagram: Datagram) {
       send(socket, datagram.sender, change_organ((organ, now) => organ.greet(id, name, now)))
     }
     :request(request) => {
-      reply = change_organ((organ, now) => organ.answer(address, request, now))
+      reply = handle_request(SessionId { address, token: request.token }, request)
       for part in protocol.datagrams(request.number, reply) { send(socket, datagram.sender, part) }
     }
   }
+}
+
+fn handle_request(id: SessionId, request: Request) -> Text {
+  stored = if request.command is some(:recall(piston)) { pistons.stored_on(piston) } else { none }
+  match change_organ((organ, now) => organ.answer(id, request, stored, now)) {
+    :reply(reply) => reply
+    :save(save) => {
+      reply = write_to_disk(save)
+      change_organ((organ, _) => organ.finish_save(id, request.number, save.piston, reply))
+      reply
+    }
+  }
+}
+
+// Returns the reply. It's isolated so that the piston is freed even if the save is stopped.
+fn write_to_disk(save: Save) -> Text {
+  tasks.isolated(() => pistons.save(save.piston, save.combination)) catch e {
+    Log.line("couldn't save piston {save.piston}: {e}")
+    is_unsaved = e is error.Error(failure) and failure.had_no_effect()
+    return if is_unsaved { Refusal.not_saved.reply() } else { Refusal.maybe_saved.reply() }
+  }
+
+  "ok\n"
 }
 
 // If this fails the console asks again, as it does when a reply is lost on the way.

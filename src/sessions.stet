@@ -60,6 +60,13 @@ pub fn Sessions.advance(edit self, id: SessionId, reply: Str, now: MonotonicTime
   session.expires_at = now + @timeout
 }
 
+// Replaces the reply to a request that took a while, unless its console has moved on or gone.
+pub fn Sessions.revise_reply(edit self, id: SessionId, number: Int, reply: Str) {
+  if edit @by_id.get(id) is some(session) and session.last_number == number {
+    session.last_reply = Frozen.of(copy reply)
+  }
+}
+
 pub fn Sessions.first_deadline(self) -> MonotonicTime? {
   @by_id.map((_, session) => session.expires_at).min()
 }

@@ -1,0 +1,22 @@
+// The combination that's stored on each piston. This is all that's kept on disk.
+import server/rules
+import server/saved_state
+import server/store
+import ./protocol { Piston }
+import ./registration { Combination }
+
+pub type Pistons { combinations: store.Table<Piston, Combination> = store.Table() }
+pub Pistons is store.Tables
+
+pub Pistons is saved_state.Stored {
+  fn rules(_before: Pistons, _after: Pistons, edit _tx: saved_state.Tx) {}
+}
+
+pub const database = saved_state.Database<Pistons>.new()
+
+pub fn stored_on(piston: Piston) -> Combination? { database.state().combinations.get(piston) }
+
+// Returns once it's on disk.
+pub fn save(piston: Piston, combination: Combination) {
+  database.change(rules.no_caller(), (pistons, _) => pistons.combinations.put(piston, combination))
+}
