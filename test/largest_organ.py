@@ -1,0 +1,114 @@
+#!/usr/bin/env python3
+"""Plays the built server over real sockets, with an organ larger than any that has been built.
+
+It has 8 keyboards, 512 ranks of 128 pipes, 1,280 stops, and 280 couplers in rings.
+"""
+import json
+import os
+import pathlib
+import random
+import subprocess
+import sys
+import time
+
+sys.dont_write_bytecode = True
+sys.path.insert(0, str(pathlib.Path(__file__).resolve().parent.parent / "demo"))
+from console import Console
+
+ADDRESS = ("127.0.0.1", int(os.environ["PORT"]))
+KEYBOARDS = [f"keyboard-{n}" for n in range(8)]
+RANKS = [f"rank-{n}" for n in range(512)]
+ALL_NOTES = " ".join(map(str, range(128)))
+ORGAN = {
+    "bellows": [{"name": f"bellows-{n}", "pressure": 2500, "volume": 2000, "blower": 500}
+                for n in range(32)],
+    "ranks": [{"name": name, "bellows": f"bellows-{n % 32}", "low": 0, "high": 127, "flow": 9000}
+              for n, name in enumerate(RANKS)],
+    "keyboards": [{"name": name, "low": 0, "high": 127} for name in KEYBOARDS],
+    "stops": [{"name": f"stop-{n}", "keyboard": KEYBOARDS[n // 160],
+               "ranks": [{"rank": RANKS[n % 512], "shift": n // 512 * 12}]} for n in range(1280)],
+    "couplers": [{"name": f"{a}/{b}/{shift}", "keyboard": a, "plays": b, "shift": shift}
+                 for a in KEYBOARDS for b in KEYBOARDS for shift in (-12, 0, 7, 12, 24)
+                 if a != b],
+}
+KNOBS = [knob["name"] for knob in ORGAN["stops"] + ORGAN["couplers"]]
+
+
+def start(timeout):
+    server = subprocess.Popen(
+        [os.environ["PROGRAM"], "--listen", "%s:%d" % ADDRESS, "--organ", "organ.json",
+         "--timeout", timeout], stdout=subprocess.PIPE)
+    assert server.stdout.readline().startswith(b"listening on")
+    return server
+
+
+def ask(console, command):
+    """Returns the lines that follow "ok"."""
+    began = time.monotonic()
+    status, *lines = console.send(command).splitlines()
+    assert status == "ok", (command, status)
+    verb = command.split()[0]
+    slowest[verb] = max(slowest.get(verb, 0), round(1000 * (time.monotonic() - began), 1))
+    return lines
+
+
+def everything_at_once():
+    console = Console(ADDRESS, "organist")
+    for at in range(0, len(KNOBS), 200):
+        ask(console, "on " + " ".join(KNOBS[at:at + 200]))
+    ask(console, "store 9999")
+    assert len(ask(console, "layout")) == 1 + 32 + 512 + 8 + len(KNOBS)
+    for keyboard in KEYBOARDS:
+        ask(console, f"press {keyboard} {ALL_NOTES}")
+    assert ask(console, "pipes") == [f"{rank} {ALL_NOTES}" for rank in RANKS]
+    # Three stops have this pipe, and each is reached from 5 keys of each of the 8 keyboards.
+    assert len(ask(console, "why rank-0 60")) == 3 * 5 * 8
+    time.sleep(0.5)
+    assert all(int(line.split()[1]) < 2500 for line in ask(console, "wind"))
+
+    others = [Console(ADDRESS, f"console-{n}") for n in range(255)]
+    for other in others:
+        ask(other, f"press keyboard-0 {ALL_NOTES}")
+    reasons = ask(console, "why rank-0 60")
+    assert reasons[1000:] == [f"more {3 * 5 * (8 + 255) - 1000}"]
+
+    noise = random.Random(1)
+    for size in [0, 1, 8192, 8193, 65000] + [30] * 50:
+        others[0].socket.send(noise.randbytes(size))
+    ask(console, "ping")
+
+
+def a_burst_is_played_in_order():
+    console = Console(ADDRESS, "organist")
+    console.socket.settimeout(10)
+    for number in range(1, 101):
+        verb = "press" if number % 2 else "release"
+        console.socket.send(f"{console.token} {number} {verb} keyboard-0 60".encode())
+    assert [console.socket.recv(99) for _ in range(100)] == [b"%d ok\n" % n for n in range(1, 101)]
+
+
+def a_console_vanishes():
+    console = Console(ADDRESS, "organist")
+    ask(console, "recall 9999")
+    assert ask(console, "drawn") == KNOBS
+    ask(console, "press keyboard-0 60")
+    assert len(ask(console, "pipes")) == 512
+    time.sleep(3)
+    assert ask(Console(ADDRESS, "monitor"), "pipes") == []
+
+
+slowest = {}
+pathlib.Path("organ.json").write_text(json.dumps(ORGAN))
+server = start("10m")
+try:
+    everything_at_once()
+    server.kill()
+    server.wait()
+    server = start("3s")
+    a_console_vanishes()
+    a_burst_is_played_in_order()
+    server.terminate()
+    assert server.wait(10) == 0
+finally:
+    server.kill()
+print("slowest replies, in ms:", slowest)
