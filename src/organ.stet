@@ -25,14 +25,16 @@ pub fn Organ.new(take layout: Layout, timeout: Duration, now: MonotonicTime) -> 
 }
 
 // Brings the organ up to the present, and returns the sessions that ran out on the way. Call it
-// before each message. A vanished console's pipes stop at its deadline, however late this runs.
+// before each message.
 pub fn Organ.catch_up(edit self, now: MonotonicTime) -> List<Session> {
   var vanished = List<Session>()
-  while @sessions.first_deadline() is some(deadline) and deadline <= now {
+
+  // All that have run out since the last call stop drawing air at the first one's deadline. To work
+  // out the pipes again for each could stall a large organ until live consoles ran out too.
+  if @sessions.first_deadline() is some(deadline) and deadline <= now {
     @wind.run_until(deadline)
-    expired = @sessions.expire(deadline)
-    if expired.any(session => not session.held.is_empty()) { @update_wind() }
-    vanished.append(expired)
+    vanished = @sessions.expire(now)
+    @update_wind()
   }
 
   @wind.run_until(now)

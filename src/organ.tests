@@ -41,3 +41,14 @@ test "only so many pistons are saved at once" {
   last = Request { token: id.token, number: 65, command: :store(65, none) }
   expect organ.answer(id, last, none, now) is :save(_)
 }
+
+test "consoles that vanish close together are dropped in one step" {
+  start = Clock.monotonic()
+  var alone = organ_with_chord(start), crowd = organ_with_chord(start)
+  other = SessionId { address: "there", token: "token" }
+  _ = crowd.greet(other, "other", start + 50ms)
+  crowd.apply(other, :press("great", [36]))
+
+  expect alone.catch_up(start + 3100ms).size == 1 and crowd.catch_up(start + 3100ms).size == 2
+  expect crowd.wind == alone.wind
+}

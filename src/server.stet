@@ -9,6 +9,8 @@ import ./pistons
 import ./protocol { Refusal, Request }
 import ./sessions { SessionId }
 
+const tick = 100ms  // the longest that the organ goes without catching up
+
 pub shared port Instrument = SharedState<Organ>
 
 data Datagram { sender: net.Peer, bytes: List<u8> }
@@ -30,7 +32,7 @@ pub fn serve(socket: net.Socket) {
 
 fn next_event(socket: net.Socket) -> tasks.Next<Event> {
   var bytes = List<u8>()
-  match tasks.limit_waits(1s, () => Udp.receive(socket, edit bytes, protocol.max_request_size)) {
+  match tasks.limit_waits(tick, () => Udp.receive(socket, edit bytes, protocol.max_request_size)) {
     :ok(_, sender) => :ok(:datagram(Datagram { sender, bytes }))
     :timed_out | :refused => :ok(:silence)
     :closed | :canceled | :malformed => :done
