@@ -3,7 +3,7 @@
 // Couplers act through one another, but a note is transposed at most once on its way. So a key can
 // be moved in only two ways, transposed or not, and the search follows each of those once. That's
 // why a ring of couplers can't loop.
-import ./layout { Coupler, KeyboardId, KnobId, Layout, Note, RankId, Stop }
+import ./layout { Compass, Coupler, KeyboardId, KnobId, Layout, Note, RankId, Stop }
 
 pub data Key { keyboard: KeyboardId, note: Note }
 pub data Pipe { rank: RankId, note: Note }
@@ -12,11 +12,56 @@ pub data Pipe { rank: RankId, note: Note }
 pub data Action { couplers: List<Coupler>, stops: List<Stop> }
 
 pub fn Action.new(layout: Layout, drawn: Set<KnobId>) -> Action {
+  claim every coupler: Coupler {
+    result.couplers.has(coupler) == (layout.couplers.has(coupler) and drawn.has(coupler.knob))
+  }
+
+  claim every stop: Stop {
+    result.stops.has(stop) == (layout.stops.has(stop) and drawn.has(stop.knob))
+  }
+
   Action {
     couplers: layout.couplers.filter(coupler => drawn.has(coupler.knob)),
     stops: layout.stops.filter(stop => drawn.has(stop.knob)),
   }
 }
+
+// ## What it means for a key to reach a pipe
+
+spec fn is_within(compass: Compass, note: Int) -> Bool { compass.low <= note <= compass.high }
+
+// Returns the key that `start` moves through these couplers in turn, if it gets through them all.
+pub spec fn moved_by(start: Key, couplers: [Coupler]) -> Key? {
+  last = couplers.last() else return start
+  key = try moved_by(start, couplers[..couplers.size - 1])
+  if last.from != key.keyboard or not is_within(last.compass, key.note + last.shift) { return none }
+  Key { keyboard: last.to, note: try Note.of(key.note + last.shift) }
+}
+
+pub spec fn transpositions(couplers: [Coupler]) -> Int {
+  couplers.count(coupler => coupler.shift != 0)
+}
+
+pub spec fn plays(key: Key, stop: Stop, pipe: Pipe) -> Bool {
+  stop.keyboard == key.keyboard
+    and stop.rank == pipe.rank
+    and pipe.note == key.note + stop.shift
+    and is_within(stop.compass, pipe.note)
+}
+
+// One way in which a pipe is made to sound: `key` is held, and acts through these couplers in turn.
+pub data Reason { key: Key, couplers: List<Coupler>, stop: Stop }
+
+// The couplers can be any number of those that are drawn, and can go around rings.
+pub spec fn reaches(action: Action, reason: Reason, pipe: Pipe) -> Bool {
+  (every coupler in reason.couplers { action.couplers.has(coupler) })
+    and transpositions(reason.couplers) <= 1
+    and action.stops.has(reason.stop)
+    and moved_by(reason.key, reason.couplers) is some(key)
+    and plays(key, reason.stop, pipe)
+}
+
+// ## The search
 
 // A key that's moved, by a finger or by a coupler.
 data Touch { key: Key, is_transposed: Bool }
@@ -39,18 +84,73 @@ fn pipe_for(key: Key, stop: Stop) -> Pipe? {
   Pipe { rank: stop.rank, note: try stop.compass.shifted(key.note, stop.shift) }
 }
 
+spec fn is_genuine(route: Route, couplers: [Coupler], held: [Key]) -> Bool {
+  held.has(route.start)
+    and (every coupler in route.couplers { couplers.has(coupler) })
+    and moved_by(route.start, route.couplers) == route.end.key
+    and transpositions(route.couplers) == Int(route.end.is_transposed)
+}
+
+spec fn has_end(routes: [Route], touch: Touch) -> Bool {
+  any route in routes { route.end == touch }
+}
+
+// No coupler leads from one of these routes to a touch that none of them ends at.
+spec fn is_closed(routes: [Route], couplers: [Coupler]) -> Bool {
+  every route in routes {
+    every coupler in couplers {
+      if couple(route.end, coupler) is some(next) { has_end(routes, next) }
+    }
+  }
+}
+
+// Numbers the touches, to show that the search runs out of them.
+spec fn serial(touch: Touch) -> Int {
+  (Int(touch.key.keyboard) * 128 + touch.key.note) * 2 + Int(touch.is_transposed)
+}
+
 // Returns one route to each touch that the held keys cause, with the shortest routes first.
 fn find_routes(couplers: [Coupler], held: [Key]) -> List<Route> {
+  claim terminates
+  claim result.all_distinct(route => route.end)
+  claim every route in result { is_genuine(route, couplers, held) }
+  claim every key in held { has_end(result, Touch { key, is_transposed: false }) }
+  claim is_closed(result, couplers)
+
   var routes = List<Route>(), reached = Set<Touch>()
-  for key in held {
+  for at, key in held {
+    invariant reached.keys() == routes.map(route => route.end)
+    invariant every route in routes { is_genuine(route, couplers, held) }
+    invariant every done in held[..at] { reached.has(Touch { key: done, is_transposed: false }) }
+
     end = Touch { key, is_transposed: false }
     if reached.add(end) { routes.push(Route { start: key, couplers: [], end }) }
   }
 
   var followed = 0
   while followed < routes.size {
+    decreases (1 << 72) - followed
+    invariant reached.keys() == routes.map(route => route.end)
+    invariant every route in routes { is_genuine(route, couplers, held) }
+    invariant every key in held { reached.has(Touch { key, is_transposed: false }) }
+    invariant every done in routes[..followed] {
+      every coupler in couplers {
+        if couple(done.end, coupler) is some(next) { reached.has(next) }
+      }
+    }
+
     route = routes[followed]
-    for coupler in couplers {
+    proof pigeonhole_in_range(reached.keys(), touch => serial(touch), 0, 1 << 72)
+    spec known = routes
+    spec known_ends = reached
+    for at, coupler in couplers {
+      invariant reached.keys() == routes.map(each => each.end)
+      invariant known.is_prefix_of(routes) and reached.has_all(known_ends)
+      invariant every each in routes { is_genuine(each, couplers, held) }
+      invariant every done in couplers[..at] {
+        if couple(route.end, done) is some(next) { reached.has(next) }
+      }
+
       end = couple(route.end, coupler) else continue
       if reached.add(end) {
         routes.push(Route { start: route.start, couplers: route.couplers + [coupler], end })
@@ -63,10 +163,79 @@ fn find_routes(couplers: [Coupler], held: [Key]) -> List<Route> {
   routes
 }
 
+// The search misses nothing, however long a chain of couplers is.
+proof fn chain_is_found(routes: [Route], couplers: [Coupler], start: Key, chain: [Coupler]) {
+  require is_closed(routes, couplers), has_end(routes, Touch { key: start, is_transposed: false })
+  require transpositions(chain) <= 1, every coupler in chain { couplers.has(coupler) }
+
+  claim if moved_by(start, chain) is some(key) {
+    has_end(routes, Touch { key, is_transposed: transpositions(chain) == 1 })
+  }
+
+  if chain.size > 0 {
+    chain_is_found(routes, couplers, start, chain[..chain.size - 1])
+  }
+}
+
+proof fn every_reason_is_found(action: Action, held: [Key], routes: [Route]) {
+  require is_closed(routes, action.couplers)
+  require every key in held { has_end(routes, Touch { key, is_transposed: false }) }
+
+  claim every reason: Reason {
+    every pipe: Pipe {
+      if held.has(reason.key) and reaches(action, reason, pipe) {
+        any route in routes { pipe_for(route.end.key, reason.stop) == pipe }
+      }
+    }
+  } by {
+    chain_is_found(routes, action.couplers, reason.key, reason.couplers)
+  }
+}
+
 pub fn Action.sounding(self, held: [Key]) -> Set<Pipe> {
+  claim terminates
+
+  // **A pipe sounds only if a held key reaches it,**
+  claim every pipe in result {
+    any reason: Reason { held.has(reason.key) and reaches(self, reason, pipe) }
+  }
+
+  // **and it always does then.**
+  claim every reason: Reason {
+    every pipe: Pipe {
+      if held.has(reason.key) and reaches(self, reason, pipe) { result.has(pipe) }
+    }
+  }
+
+  routes = find_routes(@couplers, held)
+  proof every_reason_is_found(self, held, routes)
   var pipes = Set<Pipe>()
-  for route in find_routes(@couplers, held) {
-    for stop in @stops {
+  for done, route in routes {
+    invariant every pipe in pipes {
+      any reason: Reason { held.has(reason.key) and reaches(self, reason, pipe) }
+    }
+
+    invariant every earlier in routes[..done] {
+      every stop in @stops {
+        if pipe_for(earlier.end.key, stop) is some(pipe) { pipes.has(pipe) }
+      }
+    }
+
+    spec before = pipes
+    for at, stop in @stops {
+      invariant pipes.has_all(before)
+      invariant every pipe in pipes {
+        any reason: Reason { held.has(reason.key) and reaches(self, reason, pipe) }
+      }
+
+      invariant every earlier in @stops[..at] {
+        if pipe_for(route.end.key, earlier) is some(pipe) { pipes.has(pipe) }
+      }
+
+      prove if pipe_for(route.end.key, stop) is some(pipe) {
+        reaches(self, Reason { key: route.start, couplers: route.couplers, stop }, pipe)
+      }
+
       if pipe_for(route.end.key, stop) is some(pipe) { pipes.add(pipe) }
     }
   }
@@ -74,15 +243,30 @@ pub fn Action.sounding(self, held: [Key]) -> Set<Pipe> {
   pipes
 }
 
-// One way in which a pipe is made to sound: `key` is held, and acts through these couplers in turn.
-pub data Reason { key: Key, couplers: List<Coupler>, stop: Stop }
-
 // Returns a reason for each stop through which this key sounds the pipe. If the couplers offer
 // several ways to a stop, it's the shortest.
 pub fn Action.reasons(self, key: Key, pipe: Pipe) -> List<Reason> {
+  claim terminates
+
+  // **Every reason is true,** and no stop through which the key reaches the pipe is left out.
+  claim every reason in result { reason.key == key and reaches(self, reason, pipe) }
+  claim every reason: Reason {
+    if reason.key == key and reaches(self, reason, pipe) {
+      any given in result { given.stop == reason.stop }
+    }
+  }
+
   routes = find_routes(@couplers, [key])
+  proof every_reason_is_found(self, [key], routes)
   var reasons = List<Reason>()
-  for stop in @stops {
+  for at, stop in @stops {
+    invariant every reason in reasons { reason.key == key and reaches(self, reason, pipe) }
+    invariant every earlier in @stops[..at] {
+      if any route in routes { pipe_for(route.end.key, earlier) == pipe } {
+        any given in reasons { given.stop == earlier }
+      }
+    }
+
     if stop.rank != pipe.rank { continue }
     route = routes.first_where(route => pipe_for(route.end.key, stop) == pipe) else continue
     reasons.push(Reason { key, couplers: route.couplers, stop })
