@@ -1,5 +1,5 @@
 // The whole instrument, and what each message does to it. Nothing here waits or reads the clock.
-import ./action { Action, Key, Pipe }
+import ./action { Action, Key, Pipe, Reason, reaches }
 import ./layout { Layout, Note }
 import ./names { Name }
 import ./protocol { Change, Command, Piston, Poll, Refusal, Request }
@@ -27,6 +27,14 @@ pub fn Organ.new(take layout: Layout, timeout: Duration, now: MonotonicTime) -> 
 // Brings the organ up to the present, and returns the sessions that ran out on the way. Call it
 // before each message.
 pub fn Organ.catch_up(edit self, now: MonotonicTime) -> List<Session> {
+  // **No stuck notes.** The keys that are still held are just those of consoles that are in time.
+  claim every id: SessionId {
+    every key: Key {
+      @sessions.holds(id, key)
+        == ((old @sessions).holds(id, key) and (old @sessions).is_alive(id, now))
+    }
+  }
+
   var vanished = List<Session>()
 
   // All that have run out since the last call stop drawing air at the first one's deadline. To work
@@ -60,6 +68,9 @@ pub fn Organ.answer(
   stored: Combination?,
   now: MonotonicTime,
 ) -> Answer {
+  // A request that's repeated, late or early changes nothing, so it can't keep a console alive.
+  claim if (old @sessions).turn(id, request.number) is not :next { identical(self, old self) }
+
   match @sessions.turn(id, request.number) {
     :no_session => :reply("no-session\n")
     :old => :reply("old\n")
@@ -112,6 +123,8 @@ fn Organ.run(edit self, id: SessionId, command: Command?, stored: Combination?) 
 }
 
 fn Organ.apply(edit self, id: SessionId, change: Change) fails Refusal {
+  claim if fails { identical(self, old self) }
+
   match change {
     :press(keyboard, notes) => @sessions.press(id, @keys_named(keyboard, notes))
     :release(keyboard, notes) => @sessions.release(id, @keys_named(keyboard, notes))
@@ -140,7 +153,15 @@ fn Organ.pipe_named(self, name: Name, note: Note) -> Pipe fails Refusal {
 fn Organ.action(self) -> Action { Action(@layout.value, @registration.drawn) }
 
 // No pipe has a state of its own that could be left on. It's all worked out from keys and knobs.
-fn Organ.sounding(self) -> Set<Pipe> { @action().sounding(@sessions.held_keys().keys()) }
+fn Organ.sounding(self) -> Set<Pipe> {
+  claim every pipe: Pipe {
+    result.has(pipe) == any reason: Reason {
+      @sessions.is_held(reason.key) and reaches(@action(), reason, pipe)
+    }
+  }
+
+  @action().sounding(@sessions.held_keys().keys())
+}
 
 fn Organ.update_wind(edit self) { @wind.supply(@layout.value, @sounding()) }
 

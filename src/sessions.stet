@@ -45,6 +45,8 @@ pub fn Sessions.leave(edit self, id: SessionId) { @by_id.swap_remove(id) }
 pub type Turn = next | repeat(reply: Text) | old | early(missing: Int) | no_session
 
 pub fn Sessions.turn(self, id: SessionId, number: Int) -> Turn {
+  claim (result is :next) == (@by_id.get(id) is some(known) and number == known.last_number + 1)
+
   session = @by_id.get(id) else return :no_session
   if number < session.last_number { return :old }
   if number == session.last_number { return :repeat(session.last_reply.value) }
@@ -68,11 +70,25 @@ pub fn Sessions.revise_reply(edit self, id: SessionId, number: Int, reply: Str) 
 }
 
 pub fn Sessions.first_deadline(self) -> MonotonicTime? {
+  claim every _, session in @by_id { result is some(first) and first <= session.expires_at }
+
   @by_id.map((_, session) => session.expires_at).min()
+}
+
+pub spec fn Sessions.is_alive(self, id: SessionId, now: MonotonicTime) -> Bool {
+  @by_id.get(id) is some(session) and now < session.expires_at
 }
 
 // Drops the consoles whose time has run out, and returns them.
 pub fn Sessions.expire(edit self, now: MonotonicTime) -> List<Session> {
+  claim every id: SessionId {
+    if (old self).is_alive(id, now) {
+      identical(@by_id.get(id), (old @by_id).get(id))
+    } else {
+      not @by_id.has(id)
+    }
+  }
+
   vanished = @by_id.values().filter(session => session.expires_at <= now)
   @by_id.retain((_, session) => now < session.expires_at)
   vanished
@@ -81,13 +97,38 @@ pub fn Sessions.expire(edit self, now: MonotonicTime) -> List<Session> {
 // ## Keys
 // A held key is kept only in its console's session, so it can't outlast that.
 
-pub fn Sessions.press(edit self, id: SessionId, keys: Set<Key>) { @by_id[id].held.add_all(keys) }
+pub spec fn Sessions.is_held(self, key: Key) -> Bool {
+  any _, session in @by_id { session.held.has(key) }
+}
+
+pub spec fn Sessions.holds(self, id: SessionId, key: Key) -> Bool {
+  @by_id.get(id) is some(session) and session.held.has(key)
+}
+
+pub fn Sessions.press(edit self, id: SessionId, keys: Set<Key>) {
+  claim every holder: SessionId {
+    every key: Key {
+      @holds(holder, key) == ((old self).holds(holder, key) or (holder == id and keys.has(key)))
+    }
+  }
+
+  @by_id[id].held.add_all(keys)
+}
 
 pub fn Sessions.release(edit self, id: SessionId, keys: Set<Key>) {
+  claim every holder: SessionId {
+    every key: Key {
+      @holds(holder, key)
+        == ((old self).holds(holder, key) and not (holder == id and keys.has(key)))
+    }
+  }
+
   @by_id[id].held.remove_all(keys)
 }
 
 pub fn Sessions.held_keys(self) -> Set<Key> {
+  claim every key: Key { result.has(key) == @is_held(key) }
+
   var keys = Set<Key>()
   for _, session in @by_id { keys.add_all(session.held) }
 
