@@ -39,10 +39,42 @@ fn scope_named(layout: Layout, keyboard: Name?) -> KeyboardId? fails Refusal {
 
 fn is_in_scope(knob: Knob, scope: KeyboardId?) -> Bool { scope is none or scope == knob.keyboard }
 
+// Whether a combination for this keyboard, or a general if there's none, sets this knob.
+spec fn governs(layout: Layout, keyboard: Name?, knob: Knob) -> Bool {
+  name = keyboard else return true
+  layout.find_keyboard(name) == knob.keyboard
+}
+
+spec fn fits(layout: Layout, combination: Combination) -> Bool {
+  (if combination.keyboard is some(name) {
+    layout.keyboards.any(keyboard => keyboard.name == name)
+  })
+    and every wanted in combination.drawn {
+      any knob in layout.knobs {
+        knob.name == wanted and governs(layout, combination.keyboard, knob)
+      }
+    }
+}
+
 pub fn Registration.capture(self, layout: Layout, keyboard: Name?) -> Combination fails Refusal {
+  claim if succeeds { result.keyboard == keyboard and fits(layout, result) }
+  claim if succeeds {
+    every name: Name {
+      result.drawn.has(name) == any id: KnobId, knob in layout.knobs {
+        knob.name == name and @drawn.has(id) and governs(layout, keyboard, knob)
+      }
+    }
+  }
+
   scope = scope_named(layout, keyboard)
   var drawn = List<Name>()
   for id: KnobId, knob in layout.knobs {
+    invariant every name: Name {
+      drawn.has(name) == any other: KnobId, its in layout.knobs {
+        Int(other) < id and its.name == name and @drawn.has(other) and is_in_scope(its, scope)
+      }
+    }
+
     if @drawn.has(id) and is_in_scope(knob, scope) { drawn.push(knob.name) }
   }
 
@@ -51,6 +83,20 @@ pub fn Registration.capture(self, layout: Layout, keyboard: Name?) -> Combinatio
 
 // If the organ has lost a knob that the combination draws, none of it is recalled.
 pub fn Registration.recall(edit self, layout: Layout, combination: Combination) fails Refusal {
+  // **All together.** A recall sets every knob that it governs and no other, or changes nothing.
+  claim succeeds == fits(layout, combination)
+  claim if fails { identical(self, old self) }
+  claim if succeeds {
+    every id: KnobId, knob in layout.knobs {
+      @drawn.has(id)
+        == if governs(layout, combination.keyboard, knob) {
+          combination.drawn.has(knob.name)
+        } else {
+          (old @drawn).has(id)
+        }
+    }
+  }
+
   scope = scope_named(layout, combination.keyboard)
   for name in combination.drawn {
     if not layout.knobs.any(knob => knob.name == name and is_in_scope(knob, scope)) {
@@ -59,6 +105,15 @@ pub fn Registration.recall(edit self, layout: Layout, combination: Combination) 
   }
 
   for id: KnobId, knob in layout.knobs {
+    invariant every other: KnobId, its in layout.knobs {
+      @drawn.has(other)
+        == if Int(other) < id and is_in_scope(its, scope) {
+          combination.drawn.has(its.name)
+        } else {
+          (old @drawn).has(other)
+        }
+    }
+
     if not is_in_scope(knob, scope) { continue }
     if combination.drawn.has(knob.name) { @drawn.add(id) } else { @drawn.swap_remove(id) }
   }

@@ -38,10 +38,31 @@ fn inflow(bellows: Bellows, air: Size) -> Int {
 // Returns the air that's left a millisecond later. A full bellows spills, and an empty one has
 // nothing to give.
 fn step(bellows: Bellows, air: Size, demand: Size) -> Size {
+  require air <= capacity(bellows)
+
+  // No more comes in than the blower gives, and no more goes out than the pipes can draw.
+  claim air - demand <= result <= air + bellows.blower * 1000
+
+  // At rest it fills, and it can't stay full while a pipe sounds.
+  claim if demand == 0 { result > air or result == capacity(bellows) }
+  claim if demand > 0 and air == capacity(bellows) { result < air }
+
   (air + inflow(bellows, air) - outflow(bellows, air, demand)).clamp(0, capacity(bellows))
 }
 
+pub proof fn more_demand_never_leaves_more_air(
+  bellows: Bellows,
+  air: Size,
+  light: Size,
+  heavy: Size,
+) {
+  require air <= capacity(bellows), light <= heavy
+
+  claim step(bellows, air, heavy) <= step(bellows, air, light)
+}
+
 type Reservoir { bellows: Bellows, air: Size, demand: Size = 0 }
+  claim @air <= capacity(@bellows)
 
 fn Reservoir.run(edit self, milliseconds: Int) {
   for _ in 0..milliseconds {
@@ -83,6 +104,8 @@ pub fn Wind.run_until(edit self, time: MonotonicTime) {
 pub data Gauge { pressure: Int, flow: Int }
 
 pub fn Wind.gauge(self, id: BellowsId) -> Gauge {
+  claim 0 <= result.pressure <= @reservoirs[Int(id)].bellows.pressure
+
   Reservoir { bellows, air, demand } = @reservoirs[Int(id)]
   Gauge {
     pressure: bellows.pressure * fullness(bellows, air) / million,
