@@ -3,6 +3,8 @@
 // Couplers act through one another, but a note is transposed at most once on its way. So a key can
 // be moved in only two ways, transposed or not, and the search follows each of those once. That's
 // why a ring of couplers can't loop.
+part proofs/action
+
 import ./layout { Compass, Coupler, KeyboardId, KnobId, Layout, Note, RankId, Stop }
 
 pub data Key { keyboard: KeyboardId, note: Note }
@@ -84,31 +86,6 @@ fn pipe_for(key: Key, stop: Stop) -> Pipe? {
   Pipe { rank: stop.rank, note: try stop.compass.shifted(key.note, stop.shift) }
 }
 
-spec fn is_genuine(route: Route, couplers: [Coupler], held: [Key]) -> Bool {
-  held.has(route.start)
-    and (every coupler in route.couplers { couplers.has(coupler) })
-    and moved_by(route.start, route.couplers) == route.end.key
-    and transpositions(route.couplers) == Int(route.end.is_transposed)
-}
-
-spec fn has_end(routes: [Route], touch: Touch) -> Bool {
-  any route in routes { route.end == touch }
-}
-
-// No coupler leads from one of these routes to a touch that none of them ends at.
-spec fn is_closed(routes: [Route], couplers: [Coupler]) -> Bool {
-  every route in routes {
-    every coupler in couplers {
-      if couple(route.end, coupler) is some(next) { has_end(routes, next) }
-    }
-  }
-}
-
-// Numbers the touches, to show that the search runs out of them.
-spec fn serial(touch: Touch) -> Int {
-  (Int(touch.key.keyboard) * 128 + touch.key.note) * 2 + Int(touch.is_transposed)
-}
-
 // Returns one route to each touch that the held keys cause, with the shortest routes first.
 fn find_routes(couplers: [Coupler], held: [Key]) -> List<Route> {
   claim terminates
@@ -140,6 +117,8 @@ fn find_routes(couplers: [Coupler], held: [Key]) -> List<Route> {
     }
 
     route = routes[followed]
+
+    // There are fewer than 2^72 touches in any organ, and none is reached twice.
     proof pigeonhole_in_range(reached.keys(), touch => serial(touch), 0, 1 << 72)
     spec known = routes
     spec known_ends = reached
@@ -163,35 +142,6 @@ fn find_routes(couplers: [Coupler], held: [Key]) -> List<Route> {
   routes
 }
 
-// The search misses nothing, however long a chain of couplers is.
-proof fn chain_is_found(routes: [Route], couplers: [Coupler], start: Key, chain: [Coupler]) {
-  require is_closed(routes, couplers), has_end(routes, Touch { key: start, is_transposed: false })
-  require transpositions(chain) <= 1, every coupler in chain { couplers.has(coupler) }
-
-  claim if moved_by(start, chain) is some(key) {
-    has_end(routes, Touch { key, is_transposed: transpositions(chain) == 1 })
-  }
-
-  if chain.size > 0 {
-    chain_is_found(routes, couplers, start, chain[..chain.size - 1])
-  }
-}
-
-proof fn every_reason_is_found(action: Action, held: [Key], routes: [Route]) {
-  require is_closed(routes, action.couplers)
-  require every key in held { has_end(routes, Touch { key, is_transposed: false }) }
-
-  claim every reason: Reason {
-    every pipe: Pipe {
-      if held.has(reason.key) and reaches(action, reason, pipe) {
-        any route in routes { pipe_for(route.end.key, reason.stop) == pipe }
-      }
-    }
-  } by {
-    chain_is_found(routes, action.couplers, reason.key, reason.couplers)
-  }
-}
-
 pub fn Action.sounding(self, held: [Key]) -> Set<Pipe> {
   claim terminates
 
@@ -211,10 +161,6 @@ pub fn Action.sounding(self, held: [Key]) -> Set<Pipe> {
   proof every_reason_is_found(self, held, routes)
   var pipes = Set<Pipe>()
   for done, route in routes {
-    invariant every pipe in pipes {
-      any reason: Reason { held.has(reason.key) and reaches(self, reason, pipe) }
-    }
-
     invariant every earlier in routes[..done] {
       every stop in @stops {
         if pipe_for(earlier.end.key, stop) is some(pipe) { pipes.has(pipe) }
@@ -260,7 +206,6 @@ pub fn Action.reasons(self, key: Key, pipe: Pipe) -> List<Reason> {
   proof every_reason_is_found(self, [key], routes)
   var reasons = List<Reason>()
   for at, stop in @stops {
-    invariant every reason in reasons { reason.key == key and reaches(self, reason, pipe) }
     invariant every earlier in @stops[..at] {
       if any route in routes { pipe_for(route.end.key, earlier) == pipe } {
         any given in reasons { given.stop == earlier }

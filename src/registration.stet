@@ -69,12 +69,6 @@ pub fn Registration.capture(self, layout: Layout, keyboard: Name?) -> Combinatio
   scope = scope_named(layout, keyboard)
   var drawn = List<Name>()
   for id: KnobId, knob in layout.knobs {
-    invariant every name: Name {
-      drawn.has(name) == any other: KnobId, its in layout.knobs {
-        Int(other) < id and its.name == name and @drawn.has(other) and is_in_scope(its, scope)
-      }
-    }
-
     if @drawn.has(id) and is_in_scope(knob, scope) { drawn.push(knob.name) }
   }
 
