@@ -253,6 +253,14 @@ test "a pipe gives every key and stop that sound it" {
   })
 }
 
+test "a reason names the shortest of several ways to a stop" {
+  with_server(() => {
+    var console = connect("console")
+    console.play(["on gamba-8 great-to-pedal swell-to-great swell-to-pedal", "press pedal 36"])
+    expect console.poll("why gamba 36") == ["console pedal 36 swell-to-pedal gamba-8"]
+  })
+}
+
 // ## Wind
 
 fn Client.pressures(edit self) -> List<Int> {

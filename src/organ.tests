@@ -52,3 +52,33 @@ test "consoles that vanish close together are dropped in one step" {
   expect alone.catch_up(start + 3100ms).size == 1 and crowd.catch_up(start + 3100ms).size == 2
   expect crowd.wind == alone.wind
 }
+
+type Position = Int where 0 <= it < 4
+
+test "however datagrams are lost, repeated or reordered, keys move in order and end up" (
+  arrivals: List<Position>,
+) {
+  start = Clock.monotonic()
+  var organ = organ_with_chord(start), carried_out = 0
+  changes: List<Change> = [
+    :release("great", [36, 40]),
+    :press("great", [36]),
+    :release("great", [43]),
+    :release("great", [36]),
+  ]
+  sounds = ["principal 36 40 43\n", "principal 43\n", "principal 36 43\n", "principal 36\n", ""]
+  for at in arrivals {
+    _ = organ.answer(
+      id,
+      Request { token: id.token, number: at + 1, command: :change(changes[at]) },
+      none,
+      start,
+    )
+    if at == carried_out { carried_out += 1 }
+    expect organ.report(:pipes) == sounds[carried_out]
+  }
+
+  _ = organ.catch_up(start + 3s)
+  expect organ.report(:pipes) == ""
+    and organ.report(:wind).lines().all(line => line.ends_with(" 0"))
+}
