@@ -14,3 +14,15 @@
 4. A vanished console leaves no note stuck, and nor does a lost, late or repeated datagram.
 5. The reason that I'm given for a pipe is true, and every sounding pipe has one.
 6. Wind doesn't come from nowhere: more pipes never raise the pressure, and a shared pipe draws its air once.
+
+## Other rules
+- A key that two consoles hold stays down until both let go. Pressing a key that's down, or releasing one that's up, does nothing.
+- There's room for 256 sessions. When it's full, a hello replaces the oldest session that hasn't made a request, and is refused if there's none.
+- Each hello starts a new session, even under a name that's in use. So a console that reboots leaves its old keys down until the timeout.
+- A repeated `bye` gets `no-session`.
+- An address without a session is never sent more bytes than it sent.
+- A keyboard's combination includes the couplers that are played from it, such as swell-to-great on the great.
+- Combinations are saved by name. After the organ file changes, one that draws a knob that's gone is refused, and a new knob is turned off by those that govern it.
+- Up to 64 pistons can be on their way to the disk. A further `store` gets `busy`. A console whose request is `busy` for the whole timeout loses its session.
+- Bellows start full. Consoles that vanish within 100 ms of one another may all stop drawing air at the first one's deadline.
+- The organ file is refused if it repeats a name among parts of one kind (stops and couplers are one kind), refers to a part that isn't there, or has a bellows that holds less than 10 ms of its blower's air. Pressures, volumes and flows are whole numbers from 1 to 1,000,000.
