@@ -26,17 +26,45 @@ fn capacity(bellows: Bellows) -> Int { bellows.volume * million }
 fn fullness(bellows: Bellows, air: Size) -> Int { air / bellows.volume }
 
 // In milliliters a second, as `demand` is, which is what the pipes would draw at full pressure.
-fn outflow(bellows: Bellows, air: Size, demand: Size) -> Int {
-  (demand * (fullness(bellows, air) * million).isqrt()).ceil_div(million)
+fn outflow(bellows: Bellows, air: Size, demand: Size) -> Size {
+  require air <= capacity(bellows)
+
+  root = (fullness(bellows, air) * million).isqrt()
+
+  // This is demand * root / million, in two parts so that no demand can overflow.
+  demand / million * root + (demand % million * root).ceil_div(million)
 }
 
-fn inflow(bellows: Bellows, air: Size) -> Int {
-  valve_opening = min(10 * (million - fullness(bellows, air)), million)
-  (bellows.blower * 1000 * valve_opening).ceil_div(million)
+// Returns the air after a millisecond of the blower. The valve's opening isn't rounded on the way,
+// which would let an emptier bellows overtake a fuller one.
+fn refill(bellows: Bellows, air: Size) -> Size {
+  require air <= capacity(bellows)
+
+  room = capacity(bellows) - air
+  through_valve = (bellows.blower * room).ceil_div(100 * bellows.volume)
+  air + min(min(through_valve, bellows.blower * 1000), room)
 }
 
-// Returns the air that's left a millisecond later. A full bellows spills, and an empty one has
-// nothing to give.
+// Returns the air after a millisecond of the pipes, which draw at the pressure that they leave. At
+// the pressure that they found, they could empty a small bellows, which would then bounce back.
+// So this is the most that can be left with enough to spare for its own outflow.
+fn drain(bellows: Bellows, air: Size, demand: Size) -> Size {
+  require air <= capacity(bellows)
+
+  var low = 0, high = air
+  while low < high {
+    // Each bound narrows the other, which is enough unless the bellows is small for its load.
+    low = (air - outflow(bellows, high, demand)).clamp(low, high)
+    high = min(high, air - outflow(bellows, low, demand))
+    if low == high { break }
+    middle = (low + high + 1) / 2
+    if middle + outflow(bellows, middle, demand) <= air { low = middle } else { high = middle - 1 }
+  }
+
+  low
+}
+
+// Returns the air that's left a millisecond later.
 fn step(bellows: Bellows, air: Size, demand: Size) -> Size {
   require air <= capacity(bellows)
 
@@ -47,7 +75,7 @@ fn step(bellows: Bellows, air: Size, demand: Size) -> Size {
   claim if demand == 0 { result > air or result == capacity(bellows) }
   claim if demand > 0 and air == capacity(bellows) { result < air }
 
-  (air + inflow(bellows, air) - outflow(bellows, air, demand)).clamp(0, capacity(bellows))
+  drain(bellows, refill(bellows, air), demand)
 }
 
 pub proof fn more_demand_never_leaves_more_air(

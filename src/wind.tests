@@ -1,3 +1,5 @@
+import random
+import ./layout { RankId }
 import ./village
 
 const main_bellows = Bellows { name: "main", pressure: 800, volume: 300, blower: 60 }
@@ -37,6 +39,65 @@ test "a heavier load never leaves more pressure" (light: u16, extra: u16, millis
   expect pressure_after(time, 100, 3 * (Int(light) + extra))
     <= pressure_after(time, 100, 3 * Int(light))
 }
+
+// The pressure after each of 100 milliseconds, with the keys from 36 to `top` held.
+fn course_of_tiny_bellows(top: Note) -> List<Int> {
+  organ = village.build("""
+    \{"bellows": [\{"name": "b", "pressure": 1000, "volume": 1, "blower": 100}],
+     "ranks": [\{"name": "r", "bellows": "b", "low": 36, "high": 96, "flow": 100000}],
+     "keyboards": [], "stops": []}
+    """)
+  var wind = Wind(organ, Clock.monotonic()), pipes = Set<Pipe>(), pressures = List<Int>()
+  for note in 36..=top { pipes.add(Pipe { rank: RankId(0), note }) }
+
+  wind.supply(organ, pipes)
+  for _ in 0..100 {
+    wind.run_until(wind.time + 1ms)
+    pressures.push(wind.gauge(BellowsId(0)).pressure)
+  }
+
+  pressures
+}
+
+test "a tiny bellows falls steadily, and lower with each key" {
+  top = each(37..=96)
+  lighter = course_of_tiny_bellows(top - 1)
+  heavier = course_of_tiny_bellows(top)
+  expect heavier.reversed().is_sorted()
+  for at, pressure in heavier { expect pressure <= lighter[at] }
+}
+
+test "a tiny bellows settles where its blower matches the pipes" {
+  expect course_of_tiny_bellows(42).last() == 28  // 100 = 592.4 sqrt(f)
+  expect course_of_tiny_bellows(43).last() == 23  // 100 = 659.1 sqrt(f)
+}
+
+// Air is compared, since a pascal is too coarse to show a slip in the rounding.
+test "in any bellows, more air or less demand never leaves less air" (
+  bellows: Bellows,
+  seed: u64,
+  gap: u8,
+  demand: u32,
+  extra: u8,
+) {
+  var rng = random.new(seed)
+  full = capacity(bellows)
+  for range in [full, full / 10, 1000] {
+    offset = rng.below(range + 1)
+    for air in [offset, full - offset] {
+      more = min(air + gap, full)
+      expect step(bellows, air, Int(demand) + extra) <= step(bellows, more, demand)
+    }
+  }
+}
+
+test "the pipes leave the most air that covers its own outflow" (air: u16, demand: u32) {
+  tiny = Bellows { ..main_bellows, volume: 1 }
+  left = drain(tiny, air, demand)
+  expect left + outflow(tiny, left, demand) <= air < left + 1 + outflow(tiny, left + 1, demand)
+}
+
+test "no demand is too great to work out" { expect pressure_after(10, 100, 1 << 56) == 0 }
 
 test "the wind is the same however often it's looked at" {
   organ = village.build()
