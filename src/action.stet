@@ -189,8 +189,9 @@ pub fn Action.sounding(self, held: [Key]) -> Set<Pipe> {
   pipes
 }
 
-// Returns a reason for each stop through which this key sounds the pipe. If the couplers offer
-// several ways to a stop, it's the shortest.
+// Returns one reason for each stop knob through which this key sounds the pipe. The couplers may
+// offer several ways to it, and it may have the pipe's rank at several pitches. This is the way
+// with the fewest couplers.
 pub fn Action.reasons(self, key: Key, pipe: Pipe) -> List<Reason> {
   claim terminates
 
@@ -198,24 +199,22 @@ pub fn Action.reasons(self, key: Key, pipe: Pipe) -> List<Reason> {
   claim every reason in result { reason.key == key and reaches(self, reason, pipe) }
   claim every reason: Reason {
     if reason.key == key and reaches(self, reason, pipe) {
-      any given in result { given.stop == reason.stop }
+      any given in result { given.stop.knob == reason.stop.knob }
     }
   }
 
   routes = find_routes(@couplers, [key])
   proof every_reason_is_found(self, [key], routes)
-  var reasons = List<Reason>()
-  for at, stop in @stops {
-    invariant every earlier in @stops[..at] {
-      if any route in routes { pipe_for(route.end.key, earlier) == pipe } {
-        any given in reasons { given.stop == earlier }
-      }
-    }
-
+  var shortest = Map<KnobId, Reason>()
+  for stop in @stops {
     if stop.rank != pipe.rank { continue }
     route = routes.first_where(route => pipe_for(route.end.key, stop) == pipe) else continue
-    reasons.push(Reason { key, couplers: route.couplers, stop })
+    if shortest.get(stop.knob) is some(known) and known.couplers.size <= route.couplers.size {
+      continue
+    }
+
+    shortest[stop.knob] = Reason { key, couplers: route.couplers, stop }
   }
 
-  reasons
+  shortest.values()
 }

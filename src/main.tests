@@ -7,11 +7,11 @@ import ./village
 
 with scenarios
 
-fn with_server(timeout: Str = "3s", scenario: fn()) {
+fn with_server(timeout: Str = "3s", organ: Str = village.file, scenario: fn()) {
   scenarios.run(
     main,
     settings: ["--listen", "127.0.0.1:8090", "--organ", "organ.json", "--timeout", timeout],
-    files: [("organ.json", village.file)],
+    files: [("organ.json", organ)],
     scenario,
   )
 }
@@ -258,6 +258,17 @@ test "a reason names the shortest of several ways to a stop" {
     var console = connect("console")
     console.play(["on gamba-8 great-to-pedal swell-to-great swell-to-pedal", "press pedal 36"])
     expect console.poll("why gamba 36") == ["console pedal 36 swell-to-pedal gamba-8"]
+  })
+}
+
+test "a stop that has a rank at several pitches is one reason, by its shortest way" {
+  shifts = each([12, 24], [24, 12], [24, 24])
+  ranks = shifts.map(shift => "\{\"rank\": \"gamba\", \"shift\": {shift}}").join(", ")
+  with_server(organ: village.file.replace(`{"rank": "celeste"}`, ranks), () => {
+    var console = connect("console")
+    console.play(["on celeste-8 swell-octave", "press swell 60"])
+    expect console.poll("why gamba 84") == ["console swell 60 celeste-8"]
+    expect console.poll("why gamba 96") == ["console swell 60 swell-octave celeste-8"]
   })
 }
 
