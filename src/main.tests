@@ -417,3 +417,68 @@ test "a full disk refuses a store, and the organ plays on" {
     console.play(["store 2"])
   })
 }
+
+// ## A console that doesn't wait for replies
+
+test "a store that's repeated after a later request is busy until it's on disk" {
+  with_server("1m", () => {
+    console = connect("console")
+    set_disk_fault(:slow(2s))
+    expect exchange("console", "{console.token} 1 store 1") == ""
+    expect console.send_as(2, "ping") == "ok\n"
+    expect console.send_as(1, "store 1") == "busy\n"
+    wait(10s)
+    expect exchange("console", "") == "1 ok\n"
+    expect console.send_as(1, "store 1") == "ok\n"
+  })
+}
+
+test "a console can learn that a store failed, after later requests and stores" {
+  with_server("1m", () => {
+    var console = connect("console")
+    set_disk_fault(:full)
+    _ = console.send("store 1")  // These two replies are lost.
+    _ = console.send("store 2 choir")
+    set_disk_fault(:ok)
+    wait(30s)
+    console.play(["store 3", "ping"])
+    expect console.send_as(1, "store 1") == "error not-saved\n"
+    expect console.send_as(2, "store 2 choir") == "error no-such-keyboard choir\n"
+    expect console.send("recall 1") == "error empty-piston\n"
+  })
+}
+
+// Sends these requests without waiting, and returns the replies that come in the next 10 seconds.
+fn Client.send_burst(self, requests: [Str]) -> List<Text> {
+  var received = ""
+  for request in requests {
+    received.add(write_bytes(@name, "{@token} {request}", 1ms).bytes().utf8_lossy())
+  }
+
+  wait(10s)
+  for _ in requests { received.add(exchange(@name, "")) }
+
+  received.lines().map(line => copy line)
+}
+
+test "whatever fails, a store in a burst is told only what became of it" {
+  with_server("1m", () => {
+    var console = connect("console")
+    console.play(["on mixture", "store 1", "off mixture", "on gamba-8"])
+    burst = ["5 store 1", "6 cancel", "5 store 1"]
+    replies = simulate(() => console.send_burst(burst)) + console.send_burst(burst)
+    expect not replies.has("5 old")
+    expect replies.any(reply => reply.starts_with("5 ") and reply != "5 busy")
+
+    power_loss()
+    start([])
+    var after = connect("after")
+    after.play(["recall 1"])
+    drawn = after.poll("drawn")
+    if drawn == ["gamba-8"] {
+      expect not replies.has("5 error not-saved")
+    } else {
+      expect drawn == ["mixture"] and not replies.has("5 ok")
+    }
+  })
+}

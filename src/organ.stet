@@ -11,12 +11,15 @@ import ./wind { Wind }
 const max_saves = 64  // at once, so that a stalled disk can't take up all of the server's tasks
 const busy = "busy\n"
 
+// The request that's owed a reply when a save ends.
+data Storer { id: SessionId, number: Int }
+
 pub type Organ {
   layout: Frozen<Layout>,
   sessions: Sessions,
   registration: Registration = Registration(),
   wind: Wind,
-  saving: Set<Piston> = Set(),
+  saving: Map<Piston, Storer> = Map(),
 }
 
 pub fn Organ.new(take layout: Layout, timeout: Duration, now: MonotonicTime) -> Organ {
@@ -73,6 +76,7 @@ pub fn Organ.answer(
 
   match @sessions.turn(id, request.number) {
     :no_session => :reply("no-session\n")
+    :old if @is_saving_for(id, request.number) => :reply(busy)
     :old => :reply("old\n")
     :repeat(reply) => :reply(reply)
     :early(missing) => :reply("resend {missing}\n")
@@ -80,9 +84,20 @@ pub fn Organ.answer(
     :next => {
       answer = @run(id, request.command, stored) catch refusal { Answer.reply(refusal.reply()) }
       @sessions.advance(id, if answer is :reply(reply) { reply } else { busy }, now)
+      if request.command is some(:store(piston, _)) {
+        match answer {
+          :save(_) => @saving[piston] = Storer { id, number: request.number }
+          :reply(refusal) => @sessions.keep_receipt(id, request.number, refusal)
+        }
+      }
+
       answer
     }
   }
+}
+
+fn Organ.is_saving_for(self, id: SessionId, number: Int) -> Bool {
+  @saving.any((_, storer) => storer.number == number and storer.id == id)
 }
 
 // A piston that's being saved isn't recalled or stored, so its requests take effect in order.
@@ -98,7 +113,7 @@ fn Organ.must_wait(self, command: Command?) -> Bool {
 // Call this once for each Save, however it ended.
 pub fn Organ.finish_save(edit self, id: SessionId, number: Int, piston: Piston, reply: Str) {
   @saving.swap_remove(piston)
-  @sessions.revise_reply(id, number, reply)
+  @sessions.keep_receipt(id, number, reply)
 }
 
 // A command that's refused changes nothing.
@@ -112,11 +127,8 @@ fn Organ.run(edit self, id: SessionId, command: Command?, stored: Combination?) 
       @registration.recall(@layout.value, stored else fail :empty_piston)
       @update_wind()
     }
-    :store(piston, keyboard) => {
-      combination = @registration.capture(@layout.value, keyboard)
-      @saving.add(piston)
-      return :save(Save { piston, combination })
-    }
+    :store(piston, keyboard) =>
+      return :save(Save { piston, combination: @registration.capture(@layout.value, keyboard) })
   }
 
   :reply("ok\n")

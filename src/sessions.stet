@@ -5,10 +5,15 @@ import ./names { Name }
 import ./protocol { Refusal }
 
 const max_consoles = 256
+const max_receipts = 64  // for each console
 
 // A token only works from the address that it was sent to. Otherwise its owner could forge a
 // victim's address, and have long replies sent there.
 pub data SessionId { address: Text, token: Text }
+
+// How a store ended. Its console may send later requests before it hears, so this is kept for
+// longer than other replies are.
+data Receipt { number: Int, reply: Text }
 
 pub type Session {
   pub readonly name: Name,
@@ -16,6 +21,7 @@ pub type Session {
   pub readonly last_number: Int = 0,
   pub readonly held: Set<Key> = Set(),
   last_reply: Frozen<Text> = Frozen.of(""),  // It can be long, and each change copies the session.
+  receipts: Frozen<List<Receipt>> = Frozen.of([]),  // newest first
 }
 
 pub type Sessions {
@@ -48,7 +54,11 @@ pub fn Sessions.turn(self, id: SessionId, number: Int) -> Turn {
   claim (result is :next) == (@by_id.get(id) is some(known) and number == known.last_number + 1)
 
   session = @by_id.get(id) else return :no_session
-  if number < session.last_number { return :old }
+  if number < session.last_number {
+    receipt = session.receipts.first_where(receipt => receipt.number == number) else return :old
+    return :repeat(receipt.reply)
+  }
+
   if number == session.last_number { return :repeat(session.last_reply.value) }
   if number - 1 == session.last_number { :next } else { :early(session.last_number + 1) }
 }
@@ -62,11 +72,12 @@ pub fn Sessions.advance(edit self, id: SessionId, reply: Str, now: MonotonicTime
   session.expires_at = now + @timeout
 }
 
-// Replaces the reply to a request that took a while, unless its console has moved on or gone.
-pub fn Sessions.revise_reply(edit self, id: SessionId, number: Int, reply: Str) {
-  if edit @by_id.get(id) is some(session) and session.last_number == number {
-    session.last_reply = Frozen.of(copy reply)
-  }
+// Records how a store ended, as the reply to any repeat of it, unless its console has gone.
+pub fn Sessions.keep_receipt(edit self, id: SessionId, number: Int, reply: Str) {
+  edit session = @by_id.get(id) else return
+  if session.last_number == number { session.last_reply = Frozen.of(copy reply) }
+  earlier = session.receipts.first_items(max_receipts - 1)
+  session.receipts = Frozen.of([Receipt { number, reply }] + earlier)
 }
 
 pub fn Sessions.first_deadline(self) -> MonotonicTime? {

@@ -31,3 +31,18 @@ test "a hello is refused when every place has a console in use" {
 
   expect sessions.join(id(256), "late", now) fails :too_many_consoles
 }
+
+test "a console's last 64 stores can be asked about again" {
+  now = Clock.monotonic()
+  var sessions = Sessions(3s)
+  sessions.join(id(0), "console", now)
+  for number in 1..=65 {
+    sessions.advance(id(0), "busy\n", now)
+    sessions.keep_receipt(id(0), number, "reply {number}")
+  }
+
+  expect sessions.turn(id(0), 1) == :old
+  for number in 2..=65 {
+    expect sessions.turn(id(0), number) == :repeat("reply {number}")
+  }
+}
