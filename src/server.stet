@@ -25,7 +25,7 @@ pub fn serve(socket: net.Socket) {
     () => next_event(socket),
     event => match event {
       :datagram(datagram) => handle_datagram(socket, datagram)
-      :silence => change_organ((_, _) => {})
+      :silence => let_time_pass()
     },
   )
 }
@@ -49,8 +49,13 @@ fn change_organ<R: Owned>(change: pure fn(edit Organ, MonotonicTime) -> R) -> R 
   })
 }
 
+fn let_time_pass() {
+  change_organ((_, _) => {})
+}
+
 fn handle_datagram(socket: net.Socket, datagram: Datagram) {
-  message = protocol.parse(datagram.bytes) else return
+  // A stream of other datagrams leaves no silence, so time has to pass for those too.
+  message = protocol.parse(datagram.bytes) else return let_time_pass()
   address = "{datagram.sender.endpoint() else return}"
   match message {
     :hello(name) => {
