@@ -1,154 +1,369 @@
-// Compares the organ with a slow model that's written from README.md, and works on names alone.
-import json
+// Compares the organ with a slow model that's written from README.md and NOTES.md, and works on
+// names alone. Two consoles play it, store and recall pistons, leave and vanish.
+import ./layout { Layout }
 import ./organ { Organ }
-import ./organ_file { OrganFile }
 import ./protocol
+import ./registration { Combination }
 import ./sessions { SessionId }
+import ./village
 
-// The organ is tiny, so that generated parts overlap and form rings.
+// ## The organ
+// It's tiny, so that generated parts overlap and form rings.
+
 type Part = Int where 0 <= it <= 2
-type Pitch = Int where 0 <= it <= 4
+type Pitch = Int where 12 <= it <= 16
 type Interval = Int where -2 <= it <= 2
 
-// Coupler or stop number n is named cn or sn. It leads from a keyboard to a keyboard or a rank.
-data Link { from: Part, to: Part, shift: Interval }
+data CouplerPlan { from: Part, to: Part, shift: Interval }
+data StopPlan { keyboard: Part, rank: (Part, Interval), second_rank: (Part, Interval)? }
 
-// Keyboard n and rank n both have the notes from n to 4.
-fn exists(part: Int, note: Int) -> Bool { part <= note <= 4 }
+// Knob n is named nN. The couplers come first.
+data Plan { couplers: [CouplerPlan; 6], stops: [StopPlan; 4] }
+type KnobNumber = Int where 0 <= it < 10
 
-fn build(couplers: [Link], stops: [Link]) -> Organ {
-  parts = [0, 1, 2]
-  keyboards =
-    parts.map(n => json.object().put("name", "k{n}").put("low", n).put("high", 4).finish())
-  ranks = parts.map(n => """
-    \{"name": "r{n}", "bellows": "b", "low": {n}, "high": 4, "flow": 9}
-    """)
-  coupler_entries = List.filled_by(couplers.size, n => """
-    \{"name": "c{n}", "keyboard": "k{couplers[n].from}", "plays": "k{couplers[n].to}",
-     "shift": {couplers[n].shift}}
-    """)
-  stop_entries = List.filled_by(stops.size, n => """
-    \{"name": "s{n}", "keyboard": "k{stops[n].from}",
-     "ranks": [\{"rank": "r{stops[n].to}", "shift": {stops[n].shift}}]}
-    """)
-  text = """
-    \{"bellows": [\{"name": "b", "pressure": 800, "volume": 1, "blower": 1}],
-     "keyboards": [{keyboards.join(",")}], "ranks": [{ranks.join(",")}],
-     "couplers": [{coupler_entries.join(",")}], "stops": [{stop_entries.join(",")}]}
-    """
-  Organ(json.decode_strict<OrganFile>(text).layout(), 3s, MonotonicTime.distant_past())
+// No two compasses are the same, and the first rank's spans an octave.
+const keyboards = [(12, 16), (13, 16), (12, 15)]
+const ranks = [(1, 15), (13, 17), (14, 16)]
+const flow = 90_000
+
+// Each is a pressure, a volume and a blower. Rank n is on bellows n % 2.
+const bellows = [(900_000, 1, 100), (700_000, 3, 40)]
+const timeout = 10  // in milliseconds
+
+fn is_in(compass: (Int, Int), note: Int) -> Bool { compass.0 <= note <= compass.1 }
+
+fn StopPlan.ranks(self) -> List<(Part, Interval)> {
+  if @second_rank is some(second) { [@rank, second] } else { [@rank] }
 }
+
+fn Plan.keyboard_of(self, knob: Int) -> Part {
+  if knob < 6 { @couplers[knob].from } else { @stops[knob - 6].keyboard }
+}
+
+fn entries(count: Int, fields: fn(Int) -> Text) -> Text {
+  "[{List.filled_by(count, n => "\{{fields(n)}}").join(",")}]"
+}
+
+fn Plan.build(self) -> Layout {
+  bellows_entries = entries(2, n => """
+    "name": "b{n}", "pressure": {bellows[n].0}, "volume": {bellows[n].1}, "blower": {bellows[n].2}
+    """)
+  rank_entries = entries(3, n => """
+    "name": "r{n}", "bellows": "b{n % 2}", "low": {ranks[n].0}, "high": {ranks[n].1}, "flow": {flow}
+    """)
+  keyboard_entries = entries(3, n => """
+    "name": "k{n}", "low": {keyboards[n].0}, "high": {keyboards[n].1}
+    """)
+  coupler_entries = entries(6, n => """
+    "name": "n{n}", "keyboard": "k{@couplers[n].from}", "plays": "k{@couplers[n].to}",
+    "shift": {@couplers[n].shift}
+    """)
+  stop_entries = entries(4, n => {
+    played = @stops[n].ranks()
+    listed = entries(played.size, i => "\"rank\": \"r{played[i].0}\", \"shift\": {played[i].1}")
+    "\"name\": \"n{6 + n}\", \"keyboard\": \"k{@stops[n].keyboard}\", \"ranks\": {listed}"
+  })
+
+  village.build("""
+    \{"bellows": {bellows_entries}, "ranks": {rank_entries}, "keyboards": {keyboard_entries},
+     "couplers": {coupler_entries}, "stops": {stop_entries}}
+    """)
+}
+
+// ## The model
+
+type ConsoleName = ann | bo
+
+data ModelConsole { deadline: Int, held: Set<(Int, Int)> = Set() }
 
 data Model {
-  couplers: [Link; 6],
-  stops: [Link; 4],
-  drawn: Set<Text> = Set(),
-  held: Set<(Part, Pitch)> = Set(),
+  plan: Plan,
+  now: Int = 0,  // in milliseconds
+  consoles: Map<ConsoleName, ModelConsole> = Map(),
+  drawn: Set<Int> = Set(),
+  pistons: Map<Int, Map<Int, Bool>> = Map(),  // whether each knob that a piston sets is on
+  air: List<Int> = bellows.map(each => each.1 * 1_000_000),
 }
 
-// Tries every chain of up to `depth` couplers. With three keyboards, a longer one than five must
-// go around a ring.
-fn Model.sounds(
-  self,
-  stop: Link,
-  pipe: (Int, Int),
-  key: (Int, Int),
-  may_shift: Bool,
-  depth: Int,
-) -> Bool {
+// One way to sound a pipe. `words` is its line in the reply to `why`.
+data Way { pipe: (Int, Int), words: List<Text> }
+
+// Tries every chain of up to five couplers. With three keyboards, a longer one must go around a
+// ring.
+fn Model.ways_from(self, key: (Int, Int), may_shift: Bool, words: [Text]) -> List<Way> {
   (keyboard, note) = key
-  if not exists(keyboard, note) { return false }
-  if stop.from == keyboard and (stop.to, note + stop.shift) == pipe { return true }
-  for n, coupler in @couplers {
-    if depth == 0 or coupler.from != keyboard or not @drawn.has("c{n}") { continue }
+  var ways = List<Way>()
+  if not is_in(keyboards[keyboard], note) { return ways }
+  for n, stop in @plan.stops {
+    if stop.keyboard != keyboard or not @drawn.has(6 + n) { continue }
+    for (rank, shift) in stop.ranks() {
+      if not is_in(ranks[rank], note + shift) { continue }
+      ways.push(Way { pipe: (Int(rank), note + shift), words: words + ["n{6 + n}"] })
+    }
+  }
+
+  for n, coupler in @plan.couplers {
+    if words.size == 3 + 5 or coupler.from != keyboard or not @drawn.has(n) { continue }
     if coupler.shift != 0 and not may_shift { continue }
     next = (Int(coupler.to), note + coupler.shift)
-    if @sounds(stop, pipe, next, may_shift and coupler.shift == 0, depth - 1) { return true }
+    ways.append(@ways_from(next, may_shift and coupler.shift == 0, words + ["n{n}"]))
   }
 
-  false
+  ways
 }
 
-// Each is a keyboard, a note and a stop.
-fn Model.reasons(self, rank: Int, note: Int) -> List<Text> {
-  var found = List<Text>()
-  for (keyboard, pressed) in @held {
-    for n, stop in @stops {
-      if @drawn.has("s{n}") and @sounds(stop, (rank, note), (keyboard, pressed), true, 5) {
-        found.push("k{keyboard} {pressed} s{n}")
+fn Model.ways(self) -> List<Way> {
+  var ways = List<Way>()
+  for name, console in @consoles {
+    for key in console.held {
+      ways.append(@ways_from(key, true, ["{name}", "k{key.0}", "{key.1}"]))
+    }
+  }
+
+  ways
+}
+
+fn demand_on(source: Int, ways: [Way]) -> Int {
+  Set.of(ways.map(way => way.pipe)).keys().filter(pipe => pipe.0 % 2 == source).sum(pipe => {
+    semitones = pipe.1 - ranks[pipe.0].0
+    thousandths =
+      (1000.0 * F64(0.5).pow(F64(semitones % 12) / 12.0)).round().to_int_clamped(0, 1000)
+    (flow * thousandths).ceil_div(1000 << (semitones / 12))
+  })
+}
+
+fn drawn_from(source: Int, air: Int, demand: Int) -> Int {
+  (demand * (air / bellows[source].1 * 1_000_000).isqrt()).ceil_div(1_000_000)
+}
+
+fn Model.blow_until(edit self, time: Int) {
+  ways = @ways()
+  for source, (_, volume, blower) in bellows {
+    demand = demand_on(source, ways)
+    full = volume * 1_000_000
+    for _ in @now..time {
+      open = min(10 * (full - @air[source]), full)
+      filled = min(@air[source] + (blower * 1000 * open).ceil_div(full), full)
+
+      // The most that can be left after the pipes have drawn on it, found a bit at a time.
+      var left = 0
+      for bit in reverse 0..22 {
+        more = left + (1 << bit)
+        if more + drawn_from(source, more, demand) <= filled { left = more }
       }
+
+      @air[source] = left
     }
   }
 
-  found.sorted()
+  @now = time
 }
 
-type Player { organ: Organ, number: Int = 0 }
-
-const token = "t".repeat(22)
-const id = SessionId { address: "here", token }
-
-fn Player.send(edit self, command: Str) -> List<Text> {
-  @number += 1
-  some(:request(request)) = protocol.parse("{token} {@number} {command}") else panic("no request")
-  :reply(reply) =
-    @organ.answer(id, request, none, MonotonicTime.distant_past()) else panic("no reply")
-  reply.lines().map(line => copy line)
+// Consoles that are found to have vanished all stop drawing air at the first one's deadline.
+fn Model.wait(edit self, milliseconds: Int) {
+  end = @now + milliseconds
+  @blow_until(min(@consoles.values().map(console => console.deadline).min() else end, end))
+  @consoles.retain((_, console) => console.deadline > end)
+  @blow_until(end)
 }
 
-type KnobNumber = Int where 0 <= it < 10
-type Step = key(Part, Pitch) | knob(KnobNumber)  // Each flips something over.
+// ## The real organ, used as src/server.stet uses it
 
-fn take_step(edit player: Player, edit model: Model, step: Step) {
-  match step {
-    :key(keyboard, note) => {
-      is_down = exists(keyboard, note) and not model.held.swap_remove((keyboard, note))
-      if is_down { model.held.add((keyboard, note)) }
-      reply = player.send("{if is_down { "press" } else { "release" }} k{keyboard} {note}")
-      expect reply == [if exists(keyboard, note) { "ok" } else { "error no-such-key {note}" }]
-    }
-    :knob(n) => {
-      name = if n < 6 { "c{n}" } else { "s{n - 6}" }
-      is_on = not model.drawn.swap_remove(name)
-      if is_on { model.drawn.add(name) }
-      expect player.send("{if is_on { "on" } else { "off" }} {name}") == ["ok"]
+data Client { id: SessionId, number: Int = 0 }
+
+type Bench {
+  organ: Organ,
+  now: MonotonicTime,
+  clients: Map<Text, Client> = Map(),
+  disk: Map<Int, Combination> = Map(),
+  hellos: Int = 0,
+}
+
+fn Bench.hello(edit self, name: Str) {
+  @hellos += 1
+  id = SessionId { address: name, token: @hellos.zero_pad(22) }
+  _ = @organ.catch_up(@now)
+  expect @organ.greet(id, name, @now) == "ok {id.token}\n"
+  @clients[name] = Client { id }
+}
+
+fn Bench.send_as(edit self, name: Str, number: Int, command: Str) -> List<Text> {
+  id = @clients[name].id
+  some(:request(request)) = protocol.parse("{id.token} {number} {command}") else panic("no request")
+  stored = if request.command is some(:recall(piston)) { @disk.get(piston) } else { none }
+  _ = @organ.catch_up(@now)
+  match @organ.answer(id, request, stored, @now) {
+    :reply(reply) => reply.lines().map(line => copy line)
+    :save(save) => {
+      @disk[save.piston] = save.combination
+      @organ.finish_save(id, number, save.piston, "ok\n")
+      ["ok"]
     }
   }
 }
 
-fn compare(edit player: Player, model: Model) {
+fn Bench.send(edit self, name: Str, command: Str) -> List<Text> {
+  @clients[name].number += 1
+  @send_as(name, @clients[name].number, command)
+}
+
+// ## Comparing them
+
+type PistonNumber = Int where 1 <= it <= 2
+type Pause = Int where 0 <= it <= timeout + 1
+
+type Move =
+  | press(Part, Pitch, Pitch)
+  | release(Part, Pitch)
+  | on(KnobNumber, KnobNumber)
+  | off(KnobNumber)
+  | cancel
+  | store(PistonNumber, Part?)
+  | recall(PistonNumber)
+  | poll
+  | stray(is_early: Bool)
+  | bye
+  | wait(Pause)
+
+// Returns the command for a move, and the first line of its reply.
+fn Model.make(edit self, name: ConsoleName, move: Move) -> (Text, Text) {
+  @consoles[name].deadline = @now + timeout
+  match move {
+    :press(keyboard, a, b) => {
+      command = "press k{keyboard} {a} {b}"
+      for note in [a, b] {
+        if not is_in(keyboards[keyboard], note) { return (command, "error no-such-key {note}") }
+      }
+
+      for note in [a, b] { @consoles[name].held.add((Int(keyboard), Int(note))) }
+
+      (command, "ok")
+    }
+    :release(keyboard, note) => {
+      @consoles[name].held.swap_remove((Int(keyboard), Int(note)))
+      is_key = is_in(keyboards[keyboard], note)
+      ("release k{keyboard} {note}", if is_key { "ok" } else { "error no-such-key {note}" })
+    }
+    :on(a, b) => {
+      @drawn.extend([Int(a), Int(b)])
+      ("on n{a} n{b}", "ok")
+    }
+    :off(knob) => {
+      @drawn.swap_remove(knob)
+      ("off n{knob}", "ok")
+    }
+    :cancel => {
+      @drawn.clear()
+      ("cancel", "ok")
+    }
+    :store(piston, keyboard) => {
+      var settings = Map<Int, Bool>()
+      for knob in 0..10 {
+        if keyboard is none or keyboard == @plan.keyboard_of(knob) {
+          settings[knob] = @drawn.has(knob)
+        }
+      }
+
+      @pistons[piston] = settings
+      ("store {piston} {keyboard.map(n => "k{n}") else ""}", "ok")
+    }
+    :recall(piston) => {
+      settings = @pistons.get(piston) else return ("recall {piston}", "error empty-piston")
+      for knob, is_on in settings {
+        if is_on { @drawn.add(knob) } else { @drawn.swap_remove(knob) }
+      }
+
+      ("recall {piston}", "ok")
+    }
+    :poll => ("pipes", "ok")
+    :bye => {
+      @consoles.swap_remove(name)
+      ("bye", "ok")
+    }
+    :stray(_) | :wait(_) => panic("not a request in order")
+  }
+}
+
+fn play(edit bench: Bench, edit model: Model, name: ConsoleName, move: Move) {
+  if move is :wait(milliseconds) {
+    bench.now += 1ms * milliseconds
+    return model.wait(milliseconds)
+  }
+
+  if not model.consoles.has(name) {
+    if bench.clients.has(name.name) { expect bench.send(name.name, "ping") == ["no-session"] }
+    bench.hello(name.name)
+    model.consoles[name] = ModelConsole { deadline: model.now + timeout }
+  }
+
+  if move is :stray(is_early) {
+    last = bench.clients[name.name].number
+    _ = bench.send_as(name.name, if is_early or last == 0 { last + 2 } else { last }, "cancel")
+  } else {
+    (command, reply) = model.make(name, move)
+    expect bench.send(name.name, command)[0] == reply
+  }
+}
+
+// The console, keyboard, note and stop of a line of `why`.
+fn ends(words: [Text]) -> Text { (words[..3] + words[words.size - 1..]).join(" ") }
+
+// There's one line for each console, key and stop, and it's one of the shortest ways between them.
+fn compare_reasons(lines: [Text], ways: [Way]) {
+  given = lines.map(line => line.words().map(word => copy word))
+  expect given.map(words => ends(words)).sorted()
+    == Set.of(ways.map(way => ends(way.words))).keys().sorted()
+  for words in given {
+    expect ways.any(way => way.words == words)
+    expect not ways.any(way => way.words.size < words.size and ends(way.words) == ends(words))
+  }
+}
+
+// A console of its own asks, so that the players' deadlines aren't moved.
+fn compare(edit bench: Bench, model: Model) {
+  bench.hello("monitor")
+  ways = model.ways()
+  expect bench.send("monitor", "wind")[1..] == List.filled_by(2, n => {
+    pressure = bellows[n].0 * (model.air[n] / bellows[n].1) / 1_000_000
+    "b{n} {pressure} {drawn_from(n, model.air[n], demand_on(n, ways))}"
+  })
+
+  expect bench.send("monitor", "drawn")[1..].sorted() == model.drawn.map(n => "n{n}").sorted()
+
   var pipes: List<Text> = ["ok"]
-  for rank in 0..3 {
+  for rank, (low, high) in ranks {
     var notes = ""
-    for note in rank..=4 {
-      reasons = model.reasons(rank, note)
-      if not reasons.is_empty() { notes.add(" {note}") }
-
-      given = player.send("why r{rank} {note}")[1..].map(line => {
-        words = line.words().list()
-        "{words[1]} {words[2]} {words[words.size - 1]}"
-      })
-
-      expect given.sorted() == reasons
+    for note in max(low, 10)..=high {
+      to_pipe = ways.filter(way => way.pipe == (rank, note))
+      if not to_pipe.is_empty() { notes.add(" {note}") }
+      compare_reasons(bench.send("monitor", "why r{rank} {note}")[1..], to_pipe)
     }
 
     if not notes.is_empty() { pipes.push("r{rank}{notes}") }
   }
 
-  expect player.send("pipes") == pipes
+  expect bench.send("monitor", "pipes") == pipes
+  expect bench.send("monitor", "bye") == ["ok"]
 }
 
-test "any small organ sounds and explains what the model does" (
-  couplers: [Link; 6],
-  stops: [Link; 4],
-  steps: [Step; 12],
+test "any small organ sounds, explains and draws air as the model does" (
+  plan: Plan,
+  chords: [(Part, Pitch, Pitch); 2],
+  moves: [(ConsoleName, Move); 16],
 ) {
-  var player = Player { organ: build(couplers, stops) }, model = Model { couplers, stops }
-  _ = player.organ.greet(id, "me", MonotonicTime.distant_past())
-  for n in 0..10 { take_step(edit player, edit model, :knob(n)) }
+  now = Clock.monotonic()
+  var bench = Bench { organ: Organ(plan.build(), 1ms * timeout, now), now }, model = Model { plan }
 
-  for step in steps {
-    take_step(edit player, edit model, step)
-    compare(edit player, model)
+  // It starts with plenty sounding, and a piston that brings that back.
+  for n in 0..5 { play(edit bench, edit model, :ann, :on(n, n + 5)) }
+
+  play(edit bench, edit model, :ann, :store(1, none))
+  for n, (keyboard, a, b) in chords {
+    play(edit bench, edit model, ConsoleName.all[n], :press(keyboard, a, b))
+  }
+
+  for (name, move) in moves {
+    play(edit bench, edit model, name, move)
+    compare(edit bench, model)
   }
 }
