@@ -6,6 +6,8 @@
 // to a tenth, and a greater one drains the bellows until the pipes take no more than comes in.
 //
 // Air is counted in microliters, since a milliliter a second is a microliter a millisecond.
+part proofs/wind
+
 import ./action { Pipe }
 import ./layout { Bellows, BellowsId, Layout, Note, Rank }
 
@@ -16,6 +18,11 @@ const semitone_ratios = [1000, 944, 891, 841, 794, 749, 707, 667, 630, 595, 561,
 
 // What a pipe draws at full pressure, in milliliters a second. It halves with each octave.
 fn pipe_flow(rank: Rank, note: Note) -> Int {
+  require note >= rank.compass.low
+
+  claim never panics
+  claim 1 <= result <= rank.flow
+
   semitones = note - rank.compass.low
   (rank.flow * semitone_ratios[semitones % 12]).ceil_div(1000 << (semitones / 12))
 }
@@ -29,7 +36,17 @@ fn fullness(bellows: Bellows, air: Size) -> Int { air / bellows.volume }
 fn outflow(bellows: Bellows, air: Size, demand: Size) -> Size {
   require air <= capacity(bellows)
 
+  claim never panics
+  claim result == exact_outflow(bellows, air, demand)
+
   root = (fullness(bellows, air) * million).isqrt()
+
+  prove root == root_of(bellows, air)
+  proof root_rises(bellows, air, air)
+  proof mul_monotonic(root, million, demand / million)
+  proof mul_monotonic(root, million, demand % million)
+  proof mul_nonnegative(demand / million, root)
+  proof mul_nonnegative(demand % million, root)
 
   // This is demand * root / million, in two parts so that no demand can overflow.
   demand / million * root + (demand % million * root).ceil_div(million)
@@ -51,8 +68,18 @@ fn refill(bellows: Bellows, air: Size) -> Size {
 fn drain(bellows: Bellows, air: Size, demand: Size) -> Size {
   require air <= capacity(bellows)
 
+  claim never panics
+  claim terminates
+  claim is_most_left(bellows, air, demand, result)
+
+  proof outflow_rises_with_air(bellows, demand)
   var low = 0, high = air
   while low < high {
+    decreases high - low
+    invariant 0 <= low <= high <= air
+    invariant can_leave(bellows, air, demand, low)
+    invariant high == air or not can_leave(bellows, air, demand, high + 1)
+
     // Each bound narrows the other, which is enough unless the bellows is small for its load.
     low = (air - outflow(bellows, high, demand)).clamp(low, high)
     high = min(high, air - outflow(bellows, low, demand))
@@ -68,6 +95,10 @@ fn drain(bellows: Bellows, air: Size, demand: Size) -> Size {
 fn step(bellows: Bellows, air: Size, demand: Size) -> Size {
   require air <= capacity(bellows)
 
+  claim never panics
+  claim terminates
+  claim result <= capacity(bellows)
+
   // No more comes in than the blower gives, and no more goes out than the pipes can draw.
   claim air - demand <= result <= air + bellows.blower * 1000
 
@@ -75,25 +106,30 @@ fn step(bellows: Bellows, air: Size, demand: Size) -> Size {
   claim if demand == 0 { result > air or result == capacity(bellows) }
   claim if demand > 0 and air == capacity(bellows) { result < air }
 
+  proof outflow_rises_with_air(bellows, demand)
   drain(bellows, refill(bellows, air), demand)
 }
 
-pub proof fn more_demand_never_leaves_more_air(
-  bellows: Bellows,
-  air: Size,
-  light: Size,
-  heavy: Size,
-) {
-  require air <= capacity(bellows), light <= heavy
+spec fn air_after(bellows: Bellows, air: Size, demand: Size, milliseconds: Int) -> Size {
+  require air <= capacity(bellows)
 
-  claim step(bellows, air, heavy) <= step(bellows, air, light)
+  claim result <= capacity(bellows)
+
+  if milliseconds <= 0 { return air }
+  step(bellows, air_after(bellows, air, demand, milliseconds - 1), demand)
 }
 
 type Reservoir { bellows: Bellows, air: Size, demand: Size = 0 }
   claim @air <= capacity(@bellows)
 
 fn Reservoir.run(edit self, milliseconds: Int) {
-  for _ in 0..milliseconds {
+  claim @bellows == old @bellows and @demand == old @demand
+  claim @air == air_after(@bellows, old @air, @demand, milliseconds)
+
+  for done in 0..milliseconds {
+    invariant @air == air_after(@bellows, old @air, @demand, done)
+
+    proof stays_settled(@bellows, old @air, @demand, done, milliseconds)
     air = step(@bellows, @air, @demand)
     if air == @air { return }  // It has settled, so a long rest costs nothing.
     @air = air
@@ -103,8 +139,41 @@ fn Reservoir.run(edit self, milliseconds: Int) {
 // `reservoirs` is in the order of the layout's bellows.
 pub type Wind { reservoirs: List<Reservoir>, time: MonotonicTime }
 
+// What a pipe asks of the bellows at this position.
+spec fn demand_of(layout: Layout, at: Int, pipe: Pipe) -> Int {
+  claim result >= 0
+
+  rank = layout.ranks.get(Int(pipe.rank)) else return 0
+  if Int(rank.bellows) != at or pipe.note < rank.compass.low { return 0 }
+  pipe_flow(rank, pipe.note)
+}
+
+pub spec fn Wind.is_for(self, layout: Layout) -> Bool {
+  @reservoirs.size == layout.bellows.size
+    and every at, reservoir in @reservoirs { reservoir.bellows == layout.bellows[at] }
+}
+
+// Each bellows' demand is the sum over those of these pipes that stand on it, each counted once.
+pub spec fn Wind.feeds(self, layout: Layout, pipes: [Pipe]) -> Bool {
+  pipes.all_distinct(pipe => pipe) and every at, reservoir in @reservoirs {
+    reservoir.demand == pipes.sum(pipe => demand_of(layout, at, pipe))
+  }
+}
+
+// Both have the same bellows, with the same air in them at the same time.
+pub spec fn Wind.has_same_air(self, other: Wind) -> Bool {
+  @time == other.time
+    and @reservoirs.size == other.reservoirs.size
+    and every at, reservoir in @reservoirs {
+      reservoir.bellows == other.reservoirs[at].bellows
+        and reservoir.air == other.reservoirs[at].air
+    }
+}
+
 // The organ starts with its bellows full.
 pub fn Wind.new(layout: Layout, now: MonotonicTime) -> Wind {
+  claim result.is_for(layout) and result.feeds(layout, [])
+
   Wind {
     reservoirs: layout.bellows.map(bellows => Reservoir { bellows, air: capacity(bellows) }),
     time: now,
@@ -113,8 +182,16 @@ pub fn Wind.new(layout: Layout, now: MonotonicTime) -> Wind {
 
 // These are the pipes that draw air from now on.
 pub fn Wind.supply(edit self, layout: Layout, sounding: Set<Pipe>) {
+  claim @feeds(layout, sounding.keys())
+  claim @has_same_air(old self)
+
   for edit reservoir in @reservoirs { reservoir.demand = 0 }
-  for pipe in sounding {
+  for done, pipe in sounding.keys() {
+    invariant @has_same_air(old self)
+    invariant every at, reservoir in @reservoirs {
+      reservoir.demand == sounding.keys()[..done].sum(each => demand_of(layout, at, each))
+    }
+
     rank = layout.ranks[pipe.rank]
     @reservoirs[Int(rank.bellows)].demand += pipe_flow(rank, pipe.note)
   }
@@ -122,6 +199,15 @@ pub fn Wind.supply(edit self, layout: Layout, sounding: Set<Pipe>) {
 
 // What's left of a millisecond is kept for the next call, so polling doesn't alter the wind.
 pub fn Wind.run_until(edit self, time: MonotonicTime) {
+  claim @reservoirs.size == old @reservoirs.size
+  claim @time <= time and time - @time < 1ms
+  claim every at, before in old @reservoirs {
+    @reservoirs[at].bellows == before.bellows
+      and @reservoirs[at].demand == before.demand
+      and @reservoirs[at].air
+        == air_after(before.bellows, before.air, before.demand, (time - old @time).ms())
+  }
+
   milliseconds = (time - @time).ms()
   for edit reservoir in @reservoirs { reservoir.run(milliseconds) }
 
@@ -139,4 +225,36 @@ pub fn Wind.gauge(self, id: BellowsId) -> Gauge {
     pressure: bellows.pressure * fullness(bellows, air) / million,
     flow: outflow(bellows, air, demand),
   }
+}
+
+// ## More pipes never raise the pressure
+
+// A stretch of time, in which one organ sounds `fewer` pipes and its twin sounds `more`.
+pub data Passage { fewer: Set<Pipe>, more: Set<Pipe>, until: MonotonicTime }
+
+// Plays both organs from the start, and returns whether the twin's gauge is then no higher. Only
+// the prover and the tests use this.
+pub fn is_lower_with_more_pipes(
+  layout: Layout,
+  start: MonotonicTime,
+  passages: [Passage],
+  id: BellowsId,
+) -> Bool {
+  // **It always is,** for any organ, however the pipes come and go and however long they sound.
+  claim if every passage in passages { passage.more.has_all(passage.fewer) } { result }
+
+  var light = Wind(layout, start), heavy = Wind(layout, start)
+  spec is_nested = every passage in passages { passage.more.has_all(passage.fewer) }
+  for passage in passages {
+    invariant light.is_for(layout) and heavy.is_for(layout) and light.time == heavy.time
+    invariant if is_nested { is_no_fuller(heavy, light) }
+
+    light.supply(layout, passage.fewer)
+    heavy.supply(layout, passage.more)
+    proof if is_nested { passage_keeps_order(layout, passage, light, heavy) }
+    light.run_until(passage.until)
+    heavy.run_until(passage.until)
+  }
+
+  heavy.gauge(id).pressure <= light.gauge(id).pressure
 }

@@ -110,3 +110,13 @@ test "the wind is the same however often it's looked at" {
   left_alone.run_until(start + 700ms)
   expect watched == left_alone
 }
+
+test "the comparison that's proved can tell a heavier load from a lighter" {
+  organ = village.build()
+  start = Clock.monotonic()
+  chord = Set.of([36, 40, 43].map(note => Pipe { rank: RankId(0), note }))
+  heavier = Passage { fewer: Set(), more: chord, until: start + 1s }
+  lighter = Passage { fewer: chord, more: Set(), until: start + 1s }
+  expect is_lower_with_more_pipes(organ, start, [heavier], BellowsId(0))
+  expect not is_lower_with_more_pipes(organ, start, [lighter], BellowsId(0))
+}
