@@ -63,6 +63,13 @@ pub spec fn reaches(action: Action, reason: Reason, pipe: Pipe) -> Bool {
     and plays(key, reason.stop, pipe)
 }
 
+// Both lead from one key to one stop knob, and `given` takes no more couplers than `other`.
+pub spec fn is_as_short(given: Reason, other: Reason) -> Bool {
+  given.key == other.key
+    and given.stop.knob == other.stop.knob
+    and given.couplers.size <= other.couplers.size
+}
+
 // ## The search
 
 // A key that's moved, by a finger or by a coupler.
@@ -91,13 +98,15 @@ fn find_routes(couplers: [Coupler], held: [Key]) -> List<Route> {
   claim terminates
   claim result.all_distinct(route => route.end)
   claim every route in result { is_genuine(route, couplers, held) }
-  claim every key in held { has_end(result, Touch { key, is_transposed: false }) }
+  claim every key in held { has_end(result, Touch { key, is_transposed: false }, 0) }
   claim is_closed(result, couplers)
+  claim is_shortest_first(result)
 
   var routes = List<Route>(), reached = Set<Touch>()
   for at, key in held {
     invariant reached.keys() == routes.map(route => route.end)
     invariant every route in routes { is_genuine(route, couplers, held) }
+    invariant every route in routes { route.couplers.is_empty() }
     invariant every done in held[..at] { reached.has(Touch { key: done, is_transposed: false }) }
 
     end = Touch { key, is_transposed: false }
@@ -109,11 +118,14 @@ fn find_routes(couplers: [Coupler], held: [Key]) -> List<Route> {
     decreases (1 << 72) - followed
     invariant reached.keys() == routes.map(route => route.end)
     invariant every route in routes { is_genuine(route, couplers, held) }
-    invariant every key in held { reached.has(Touch { key, is_transposed: false }) }
+    invariant every key in held { has_end(routes, Touch { key, is_transposed: false }, 0) }
     invariant every done in routes[..followed] {
-      every coupler in couplers {
-        if couple(done.end, coupler) is some(next) { reached.has(next) }
-      }
+      every coupler in couplers { is_followed(routes, done, coupler) }
+    }
+
+    invariant is_shortest_first(routes)
+    invariant if routes.get(followed) is some(next) {
+      every route in routes { route.couplers.size <= next.couplers.size + 1 }
     }
 
     route = routes[followed]
@@ -121,10 +133,11 @@ fn find_routes(couplers: [Coupler], held: [Key]) -> List<Route> {
     // There are fewer than 2^72 touches in any organ, and none is reached twice.
     proof pigeonhole_in_range(reached.keys(), touch => serial(touch), 0, 1 << 72)
     spec known = routes
-    spec known_ends = reached
     for at, coupler in couplers {
       invariant reached.keys() == routes.map(each => each.end)
-      invariant known.is_prefix_of(routes) and reached.has_all(known_ends)
+      invariant known.is_prefix_of(routes)
+      invariant is_shortest_first(routes)
+      invariant every each in routes { each.couplers.size <= route.couplers.size + 1 }
       invariant every each in routes { is_genuine(each, couplers, held) }
       invariant every done in couplers[..at] {
         if couple(route.end, done) is some(next) { reached.has(next) }
@@ -136,6 +149,7 @@ fn find_routes(couplers: [Coupler], held: [Key]) -> List<Route> {
       }
     }
 
+    proof ends_are_kept(known, routes)
     followed += 1
   }
 
@@ -197,16 +211,32 @@ pub fn Action.reasons(self, key: Key, pipe: Pipe) -> List<Reason> {
 
   // **Every reason is true,** and no stop through which the key reaches the pipe is left out.
   claim every reason in result { reason.key == key and reaches(self, reason, pipe) }
+
+  // No way to that stop has fewer couplers than the one that's given, and it's given once.
   claim every reason: Reason {
     if reason.key == key and reaches(self, reason, pipe) {
-      any given in result { given.stop.knob == reason.stop.knob }
+      any given in result { is_as_short(given, reason) }
     }
   }
+
+  claim result.all_distinct(reason => reason.stop.knob)
 
   routes = find_routes(@couplers, [key])
   proof every_reason_is_found(self, [key], routes)
   var shortest = Map<KnobId, Reason>()
-  for stop in @stops {
+  for at, stop in @stops {
+    invariant every knob, given in shortest {
+      given.stop.knob == knob and given.key == key and reaches(self, given, pipe)
+    }
+
+    invariant every earlier in @stops[..at] {
+      every route in routes {
+        if pipe_for(route.end.key, earlier) == pipe {
+          shortest.get(earlier.knob) is some(given) and given.couplers.size <= route.couplers.size
+        }
+      }
+    }
+
     if stop.rank != pipe.rank { continue }
     route = routes.first_where(route => pipe_for(route.end.key, stop) == pipe) else continue
     if shortest.get(stop.knob) is some(known) and known.couplers.size <= route.couplers.size {
