@@ -1,6 +1,7 @@
 // The answers to polls, as lines of words.
-import ./action { Action, Pipe, Reason }
+import ./action { Action, Key, Pipe, Reason, is_as_short, reaches }
 import ./layout { BellowsId, KnobId, Layout }
+import ./names { Name }
 import ./sessions { Sessions }
 import ./wind { Wind }
 
@@ -53,21 +54,98 @@ pub fn gauges(layout: Layout, wind: Wind) -> Text {
   lines
 }
 
-// A line for each console, held key and stop that sound the pipe, so a silent pipe has none.
-pub fn why(layout: Layout, action: Action, sessions: Sessions, pipe: Pipe) -> Text {
-  var lines = "", count = 0
-  for key in sessions.held_keys().keys().sorted_by(key => (key.keyboard, key.note)) {
-    holders = sessions.holders_of(key)
-    for reason in action.reasons(key, pipe) {
-      for holder in holders {
-        count += 1
-        if count <= max_reasons { lines.add("{holder} {describe(layout, reason)}\n") }
+// ## Why a pipe sounds
+
+data Line { console: Name, reason: Reason }
+
+// `more` counts the lines that there was no room for.
+data Explanation { lines: List<Line> = [], more: Size = 0 }
+
+// The console holds the key, which sounds the pipe this way, and by no fewer couplers to that stop.
+spec fn is_true(line: Line, action: Action, sessions: Sessions, pipe: Pipe) -> Bool {
+  sessions.is_held_by(line.console, line.reason.key)
+    and reaches(action, line.reason, pipe)
+    and every other: Reason {
+      if reaches(action, other, pipe) and is_as_short(other, line.reason) {
+        other.couplers.size == line.reason.couplers.size
+      }
+    }
+}
+
+// It has a line for this console, key and stop, unless it says that there are more.
+spec fn Explanation.covers(self, console: Name, reason: Reason) -> Bool {
+  @more > 0 or any line in @lines { line.console == console and is_as_short(line.reason, reason) }
+}
+
+fn explain(action: Action, sessions: Sessions, pipe: Pipe) -> Explanation {
+  // **Every line is true,** and none is left out unless there are 1,000 already.
+  claim every line in result.lines { is_true(line, action, sessions, pipe) }
+  claim result.lines.size <= 1000 and (result.more == 0 or result.lines.size == 1000)
+  claim every console: Name {
+    every reason: Reason {
+      if sessions.is_held_by(console, reason.key) and reaches(action, reason, pipe) {
+        result.covers(console, reason)
       }
     }
   }
 
-  if count > max_reasons { lines.add("more {count - max_reasons}\n") }
-  lines
+  var found = Explanation {}
+  keys = sessions.held_keys().keys().sorted_by(key => (key.keyboard, key.note))
+  for at, key in keys {
+    invariant every line in found.lines { is_true(line, action, sessions, pipe) }
+    invariant found.is_within_limit()
+    invariant every console: Name {
+      every reason: Reason {
+        if keys[..at].has(reason.key)
+            and sessions.is_held_by(console, reason.key)
+            and reaches(action, reason, pipe) {
+          found.covers(console, reason)
+        }
+      }
+    }
+
+    found.add(sessions.holders_of(key), action.reasons(key, pipe))
+  }
+
+  found
+}
+
+spec fn Explanation.is_within_limit(self) -> Bool {
+  @lines.size <= max_reasons and (@more == 0 or @lines.size == max_reasons)
+}
+
+// Adds a line for each of these consoles with each of these reasons.
+fn Explanation.add(edit self, consoles: [Name], reasons: [Reason]) {
+  claim (old @lines).is_prefix_of(@lines) and @more >= old @more
+  claim if (old self).is_within_limit() { @is_within_limit() }
+  claim every line in @lines {
+    (old @lines).has(line) or (consoles.has(line.console) and reasons.has(line.reason))
+  }
+
+  claim @more > 0 or every reason in reasons {
+    every console in consoles { @lines.has(Line { console, reason }) }
+  }
+
+  for reason in reasons {
+    for console in consoles {
+      if @lines.size < max_reasons { @lines.push(Line { console, reason }) } else { @more += 1 }
+    }
+  }
+}
+
+// A line for each console, held key and stop that sound the pipe.
+pub fn why(layout: Layout, action: Action, sessions: Sessions, pipe: Pipe) -> Text {
+  // **A sounding pipe always has a reason,** and a silent one has none.
+  claim result.is_empty() == not any reason: Reason {
+    sessions.is_held(reason.key) and reaches(action, reason, pipe)
+  }
+
+  Explanation { lines, more } = explain(action, sessions, pipe)
+  var text = ""
+  for line in lines { text.add("{line.console} {describe(layout, line.reason)}\n") }
+
+  if more > 0 { text.add("more {more}\n") }
+  text
 }
 
 fn describe(layout: Layout, reason: Reason) -> Text {

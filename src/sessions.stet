@@ -112,6 +112,10 @@ pub spec fn Sessions.is_held(self, key: Key) -> Bool {
   any _, session in @by_id { session.held.has(key) }
 }
 
+pub spec fn Sessions.is_held_by(self, name: Name, key: Key) -> Bool {
+  any _, session in @by_id { session.name == name and session.held.has(key) }
+}
+
 pub spec fn Sessions.holds(self, id: SessionId, key: Key) -> Bool {
   @by_id.get(id) is some(session) and session.held.has(key)
 }
@@ -148,6 +152,8 @@ pub fn Sessions.held_keys(self) -> Set<Key> {
 
 // Returns the names of the consoles that hold this key down.
 pub fn Sessions.holders_of(self, key: Key) -> List<Name> {
+  claim every name: Name { result.has(name) == @is_held_by(name, key) }
+
   var holders = List<Name>()
   for _, session in @by_id {
     if session.held.has(key) { holders.push(session.name) }
