@@ -53,18 +53,41 @@ pub data Layout {
   couplers: List<Coupler> = [],
 }
 
+// Each of these finds a part that has this name, unless there's none.
 pub fn Layout.find_bellows(self, name: Str) -> BellowsId? {
+  claim if result is some(id) { @bellows[id].name == name }
+  claim (result is none) == every bellows in @bellows { bellows.name != name }
+
   BellowsId.at(@bellows, try @bellows.find_where(bellows => bellows.name == name))
 }
 
 pub fn Layout.find_rank(self, name: Str) -> RankId? {
+  claim if result is some(id) { @ranks[id].name == name }
+  claim (result is none) == every rank in @ranks { rank.name != name }
+
   RankId.at(@ranks, try @ranks.find_where(rank => rank.name == name))
 }
 
 pub fn Layout.find_keyboard(self, name: Str) -> KeyboardId? {
+  claim if result is some(id) { @keyboards[id].name == name }
+  claim (result is none) == every keyboard in @keyboards { keyboard.name != name }
+
   KeyboardId.at(@keyboards, try @keyboards.find_where(keyboard => keyboard.name == name))
 }
 
 pub fn Layout.find_knob(self, name: Str) -> KnobId? {
+  claim if result is some(id) { @knobs[id].name == name }
+  claim (result is none) == every knob in @knobs { knob.name != name }
+
   KnobId.at(@knobs, try @knobs.find_where(knob => knob.name == name))
+}
+
+pub spec fn Layout.has_knobs(self, names: [Name]) -> Bool {
+  every name in names {
+    any knob in @knobs { knob.name == name }
+  }
+}
+
+pub spec fn Layout.is_named(self, knob: KnobId, names: [Name]) -> Bool {
+  any name in names { @find_knob(name) == knob }
 }

@@ -1,6 +1,7 @@
 // The whole instrument, and what each message does to it. Nothing here waits or reads the clock.
 import ./action { Action, Key, Pipe, Reason, reaches }
-import ./layout { Layout, Note }
+import ./layout { KnobId, Layout, Note }
+import ./meaning { has_keys, is_held_after, is_listed, is_on_after, is_valid }
 import ./names { Name }
 import ./protocol { Change, Command, Piston, Poll, Refusal, Request }
 import ./registration { Combination, Registration }
@@ -38,6 +39,17 @@ pub fn Organ.catch_up(edit self, now: MonotonicTime) -> List<Session> {
     }
   }
 
+  // Those keep their deadlines, the rest are gone, and no knob moves.
+  claim every id: SessionId {
+    if (old @sessions).is_alive(id, now) {
+      identical(@sessions.by_id.get(id), (old @sessions).by_id.get(id))
+    } else {
+      not @sessions.by_id.has(id)
+    }
+  }
+
+  claim identical(@registration, old @registration)
+
   var vanished = List<Session>()
 
   // All that have run out since the last call stop drawing air at the first one's deadline. To work
@@ -53,6 +65,21 @@ pub fn Organ.catch_up(edit self, now: MonotonicTime) -> List<Session> {
 }
 
 pub fn Organ.greet(edit self, id: SessionId, name: Name, now: MonotonicTime) -> Text {
+  // A new console has one timeout in which to make a request. It's refused only if the organ is
+  // full.
+  claim if result.starts_with("ok ") {
+    @sessions.deadline(id) == now + @sessions.timeout
+  } else {
+    identical(self, old self) and @sessions.by_id.size >= 256
+  }
+
+  // It moves no key or knob, and no console that has made a request loses its place or its time.
+  claim @sessions.has_same_keys(old @sessions)
+  claim identical(self, Organ { ..old self, sessions: @sessions })
+  claim every other, session in (old @sessions).by_id {
+    session.last_number == 0 or identical(@sessions.by_id.get(other), session)
+  }
+
   @sessions.join(id, name, now) catch refusal { return refusal.reply() }
   "ok {id.token}\n"
 }
@@ -62,6 +89,28 @@ pub data Save { piston: Piston, combination: Combination }
 
 // A reply doesn't include its request's number.
 pub type Answer = reply(Text) | save(Save)
+
+spec fn is_accepted(answer: Answer) -> Bool {
+  if answer is :reply(reply) { reply.starts_with("ok\n") }
+}
+
+// This console's keys and all the knobs are as the command should leave them.
+spec fn Organ.has_obeyed(
+  self,
+  before: Organ,
+  id: SessionId,
+  command: Command,
+  stored: Combination?,
+) -> Bool {
+  layout = before.layout.value
+  (every key: Key {
+    @sessions.holds(id, key) == is_held_after(layout, command, key, before.sessions.holds(id, key))
+  })
+    and every at: KnobId, knob in layout.knobs {
+      @registration.drawn.has(at)
+        == is_on_after(layout, command, stored, at, knob, before.registration.drawn.has(at))
+    }
+}
 
 // `stored` is what the piston holds, if the request is to recall one.
 pub fn Organ.answer(
@@ -73,6 +122,38 @@ pub fn Organ.answer(
 ) -> Answer {
   // A request that's repeated, late or early changes nothing, so it can't keep a console alive.
   claim if (old @sessions).turn(id, request.number) is not :next { identical(self, old self) }
+
+  // Nor does one that has to wait for the disk. Any other uses up its number, and unless it's
+  // `bye`, gives its console one more timeout from now.
+  spec is_due =
+    (old @sessions).turn(id, request.number) is :next and not (old self).must_wait(request.command)
+  claim if not is_due { identical(self, old self) }
+  claim if is_due {
+    if request.command is some(:change(:bye)) {
+      not @sessions.by_id.has(id)
+    } else {
+      @sessions.deadline(id) == now + @sessions.timeout
+        and @sessions.by_id[id].last_number == request.number
+    }
+  }
+
+  // **No request touches another console's keys or deadline.**
+  claim @sessions.differs_only_in(id, old @sessions)
+
+  // **A valid command does what it means, and any other is refused and moves nothing.**
+  claim if is_due {
+    if request.command is some(command) and is_valid(@layout.value, command, stored) {
+      is_accepted(result) and @has_obeyed(old self, id, command, stored)
+    } else {
+      result is :reply(reply)
+        and reply.starts_with("error ")
+        and @sessions.has_same_keys(old @sessions)
+        and identical(@registration, old @registration)
+    }
+  }
+
+  // Only time moves air.
+  claim @wind.has_same_air(old @wind)
 
   match @sessions.turn(id, request.number) {
     :no_session => :reply("no-session\n")
@@ -103,6 +184,10 @@ fn Organ.is_saving_for(self, id: SessionId, number: Int) -> Bool {
 // A piston that's being saved isn't recalled or stored, so its requests take effect in order.
 // Nothing else waits for the disk.
 fn Organ.must_wait(self, command: Command?) -> Bool {
+  claim if result {
+    command is some(:recall(_) | :store(_, _)) and not @saving.is_empty()
+  }
+
   match command {
     some(:recall(piston)) => @saving.has(piston)
     some(:store(piston, _)) => @saving.has(piston) or @saving.size >= max_saves
@@ -119,6 +204,12 @@ pub fn Organ.finish_save(edit self, id: SessionId, number: Int, piston: Piston, 
 // A command that's refused changes nothing.
 fn Organ.run(edit self, id: SessionId, command: Command?, stored: Combination?) -> Answer
     fails Refusal {
+  claim succeeds == (command is some(given) and is_valid(@layout.value, given, stored))
+  claim if fails { identical(self, old self) }
+  claim if succeeds and command is some(given) {
+    is_accepted(result) and @has_obeyed(old self, id, given, stored)
+  }
+
   match (command else fail :bad_command) {
     :ping => {}
     :poll(poll) => return :reply("ok\n{@report(poll)}")
@@ -135,7 +226,9 @@ fn Organ.run(edit self, id: SessionId, command: Command?, stored: Combination?) 
 }
 
 fn Organ.apply(edit self, id: SessionId, change: Change) fails Refusal {
+  claim succeeds == is_valid(@layout.value, :change(change), none)
   claim if fails { identical(self, old self) }
+  claim if succeeds { @has_obeyed(old self, id, :change(change), none) }
 
   match change {
     :press(keyboard, notes) => @sessions.press(id, @keys_named(keyboard, notes))
@@ -150,6 +243,13 @@ fn Organ.apply(edit self, id: SessionId, change: Change) fails Refusal {
 }
 
 fn Organ.keys_named(self, name: Name, notes: [Note]) -> Set<Key> fails Refusal {
+  claim succeeds == has_keys(@layout.value, name, notes)
+  claim if succeeds {
+    every key: Key {
+      result.has(key) == is_listed(@layout.value, key, name, notes)
+    }
+  }
+
   keyboard = @layout.find_keyboard(name) else fail :no_such_keyboard(name)
   compass = @layout.keyboards[keyboard].compass
   if notes.first_where(note => not compass.has(note)) is some(note) { fail :no_such_key(note) }

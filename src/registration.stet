@@ -8,6 +8,11 @@ pub type Registration { pub readonly drawn: Set<KnobId> = Set() }
 pub fn Registration.new() -> Registration { Registration {} }
 
 fn knobs_named(layout: Layout, names: [Name]) -> Set<KnobId> fails Refusal {
+  claim succeeds == layout.has_knobs(names)
+  claim if succeeds {
+    every knob: KnobId { result.has(knob) == layout.is_named(knob, names) }
+  }
+
   var knobs = Set<KnobId>()
   for name in names {
     knobs.add(layout.find_knob(name) else fail :no_such_knob(name))
@@ -40,12 +45,12 @@ fn scope_named(layout: Layout, keyboard: Name?) -> KeyboardId? fails Refusal {
 fn is_in_scope(knob: Knob, scope: KeyboardId?) -> Bool { scope is none or scope == knob.keyboard }
 
 // Whether a combination for this keyboard, or a general if there's none, sets this knob.
-spec fn governs(layout: Layout, keyboard: Name?, knob: Knob) -> Bool {
+pub spec fn governs(layout: Layout, keyboard: Name?, knob: Knob) -> Bool {
   name = keyboard else return true
   layout.find_keyboard(name) == knob.keyboard
 }
 
-spec fn fits(layout: Layout, combination: Combination) -> Bool {
+pub spec fn fits(layout: Layout, combination: Combination) -> Bool {
   (if combination.keyboard is some(name) {
     layout.keyboards.any(keyboard => keyboard.name == name)
   })

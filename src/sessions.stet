@@ -24,9 +24,20 @@ pub type Session {
   receipts: Frozen<List<Receipt>> = Frozen.of([]),  // newest first
 }
 
+fn Session.is_unused(self) -> Bool { @last_number == 0 and @held.is_empty() }
+
 pub type Sessions {
   pub readonly timeout: Duration,
   pub readonly by_id: Map<SessionId, Session> = Map(),
+}
+
+pub spec fn Sessions.deadline(self, id: SessionId) -> MonotonicTime? { @by_id.get(id)?.expires_at }
+
+// Every session but this one is as it was, with its keys, its deadline and its replies.
+pub spec fn Sessions.differs_only_in(self, id: SessionId, before: Sessions) -> Bool {
+  @timeout == before.timeout and every other: SessionId {
+    other == id or identical(@by_id.get(other), before.by_id.get(other))
+  }
 }
 
 pub fn Sessions.new(timeout: Duration) -> Sessions { Sessions { timeout } }
@@ -34,9 +45,22 @@ pub fn Sessions.new(timeout: Duration) -> Sessions { Sessions { timeout } }
 // When there's no room, this replaces the oldest console that has only said hello, since a hello's
 // address may be forged.
 pub fn Sessions.join(edit self, id: SessionId, name: Name, now: MonotonicTime) fails Refusal {
+  require not @by_id.has(id)  // A token is never given out twice.
+
+  claim if fails { identical(self, old self) and @by_id.size >= 256 }
+  claim if succeeds {
+    @deadline(id) == now + @timeout and @by_id[id].last_number == 0
+  }
+
+  claim every other, session in old @by_id {
+    identical(@by_id.get(other), session) or (session.is_unused() and not @by_id.has(other))
+  }
+
+  claim @has_same_keys(old self)
+
   if @by_id.size >= max_consoles {
     oldest = @by_id.entry_list()
-        .filter(entry => entry.value.last_number == 0)
+        .filter(entry => entry.value.is_unused())
         .min_by(entry => entry.value.expires_at)
       else fail :too_many_consoles
     @leave(oldest.key)
@@ -118,6 +142,12 @@ pub spec fn Sessions.is_held_by(self, name: Name, key: Key) -> Bool {
 
 pub spec fn Sessions.holds(self, id: SessionId, key: Key) -> Bool {
   @by_id.get(id) is some(session) and session.held.has(key)
+}
+
+pub spec fn Sessions.has_same_keys(self, before: Sessions) -> Bool {
+  every id: SessionId {
+    every key: Key { @holds(id, key) == before.holds(id, key) }
+  }
 }
 
 pub fn Sessions.press(edit self, id: SessionId, keys: Set<Key>) {

@@ -1,0 +1,66 @@
+// What each command means, as README.md has it. Only claims use this, so that they don't share a
+// slip with the code in src/organ.stet.
+import ./action { Key }
+import ./layout { Knob, KnobId, Layout, Note }
+import ./names { Name }
+import ./protocol { Command }
+import ./registration { Combination, fits, governs }
+
+pub spec fn has_keys(layout: Layout, keyboard: Name, notes: [Note]) -> Bool {
+  layout.find_keyboard(keyboard) is some(id)
+    and layout.keyboards.get(Int(id)) is some(found)
+    and every note in notes { found.compass.low <= note <= found.compass.high }
+}
+
+pub spec fn has_pipe(layout: Layout, rank: Name, note: Note) -> Bool {
+  layout.find_rank(rank) is some(id)
+    and layout.ranks.get(Int(id)) is some(found)
+    and found.compass.low <= note <= found.compass.high
+}
+
+// Any other command is refused. `stored` is what the piston holds, if it's a recall.
+pub spec fn is_valid(layout: Layout, command: Command, stored: Combination?) -> Bool {
+  match command {
+    :change(:press(keyboard, notes) | :release(keyboard, notes)) =>
+      has_keys(layout, keyboard, notes)
+    :change(:on(names) | :off(names)) => layout.has_knobs(names)
+    :recall(_) => stored is some(combination) and fits(layout, combination)
+    :store(_, keyboard) => if keyboard is some(name) { layout.find_keyboard(name) is not none }
+    :poll(:why(rank, note)) => has_pipe(layout, rank, note)
+    :ping | :change(:cancel | :bye) | :poll(:layout | :drawn | :pipes | :wind) => true
+  }
+}
+
+pub spec fn is_listed(layout: Layout, key: Key, keyboard: Name, notes: [Note]) -> Bool {
+  layout.find_keyboard(keyboard) == key.keyboard and notes.has(key.note)
+}
+
+// Whether a console holds this key after its own valid command.
+pub spec fn is_held_after(layout: Layout, command: Command, key: Key, was_held: Bool) -> Bool {
+  match command {
+    :change(:press(keyboard, notes)) => was_held or is_listed(layout, key, keyboard, notes)
+    :change(:release(keyboard, notes)) => was_held and not is_listed(layout, key, keyboard, notes)
+    :change(:bye) => false
+    :change(:on(_) | :off(_) | :cancel) | :recall(_) | :store(_, _) | :poll(_) | :ping => was_held
+  }
+}
+
+// Whether this knob is on after a valid command.
+pub spec fn is_on_after(
+  layout: Layout,
+  command: Command,
+  stored: Combination?,
+  id: KnobId,
+  knob: Knob,
+  was_on: Bool,
+) -> Bool {
+  match command {
+    :change(:on(names)) => was_on or layout.is_named(id, names)
+    :change(:off(names)) => was_on and not layout.is_named(id, names)
+    :change(:cancel) => false
+    :recall(_) if stored is some(combination) and governs(layout, combination.keyboard, knob) =>
+      combination.drawn.has(knob.name)
+    :recall(_) => was_on
+    :change(:press(_, _) | :release(_, _) | :bye) | :store(_, _) | :poll(_) | :ping => was_on
+  }
+}
