@@ -14,6 +14,7 @@ pub data Pipe { rank: RankId, note: Note }
 pub data Action { couplers: List<Coupler>, stops: List<Stop> }
 
 pub fn Action.new(layout: Layout, drawn: Set<KnobId>) -> Action {
+  claim result == drawn_action(layout, drawn)
   claim every coupler: Coupler {
     result.couplers.has(coupler) == (layout.couplers.has(coupler) and drawn.has(coupler.knob))
   }
@@ -29,6 +30,13 @@ pub fn Action.new(layout: Layout, drawn: Set<KnobId>) -> Action {
 }
 
 // ## What it means for a key to reach a pipe
+
+pub spec fn drawn_action(layout: Layout, drawn: Set<KnobId>) -> Action {
+  Action {
+    couplers: layout.couplers.filter(coupler => drawn.has(coupler.knob)),
+    stops: layout.stops.filter(stop => drawn.has(stop.knob)),
+  }
+}
 
 spec fn is_within(compass: Compass, note: Int) -> Bool { compass.low <= note <= compass.high }
 

@@ -1,5 +1,5 @@
 // The whole instrument, and what each message does to it. Nothing here waits or reads the clock.
-import ./action { Action, Key, Pipe, Reason, reaches }
+import ./action { Action, Key, Pipe, Reason, drawn_action, reaches }
 import ./layout { KnobId, Layout, Note }
 import ./meaning { has_keys, is_held_after, is_listed, is_on_after, is_valid }
 import ./names { Name }
@@ -21,6 +21,45 @@ pub type Organ {
   registration: Registration = Registration(),
   wind: Wind,
   saving: Map<Piston, Storer> = Map(),
+}
+  // **Each bellows' demand is the sum over the pipes that sound, each counted once,** after every
+  // hello, request and expiry.
+  claim @wind.is_for(@layout.value)
+  claim is_in_step(@wind, @layout.value, @registration, @sessions)
+  claim every method { identical(@layout, old @layout) }
+
+// A held key reaches this pipe, through the couplers and stops that are on.
+spec fn sounds(layout: Layout, registration: Registration, sessions: Sessions, pipe: Pipe) -> Bool {
+  any reason: Reason {
+    sessions.is_held(reason.key) and reaches(drawn_action(layout, registration.drawn), reason, pipe)
+  }
+}
+
+spec fn is_in_step(
+  wind: Wind,
+  layout: Layout,
+  registration: Registration,
+  sessions: Sessions,
+) -> Bool {
+  any pipes: List<Pipe> {
+    wind.feeds(layout, pipes) and every pipe: Pipe {
+      pipes.has(pipe) == sounds(layout, registration, sessions, pipe)
+    }
+  }
+}
+
+proof fn same_keys_same_wind(
+  wind: Wind,
+  layout: Layout,
+  registration: Registration,
+  before: Sessions,
+  after: Sessions,
+) {
+  require is_in_step(wind, layout, registration, before), after.has_same_keys(before)
+
+  claim is_in_step(wind, layout, registration, after)
+
+  prove every key: Key { after.is_held(key) == before.is_held(key) }
 }
 
 pub fn Organ.new(take layout: Layout, timeout: Duration, now: MonotonicTime) -> Organ {
@@ -57,7 +96,7 @@ pub fn Organ.catch_up(edit self, now: MonotonicTime) -> List<Session> {
   if @sessions.first_deadline() is some(deadline) and deadline <= now {
     @wind.run_until(deadline)
     vanished = @sessions.expire(now)
-    @update_wind()
+    update_wind(edit @wind, @layout.value, @registration, @sessions)
   }
 
   @wind.run_until(now)
@@ -164,6 +203,7 @@ pub fn Organ.answer(
     :next if @must_wait(request.command) => :reply(busy)
     :next => {
       answer = @run(id, request.command, stored) catch refusal { Answer.reply(refusal.reply()) }
+      spec after_command = @sessions
       @sessions.advance(id, if answer is :reply(reply) { reply } else { busy }, now)
       if request.command is some(:store(piston, _)) {
         match answer {
@@ -172,6 +212,7 @@ pub fn Organ.answer(
         }
       }
 
+      proof same_keys_same_wind(@wind, @layout.value, @registration, after_command, @sessions)
       answer
     }
   }
@@ -216,7 +257,7 @@ fn Organ.run(edit self, id: SessionId, command: Command?, stored: Combination?) 
     :change(change) => @apply(id, change)
     :recall(_) => {
       @registration.recall(@layout.value, stored else fail :empty_piston)
-      @update_wind()
+      update_wind(edit @wind, @layout.value, @registration, @sessions)
     }
     :store(piston, keyboard) =>
       return :save(Save { piston, combination: @registration.capture(@layout.value, keyboard) })
@@ -239,7 +280,7 @@ fn Organ.apply(edit self, id: SessionId, change: Change) fails Refusal {
     :bye => @sessions.leave(id)
   }
 
-  @update_wind()
+  update_wind(edit @wind, @layout.value, @registration, @sessions)
 }
 
 fn Organ.keys_named(self, name: Name, notes: [Note]) -> Set<Key> fails Refusal {
@@ -265,23 +306,26 @@ fn Organ.pipe_named(self, name: Name, note: Note) -> Pipe fails Refusal {
 fn Organ.action(self) -> Action { Action(@layout.value, @registration.drawn) }
 
 // No pipe has a state of its own that could be left on. It's all worked out from keys and knobs.
-fn Organ.sounding(self) -> Set<Pipe> {
+fn sounding(layout: Layout, registration: Registration, sessions: Sessions) -> Set<Pipe> {
   claim every pipe: Pipe {
-    result.has(pipe) == any reason: Reason {
-      @sessions.is_held(reason.key) and reaches(@action(), reason, pipe)
-    }
+    result.has(pipe) == sounds(layout, registration, sessions, pipe)
   }
 
-  @action().sounding(@sessions.held_keys().keys())
+  Action(layout, registration.drawn).sounding(sessions.held_keys().keys())
 }
 
-fn Organ.update_wind(edit self) { @wind.supply(@layout.value, @sounding()) }
+// This takes an Organ's fields, since they aren't a valid Organ until it returns.
+fn update_wind(edit wind: Wind, layout: Layout, registration: Registration, sessions: Sessions) {
+  claim is_in_step(wind, layout, registration, sessions) and wind.has_same_air(old wind)
+
+  wind.supply(layout, sounding(layout, registration, sessions))
+}
 
 fn Organ.report(self, poll: Poll) -> Text fails Refusal {
   match poll {
     :layout => "timeout {@sessions.timeout.ms()}\n{reports.parts(@layout.value)}"
     :drawn => reports.knobs(@layout.value, @registration.drawn)
-    :pipes => reports.pipes(@layout.value, @sounding())
+    :pipes => reports.pipes(@layout.value, sounding(@layout.value, @registration, @sessions))
     :wind => reports.gauges(@layout.value, @wind)
     :why(rank, note) => reports.why(@layout.value, @action(), @sessions, @pipe_named(rank, note))
   }
