@@ -129,8 +129,22 @@ pub data Save { piston: Piston, combination: Combination }
 // A reply doesn't include its request's number.
 pub type Answer = reply(Text) | save(Save)
 
-spec fn is_accepted(answer: Answer) -> Bool {
-  if answer is :reply(reply) { reply.starts_with("ok\n") }
+spec fn Organ.is_sounding(self, name: Name, note: Note) -> Bool {
+  @layout.find_rank(name) is some(rank)
+    and sounds(@layout.value, @registration, @sessions, Pipe { rank, note })
+}
+
+// A store hands over the knobs as they are, to be saved before its reply. Any other valid command
+// gets `ok`, and for `why`, lines follow exactly if the pipe sounds.
+spec fn Organ.is_answered(self, command: Command, answer: Answer) -> Bool {
+  match answer {
+    :save(save) => command is :store(piston, keyboard)
+      and save.piston == piston
+      and @registration.is_captured(@layout.value, keyboard, save.combination)
+    :reply(reply) => command is not :store(_, _)
+      and reply.starts_with("ok\n")
+      and if command is :poll(:why(rank, note)) { (reply != "ok\n") == @is_sounding(rank, note) }
+  }
 }
 
 // This console's keys and all the knobs are as the command should leave them.
@@ -182,7 +196,7 @@ pub fn Organ.answer(
   // **A valid command does what it means, and any other is refused and moves nothing.**
   claim if is_due {
     if request.command is some(command) and is_valid(@layout.value, command, stored) {
-      is_accepted(result) and @has_obeyed(old self, id, command, stored)
+      (old self).is_answered(command, result) and @has_obeyed(old self, id, command, stored)
     } else {
       result is :reply(reply)
         and reply.starts_with("error ")
@@ -191,12 +205,20 @@ pub fn Organ.answer(
     }
   }
 
+  // **A store is busy until its save ends,** whatever its console has sent since.
+  claim if result is :save(_) { @is_saving_for(id, request.number) }
+  claim every piston, storer in old @saving { @saving.get(piston) == storer }
+  claim if (old self).is_saving_for(id, request.number)
+      and (old @sessions).turn(id, request.number) is :old | :repeat(_) {
+    result == :reply(busy)
+  }
+
   // Only time moves air.
   claim @wind.has_same_air(old @wind)
 
   match @sessions.turn(id, request.number) {
     :no_session => :reply("no-session\n")
-    :old if @is_saving_for(id, request.number) => :reply(busy)
+    :old | :repeat(_) if @is_saving_for(id, request.number) => :reply(busy)
     :old => :reply("old\n")
     :repeat(reply) => :reply(reply)
     :early(missing) => :reply("resend {missing}\n")
@@ -238,6 +260,20 @@ fn Organ.must_wait(self, command: Command?) -> Bool {
 
 // Call this once for each Save, however it ended.
 pub fn Organ.finish_save(edit self, id: SessionId, number: Int, piston: Piston, reply: Str) {
+  // A repeat of the store now gets its own reply, even if later requests have been carried out.
+  claim if (old @sessions).turn(id, number) is :old | :repeat(_) {
+    @sessions.turn(id, number) == :repeat(reply)
+  }
+
+  // It frees just that piston, and moves no key, knob or deadline.
+  claim every other: Piston {
+    @saving.get(other) == if other == piston { none } else { (old @saving).get(other) }
+  }
+
+  claim identical(self, Organ { ..old self, sessions: @sessions, saving: @saving })
+  claim @sessions.has_same_keys(old @sessions)
+  claim every other: SessionId { @sessions.deadline(other) == (old @sessions).deadline(other) }
+
   @saving.swap_remove(piston)
   @sessions.keep_receipt(id, number, reply)
 }
@@ -248,7 +284,7 @@ fn Organ.run(edit self, id: SessionId, command: Command?, stored: Combination?) 
   claim succeeds == (command is some(given) and is_valid(@layout.value, given, stored))
   claim if fails { identical(self, old self) }
   claim if succeeds and command is some(given) {
-    is_accepted(result) and @has_obeyed(old self, id, given, stored)
+    (old self).is_answered(given, result) and @has_obeyed(old self, id, given, stored)
   }
 
   match (command else fail :bad_command) {
@@ -322,6 +358,10 @@ fn update_wind(edit wind: Wind, layout: Layout, registration: Registration, sess
 }
 
 fn Organ.report(self, poll: Poll) -> Text fails Refusal {
+  claim if succeeds and poll is :why(rank, note) {
+    result.is_empty() == not @is_sounding(rank, note)
+  }
+
   match poll {
     :layout => "timeout {@sessions.timeout.ms()}\n{reports.parts(@layout.value)}"
     :drawn => reports.knobs(@layout.value, @registration.drawn)

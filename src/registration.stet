@@ -61,15 +61,22 @@ pub spec fn fits(layout: Layout, combination: Combination) -> Bool {
     }
 }
 
-pub fn Registration.capture(self, layout: Layout, keyboard: Name?) -> Combination fails Refusal {
-  claim if succeeds { result.keyboard == keyboard and fits(layout, result) }
-  claim if succeeds {
-    every name: Name {
-      result.drawn.has(name) == any id: KnobId, knob in layout.knobs {
-        knob.name == name and @drawn.has(id) and governs(layout, keyboard, knob)
-      }
+// The combination names just those knobs that are on, of the ones that it governs.
+pub spec fn Registration.is_captured(
+  self,
+  layout: Layout,
+  keyboard: Name?,
+  combination: Combination,
+) -> Bool {
+  combination.keyboard == keyboard and fits(layout, combination) and every name: Name {
+    combination.drawn.has(name) == any id: KnobId, knob in layout.knobs {
+      knob.name == name and @drawn.has(id) and governs(layout, keyboard, knob)
     }
   }
+}
+
+pub fn Registration.capture(self, layout: Layout, keyboard: Name?) -> Combination fails Refusal {
+  claim if succeeds { @is_captured(layout, keyboard, result) }
 
   scope = scope_named(layout, keyboard)
   var drawn = List<Name>()

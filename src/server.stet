@@ -54,6 +54,15 @@ fn let_time_pass() {
 }
 
 fn handle_datagram(socket: net.Socket, datagram: Datagram) {
+  // No hello or request meets a console that's past its deadline, or wind that's out of date.
+  claim before Organ.greet(now: at) {
+    last Organ.catch_up(now: caught_up) returned _ and caught_up == at
+  }
+
+  claim before Organ.answer(now: at) {
+    last Organ.catch_up(now: caught_up) returned _ and caught_up == at
+  }
+
   // A stream of other datagrams leaves no silence, so time has to pass for those too.
   message = protocol.parse(datagram.bytes) else return let_time_pass()
   address = "{datagram.sender.endpoint() else return}"
@@ -83,6 +92,13 @@ fn handle_request(id: SessionId, request: Request) -> Text {
 
 // Returns the reply. It's isolated so that the piston is freed even if the save is stopped.
 fn write_to_disk(save: Save) -> Text {
+  // It says `ok` only once the store has taken this combination for this piston.
+  claim if result == "ok\n" {
+    any pistons.save(piston, combination) returned _ {
+      piston == save.piston and combination == save.combination
+    }
+  }
+
   tasks.isolated(() => pistons.save(save.piston, save.combination)) catch e {
     Log.line("couldn't save piston {save.piston}: {e}")
     is_unsaved = e is error.Error(failure) and failure.had_no_effect()
