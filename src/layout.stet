@@ -53,6 +53,24 @@ pub data Layout {
   couplers: List<Coupler> = [],
 }
 
+// A name means one part, and each part agrees with those that it refers to. The claims about the
+// action go by the compasses that stops and couplers hold, so those have to be true copies.
+pub spec fn Layout.is_consistent(self) -> Bool {
+  @bellows.all_distinct(bellows => bellows.name)
+    and @ranks.all_distinct(rank => rank.name)
+    and @keyboards.all_distinct(keyboard => keyboard.name)
+    and @knobs.all_distinct(knob => knob.name)
+    and (every rank in @ranks { Int(rank.bellows) < @bellows.size })
+    and (every stop in @stops {
+      @knobs.get(Int(stop.knob))?.keyboard == stop.keyboard
+        and @ranks.get(Int(stop.rank))?.compass == stop.compass
+    })
+    and every coupler in @couplers {
+      @knobs.get(Int(coupler.knob))?.keyboard == coupler.from
+        and @keyboards.get(Int(coupler.to))?.compass == coupler.compass
+    }
+}
+
 // Each of these finds a part that has this name, unless there's none.
 pub fn Layout.find_bellows(self, name: Str) -> BellowsId? {
   claim if result is some(id) { @bellows[id].name == name }

@@ -41,8 +41,12 @@ Mistake is Shown {
 }
 
 pub fn OrganFile.layout(self) -> Layout fails Mistake {
+  claim if succeeds { result.is_consistent() }
+
   var built = Layout {}
   for BellowsEntry { name, pressure, volume, blower } in @bellows {
+    invariant built.is_consistent()
+
     if built.find_bellows(name) is not none { fail :repeated(name) }
 
     // The wind's steps of a millisecond would overshoot in one so small.
@@ -51,12 +55,16 @@ pub fn OrganFile.layout(self) -> Layout fails Mistake {
   }
 
   for RankEntry { name, bellows: source, low, high, flow } in @ranks {
+    invariant built.is_consistent()
+
     if built.find_rank(name) is not none { fail :repeated(name) }
     bellows = built.find_bellows(source) else fail :unknown("bellows", source)
     built.ranks.push(Rank { name, bellows, compass: compass(name, low, high), flow })
   }
 
   for KeyboardEntry { name, low, high } in @keyboards {
+    invariant built.is_consistent()
+
     if built.find_keyboard(name) is not none { fail :repeated(name) }
     built.keyboards.push(Keyboard { name, compass: compass(name, low, high) })
   }
@@ -83,6 +91,8 @@ fn add_knob(edit built: Layout, name: Name, keyboard: KeyboardId) -> KnobId fail
 }
 
 fn add_stop(edit built: Layout, entry: StopEntry) fails Mistake {
+  claim if (old built).is_consistent() { built.is_consistent() }
+
   keyboard = keyboard_named(built, entry.keyboard)
   knob = add_knob(edit built, entry.name, keyboard)
   for StopRank { rank: name, shift } in entry.ranks {
@@ -92,6 +102,8 @@ fn add_stop(edit built: Layout, entry: StopEntry) fails Mistake {
 }
 
 fn add_coupler(edit built: Layout, entry: CouplerEntry) fails Mistake {
+  claim if (old built).is_consistent() { built.is_consistent() }
+
   from = keyboard_named(built, entry.keyboard)
   to = keyboard_named(built, entry.plays)
   knob = add_knob(edit built, entry.name, from)

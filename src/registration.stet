@@ -78,6 +78,13 @@ pub spec fn Registration.is_captured(
 pub fn Registration.capture(self, layout: Layout, keyboard: Name?) -> Combination fails Refusal {
   claim if succeeds { @is_captured(layout, keyboard, result) }
 
+  // So recalling it puts each of those knobs back as it is now.
+  claim if succeeds and layout.is_consistent() {
+    every id: KnobId, knob in layout.knobs {
+      if governs(layout, keyboard, knob) { result.drawn.has(knob.name) == @drawn.has(id) }
+    }
+  }
+
   scope = scope_named(layout, keyboard)
   var drawn = List<Name>()
   for id: KnobId, knob in layout.knobs {
