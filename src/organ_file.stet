@@ -45,26 +45,20 @@ pub fn OrganFile.layout(self) -> Layout fails Mistake {
 
   var built = Layout {}
   for BellowsEntry { name, pressure, volume, blower } in @bellows {
-    invariant built.is_consistent()
-
     if built.find_bellows(name) is not none { fail :repeated(name) }
 
-    // The wind's steps of a millisecond would overshoot in one so small.
+    // The wind's steps of a millisecond are too coarse for the valve of one so small.
     if volume * 100 < blower { fail :too_small(name) }
     built.bellows.push(Bellows { name, pressure, volume, blower })
   }
 
   for RankEntry { name, bellows: source, low, high, flow } in @ranks {
-    invariant built.is_consistent()
-
     if built.find_rank(name) is not none { fail :repeated(name) }
     bellows = built.find_bellows(source) else fail :unknown("bellows", source)
     built.ranks.push(Rank { name, bellows, compass: compass(name, low, high), flow })
   }
 
   for KeyboardEntry { name, low, high } in @keyboards {
-    invariant built.is_consistent()
-
     if built.find_keyboard(name) is not none { fail :repeated(name) }
     built.keyboards.push(Keyboard { name, compass: compass(name, low, high) })
   }

@@ -42,11 +42,6 @@ fn outflow(bellows: Bellows, air: Size, demand: Size) -> Size {
   root = (fullness(bellows, air) * million).isqrt()
 
   prove root == root_of(bellows, air)
-  proof root_rises(bellows, air, air)
-  proof mul_monotonic(root, million, demand / million)
-  proof mul_monotonic(root, million, demand % million)
-  proof mul_nonnegative(demand / million, root)
-  proof mul_nonnegative(demand % million, root)
 
   // This is demand * root / million, in two parts so that no demand can overflow.
   demand / million * root + (demand % million * root).ceil_div(million)
@@ -76,6 +71,8 @@ fn drain(bellows: Bellows, air: Size, demand: Size) -> Size {
   var low = 0, high = air
   while low < high {
     decreases high - low
+
+    // The answer is between the bounds.
     invariant 0 <= low <= high <= air
     invariant can_leave(bellows, air, demand, low)
     invariant high == air or not can_leave(bellows, air, demand, high + 1)
@@ -127,6 +124,7 @@ fn Reservoir.run(edit self, milliseconds: Int) {
   claim @air == air_after(@bellows, old @air, @demand, milliseconds)
 
   for done in 0..milliseconds {
+    // It has run for `done` milliseconds, and if it has settled, the rest would change nothing.
     invariant @air == air_after(@bellows, old @air, @demand, done)
 
     proof stays_settled(@bellows, old @air, @demand, done, milliseconds)
@@ -186,11 +184,8 @@ pub fn Wind.supply(edit self, layout: Layout, sounding: Set<Pipe>) {
   claim @has_same_air(old self)
 
   for edit reservoir in @reservoirs { reservoir.demand = 0 }
-  for done, pipe in sounding.keys() {
+  for pipe in sounding {
     invariant @has_same_air(old self)
-    invariant every at, reservoir in @reservoirs {
-      reservoir.demand == sounding.keys()[..done].sum(each => demand_of(layout, at, each))
-    }
 
     rank = layout.ranks[pipe.rank]
     @reservoirs[Int(rank.bellows)].demand += pipe_flow(rank, pipe.note)

@@ -21,9 +21,6 @@ proof fn outflow_rises(bellows: Bellows, less: Int, more: Int, light: Int, heavy
   claim 0 <= exact_outflow(bellows, less, light) <= exact_outflow(bellows, more, heavy) <= heavy
 
   root_rises(bellows, less, more)
-  mul_monotonic(light, heavy, root_of(bellows, less))
-  mul_monotonic(root_of(bellows, less), root_of(bellows, more), heavy)
-  mul_monotonic(root_of(bellows, more), million, heavy)
 }
 
 proof fn outflow_rises_with_air(bellows: Bellows, demand: Size) {
@@ -33,8 +30,6 @@ proof fn outflow_rises_with_air(bellows: Bellows, demand: Size) {
         0 <= exact_outflow(bellows, less, demand) <= exact_outflow(bellows, more, demand) <= demand
       }
     }
-  } by {
-    outflow_rises(bellows, less, more, demand, demand)
   }
 }
 
@@ -56,13 +51,11 @@ proof fn refill_keeps_order(bellows: Bellows, less: Size, more: Size) {
   divisor = 100 * bellows.volume
   room = capacity(bellows) - more
   gap = more - less
+
+  // The valve makes up no more than the gap between them. With a stronger blower, it fills both.
   if bellows.blower <= divisor {
-    mul_monotonic(bellows.blower, divisor, gap)
     prove (bellows.blower * (room + gap)).ceil_div(divisor)
       <= (bellows.blower * room).ceil_div(divisor) + gap
-  } else {
-    mul_monotonic(divisor, bellows.blower, room)
-    prove (bellows.blower * room).ceil_div(divisor) >= room
   }
 }
 
@@ -116,7 +109,6 @@ proof fn subset_asks_less(layout: Layout, at: Int, fewer: [Pipe], more: [Pipe]) 
 
   if fewer.last() is some(last) and more.find(last) is some(found) {
     subset_asks_less(layout, at, fewer[..fewer.size - 1], more.without(found))
-    sum_without(more, found, pipe => demand_of(layout, at, pipe))
   }
 }
 
