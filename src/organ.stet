@@ -213,6 +213,12 @@ pub fn Organ.answer(
     result == :reply(busy)
   }
 
+  // Meanwhile, nobody recalls that piston's old combination, or races to store another.
+  claim if request.command is some(:recall(piston) | :store(piston, _))
+      and (old @saving).has(piston) {
+    identical(self, old self)
+  }
+
   // Only time moves air.
   claim @wind.has_same_air(old @wind)
 

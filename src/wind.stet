@@ -215,6 +215,10 @@ pub data Gauge { pressure: Int, flow: Int }
 pub fn Wind.gauge(self, id: BellowsId) -> Gauge {
   claim 0 <= result.pressure <= @reservoirs[Int(id)].bellows.pressure
 
+  // It shows its rating exactly when it's full.
+  spec shown = @reservoirs[Int(id)]
+  claim (result.pressure == shown.bellows.pressure) == (shown.air == capacity(shown.bellows))
+
   Reservoir { bellows, air, demand } = @reservoirs[Int(id)]
   Gauge {
     pressure: bellows.pressure * fullness(bellows, air) / million,
