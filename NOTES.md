@@ -5,12 +5,13 @@
 - **When has a console vanished?** When none of its requests has been carried out for 3 seconds, which the operator can change. Its keys come up, and the stops stay as they are.
 - **Does a pipe fall silent when the wind fails?** No. The spec says that it sounds exactly while a key reaches it, so only the pressure shows the shortage.
 - **Do stored combinations outlast a restart?** Yes. Keys, stops and wind don't.
+- **Which lost replies can a console get again?** That of its latest request, and those of its last 64 stores to finish. Any other gets `old`, so a console that doesn't wait for replies can miss the `error` for a mistyped key or knob.
 - **Who may play?** Anyone who can reach the port. The spec has no accounts.
 
 ## Rules that must always hold
 1. A pipe sounds exactly while at least one held key reaches it, even when stops change under a chord.
 2. Couplers never feed back into an endless loop.
-3. Recalling a combination changes its stops together, and one that I was told is stored isn't lost.
+3. Recalling a combination changes its stops together, and one that I was told is stored isn't lost. I can learn how a store ended, even if I didn't wait for its reply.
 4. A vanished console leaves no note stuck, and nor does a lost, late or repeated datagram.
 5. The reason that I'm given for a pipe is true, and every sounding pipe has one.
 6. Wind doesn't come from nowhere: more pipes never raise the pressure, and a shared pipe draws its air once.
@@ -19,8 +20,9 @@
 - A key that two consoles hold stays down until both let go. Pressing a key that's down, or releasing one that's up, does nothing.
 - There's room for 256 sessions. When it's full, a hello replaces the oldest session that hasn't made a request, and is refused if there's none.
 - Each hello starts a new session, even under a name that's in use. So a console that reboots leaves its old keys down until the timeout.
-- A repeated `bye` gets `no-session`.
+- A repeated `bye` gets `no-session`. So does a repeated `store` after it, though the save goes on and its reply is sent once.
 - An address without a session is never sent more bytes than it sent.
+- A stop that has one rank at several pitches gets one line of `why` for each console and key, by its shortest way.
 - A keyboard's combination includes the couplers that are played from it, such as swell-to-great on the great.
 - Combinations are saved by name. After the organ file changes, one that draws a knob that's gone is refused, and a new knob is turned off by those that govern it.
 - Up to 64 pistons can be on their way to the disk. A further `store` gets `busy`. A console whose request is `busy` for the whole timeout loses its session.

@@ -88,14 +88,43 @@ The reasons are `bad-command`, `empty-piston`, `not-saved`, `maybe-saved`, and w
 **A session ends, and its keys come up, when the timeout passes with no new request in order.** So an idle console should ping about once a second. One whose `release` was lost has to send it again, or lose its session.
 
 ## What's proved
-- A pipe is counted as sounding exactly when a held key reaches it, through the couplers and stops that are on.
+The proofs start from a parsed request and the organ as it was read. `stet prove --list-claims` lists them.
+
+**Pipes and couplers**
+- A pipe is counted as sounding exactly when a held key reaches it, through the couplers and stops that are on. Listing those pipes in the reply to `pipes` is only tested.
 - Following couplers always ends, whatever rings they form.
-- Each reason that's found for a key and a pipe is true, and no stop through which that key reaches the pipe is missed.
-- A recall sets every knob that it governs and no other, or else changes nothing. It's refused only if it names something that the organ no longer has there.
-- Once the organ has caught up with the clock, a console that's past its deadline holds no key, and the others' keys are untouched. A repeated, late or early request changes nothing.
-- In each millisecond, a bellows gains no more than its blower gives and loses no more than is demanded, and a greater demand never leaves it more air. Its pressure stays between zero and its rating.
+- In an organ file that's accepted, no two parts of one kind share a name, and each stop and coupler goes by the true compass of what it plays. That the organ has just the parts in the file is only tested.
+
+**Commands**
+- A valid request that's next in order is carried out, unless it's a `store` or a `recall` that has to wait for the disk. An invalid one gets `error`, and moves no key or knob.
+- `press` and `release` move just the keys that they name, and `on` and `off` just the knobs. `cancel` turns every knob off, and `bye` lifts all of that console's keys. Polls, `ping`, `store` and hellos move no key or knob.
+- A repeated, late or early request changes nothing.
+
+**Vanished consoles**
+- A console's deadline is one timeout after its hello, and then after each request that uses up a number.
+- No request changes another console's keys or deadline. A hello can only displace a console that has made no request and holds no key.
+- The organ catches up with the clock before each hello and request. Then a console that's past its deadline is gone with its keys, and the others are untouched. That it also catches up between requests is only tested.
+
+**Combinations**
+- A `store` captures the knobs that it governs, as they are then. A recall sets every knob that it governs and no other, or else changes nothing. A stored combination is refused only if it names something that the organ no longer has there.
+- A save is reported as `ok` only after the call that saves it has succeeded. Until it ends, a repeat of that `store` gets `busy` while its session lasts, and no request recalls or replaces that piston. When it ends, a repeat gets its own reply. That this reply is kept for 64 stores is only tested.
+- What happens on the disk is only tested: that a combination survives crashes and a bad disk, and that a recall reads back the right one.
+
+**Reasons**
+- The reply to `why` has lines exactly when the pipe sounds.
+- Each line is true: that console holds the key, which sounds the pipe through those couplers and that stop, and no way to that stop has fewer couplers.
+- Every console, key and stop that sound the pipe have a line, unless 1,000 are given. A key has one reason for each stop. The words and order of the lines, that none is printed twice and the count in `more N` are only tested.
+
+**Wind**
+- After every hello, request and expiry, each bellows' demand is the sum over its sounding pipes, each counted once. How much one pipe draws is only tested.
+- More pipes never raise the pressure. Of two copies of any organ, if one always sounds all the pipes that the other does, its gauges are never higher, however the pipes change and however long they sound. That the server runs the wind up to the right moments is only tested.
+- In each millisecond, a bellows gains no more than its blower gives and loses no more than is demanded. It fills when no pipe sounds, and can't stay full when one does. Its pressure stays between zero and its rating. The pressure at which it settles is only tested.
+
+The proofs are about calls that return, and trust Stet's libraries. Most indexes and sums, and that a new token isn't in use, are checked at run time. If such a check failed, that datagram would get no reply, and its change to the organ would be dropped.
 
 ## What's only tested
-The rest: reading the organ file, finding parts by name, parsing commands, wording the replies, setting deadlines and catching up before each request, adding up the pipes' demand, the wind's course over time, and that stored combinations survive crashes and a bad disk. The tests compare `pipes` and `why` with a slow model on generated organs, and run the server on a simulated network and disk.
+All that's named so above, and parsing commands, wording the replies and cutting them into parts.
 
-test/largest_organ.py plays the built server with 65,536 pipes and 256 consoles. With every key down and every knob on, a reply takes up to about 40 ms.
+src/model.tests compares `pipes`, `why`, `drawn` and `wind` with a slow model, on generated organs where two consoles play, use pistons, leave and vanish. src/main.tests runs the server on a simulated network and disk, with crashes, and with a console that doesn't wait for replies.
+
+test/bursts.py sends the built server datagrams back to back. test/largest_organ.py plays it with 65,536 pipes and 256 consoles. With every key down and every knob on, a reply takes up to about 40 ms.
