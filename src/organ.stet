@@ -103,6 +103,8 @@ pub fn Organ.catch_up(edit self, now: MonotonicTime) -> List<Session> {
   vanished
 }
 
+pub fn Organ.is_behind(self, now: MonotonicTime) -> Bool { now - @wind.time >= 1ms }
+
 pub fn Organ.greet(edit self, id: SessionId, name: Name, now: MonotonicTime) -> Text {
   // A new console has one timeout in which to make a request. It's refused only if the organ is
   // full.

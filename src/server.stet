@@ -49,8 +49,12 @@ fn change_organ<R: Owned>(change: pure fn(edit Organ, MonotonicTime) -> R) -> R 
   })
 }
 
+// It looks first, since a change copies every session, and a flood of noise mustn't pay for that.
 fn let_time_pass() {
-  change_organ((_, _) => {})
+  now = Clock.monotonic()
+  if shared_state.read(Instrument, organ => organ.is_behind(now)) {
+    change_organ((_, _) => {})
+  }
 }
 
 fn handle_datagram(socket: net.Socket, datagram: Datagram) {

@@ -135,7 +135,7 @@ fn Reservoir.run(edit self, milliseconds: Int) {
 }
 
 // `reservoirs` is in the order of the layout's bellows.
-pub type Wind { reservoirs: List<Reservoir>, time: MonotonicTime }
+pub type Wind { reservoirs: List<Reservoir>, pub readonly time: MonotonicTime }
 
 // What a pipe asks of the bellows at this position.
 spec fn demand_of(layout: Layout, at: Int, pipe: Pipe) -> Int {
