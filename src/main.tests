@@ -448,6 +448,21 @@ test "a console can learn that a store failed, after later requests and stores" 
   })
 }
 
+test "a store goes on after its console has said bye" {
+  with_server("1m", () => {
+    var leaver = connect("leaver"), other = connect("other")
+    leaver.play(["on mixture"])
+    set_disk_fault(:slow(2s))
+    expect exchange("leaver", "{leaver.token} 2 store 1") == ""
+    expect leaver.send_as(3, "bye") == "ok\n"
+    expect leaver.send_as(2, "store 1") == "no-session\n"
+    wait(10s)
+    expect exchange("leaver", "") == "2 ok\n"
+    other.play(["cancel", "recall 1"])
+    expect other.poll("drawn") == ["mixture"]
+  })
+}
+
 // Sends these requests without waiting, and returns the replies that come in the next 10 seconds.
 fn Client.send_burst(self, requests: [Str]) -> List<Text> {
   var received = ""
