@@ -99,6 +99,14 @@ test "a stranger is never sent more than it sent" {
   })
 }
 
+test "bytes that aren't text can't pass for a token, and draw a longer reply" {
+  with_server(() => {
+    udp_connect_to("stranger", 8090)
+    datagram = concat([List.filled(7, u8(0xff)), "a 1"])
+    expect write_bytes("stranger", datagram, 100ms).bytes().size <= datagram.size
+  })
+}
+
 test "other protocols, and the server's own replies, get no reply" {
   with_server(() => {
     token = connect("console").token
