@@ -10,3 +10,26 @@ test "any bytes after a token and a number are a request, so they get an answer"
   expect parse(concat(["{"t".repeat(22)} 5 {verb} ", rest]))
     is some(:request(Request { number: 5, .. }))
 }
+
+// Words are made of runs, so that they come to any size whichever way they're measured.
+test "no datagram is shorter than the reply that it gets without a session" (
+  runs: (u8, u8),
+  number: u64,
+) {
+  for size in 0..=token_size {
+    for first in 0..=size {
+      word = List.filled(first, runs.0) + List.filled(size - first, runs.1)
+      for datagram in [concat([word, " {number}"]), concat(["hello pipe-organ-action/1 ", word])] {
+        replies = match (parse(datagram) else continue) {
+          :hello(_) => [
+            concat(["ok {"t".repeat(token_size)}\n"]),
+            concat([Refusal.too_many_consoles.reply()]),
+          ]
+          :request(request) => datagrams(request.number, "no-session\n")
+        }
+
+        expect replies.all(reply => reply.size <= datagram.size)
+      }
+    }
+  }
+}
