@@ -65,11 +65,15 @@ pub fn parse(datagram: [u8]) -> Message? {
   words = text.words().list()
   match words {
     ["hello", "pipe-organ-action/1", name] => :hello(try Name.of(name))
-    [token, number, ..] if token.size == token_size =>
+    [token, number, ..] if is_token(token) =>
       :request(Request { token, number: try positive(number), command: parse_command(words[2..]) })
     else => none
   }
 }
+
+// Only ASCII is sure to have taken as many bytes in the datagram as it does here, and a token's
+// size is what keeps a request longer than `no-session`.
+fn is_token(word: Str) -> Bool { word.size == token_size and word.is_ascii() }
 
 fn positive(word: Str) -> Int? {
   number = try Int.of(try word.to_u64())
