@@ -456,6 +456,20 @@ test "a console can learn that a store failed, after later requests and stores" 
   })
 }
 
+test "a console can learn that a release, a recall or a mistyped store was refused" {
+  with_server(() => {
+    var console = connect("console")
+    console.play(["on principal-8", "press great 60"])
+    refused = ["release great 60 6", "recall 5", "store 10000"]
+    for command in refused { _ = console.send(command) }  // These replies are lost.
+
+    console.play(["ping"])
+    expect console.send_as(3, refused[0]) == "error no-such-key 6\n"
+    expect console.send_as(4, refused[1]) == "error empty-piston\n"
+    expect console.send_as(5, refused[2]) == "error bad-command\n"
+  })
+}
+
 test "a store goes on after its console has said bye" {
   with_server("1m", () => {
     var leaver = connect("leaver"), other = connect("other")
