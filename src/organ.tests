@@ -1,3 +1,4 @@
+import ./protocol
 import ./village
 
 const id = SessionId { address: "here", token: "token" }
@@ -81,4 +82,51 @@ test "however datagrams are lost, repeated or reordered, keys move in order and 
   _ = organ.catch_up(start + 3s)
   expect organ.report(:pipes) == ""
     and organ.report(:wind).lines().all(line => line.ends_with(" 0"))
+}
+
+table Sample  | command: Str {
+  ping        | "ping"
+  poll        | "drawn"
+  press       | "press great 60"
+  store       | "store 1"
+  no_command  | "dance"
+  no_key      | "release great 60 6"
+  no_knob     | "on tuba"
+  no_pipe     | "why celeste 47"
+  no_keyboard | "store 1 choir"
+  no_piston   | "recall 2"
+}
+
+type RunLength = Int where 1 <= it <= 70
+
+// Any save succeeds at once.
+fn Organ.send(edit self, number: Int, command: Str) -> Text {
+  some(:request(request)) =
+    protocol.parse("{"t".repeat(22)} {number} {command}") else panic("no request")
+  match @answer(id, request, none, @wind.time) {
+    :reply(reply) => reply
+    :save(save) => {
+      @finish_save(id, number, save.piston, "ok\n")
+      "ok\n"
+    }
+  }
+}
+
+test "the latest request, and the last 64 refusals and stores, get the same replies again" (
+  runs: [(Sample, RunLength); 4],
+) {
+  var organ = organ_with_chord(Clock.monotonic()), replies = List<Text>()
+  commands = runs.flat_map(((sample, length)) => List.filled(length, sample.command))
+  for at, command in commands { replies.push(organ.send(at + 1, command)) }
+
+  var refusals = 0, stores = 0
+  for at, command in reverse commands {
+    is_refusal = replies[at].starts_with("error ")
+    is_store = command.starts_with("store ")
+    if is_refusal { refusals += 1 }
+    if is_store { stores += 1 }
+    is_kept =
+      at == commands.size - 1 or (is_refusal and refusals <= 64) or (is_store and stores <= 64)
+    expect organ.send(at + 1, command) == if is_kept { replies[at] } else { "old\n" }
+  }
 }
