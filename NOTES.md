@@ -5,7 +5,7 @@
 - **When has a console vanished?** When none of its requests has been carried out for 3 seconds, which the operator can change. Its keys come up, and the stops stay as they are.
 - **Does a pipe fall silent when the wind fails?** No. The spec says that it sounds exactly while a key reaches it, so only the pressure shows the shortage.
 - **Do stored combinations outlast a restart?** Yes. Keys, stops and wind don't.
-- **Which lost replies can a console get again?** That of its latest request, and those of its last 64 stores to finish. Any other gets `old`, so a console that doesn't wait for replies can miss the `error` for a mistyped key or knob.
+- **Which lost replies can a console get again?** That of its latest request, its last 64 refusals, and those of its last 64 stores to finish. Any other gets `old`, so an earlier poll has to be asked anew, and a console with over 64 requests unanswered can miss an `error`.
 - **Who may play?** Anyone who can reach the port. The spec has no accounts.
 
 ## Rules that must always hold

@@ -71,7 +71,7 @@ A datagram is one line of words, of up to 8,192 bytes. A console begins with a h
 | `drawn` | Each knob that's on |
 | `layout` | `timeout MS`, `bellows NAME PRESSURE`, `rank NAME LOW HIGH`, `keyboard NAME LOW HIGH`, `stop NAME KEYBOARD` and `coupler NAME KEYBOARD` |
 
-Requests are carried out once each, in order. A console needn't wait for one reply before it sends the next request, but has to send a request again until it's answered. Repeating the latest request gets the same reply, and so does repeating any of that console's last 64 `store`s to finish.
+Requests are carried out once each, in order. A console needn't wait for one reply before it sends the next request, but has to send a request again until it's answered. Repeating the latest request gets the same reply, and so does repeating any of that console's last 64 refused requests, or its last 64 `store`s to finish.
 
 | Reply, after the number | What it means |
 |-|-|
@@ -79,7 +79,7 @@ Requests are carried out once each, in order. A console needn't wait for one rep
 | `error REASON` | It was refused, and its number is used up. Nothing changed, unless the reason is `maybe-saved` |
 | `resend N` | Request N hasn't been carried out. Send them all again from there |
 | `busy` | The piston is being saved. Send the same request again shortly |
-| `old` | It was answered before, and that reply is no longer kept. It may have been `ok` or `error` |
+| `old` | It was answered before, and that reply is no longer kept. It was `ok`, unless 64 later requests have been refused or 64 later `store`s have finished |
 | `no-session` | The session has ended, or the server has restarted. Say hello, and press any keys that are still down |
 | `part I/N` | A reply of over 1,200 bytes comes in N datagrams. Join what follows their first lines. They're sent together, so give the socket room for them all |
 
@@ -107,7 +107,7 @@ The proofs start from a parsed request and the organ as it was read. `stet prove
 
 **Combinations**
 - A `store` captures the knobs that it governs, as they are then. A recall sets every knob that it governs and no other, or else changes nothing. A stored combination is refused only if it names something that the organ no longer has there.
-- A save is reported as `ok` only after the call that saves it has succeeded. Until it ends, a repeat of that `store` gets `busy` while its session lasts, and no request recalls or replaces that piston. When it ends, a repeat gets its own reply. That this reply is kept for 64 stores is only tested.
+- A save is reported as `ok` only after the call that saves it has succeeded. Until it ends, a repeat of that `store` gets `busy` while its session lasts, and no request recalls or replaces that piston. When it ends, a repeat gets its own reply. That this reply is kept for 64 stores, and a refusal for 64 refusals, is only tested.
 - What happens on the disk is only tested: that a combination survives crashes and a bad disk, and that a recall reads back the right one.
 
 **Reasons**

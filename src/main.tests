@@ -59,10 +59,12 @@ test "requests are carried out once each, and in order" {
     expect console.send_as(1, "dance") == "error bad-command\n"
     expect console.send_as(1, "ping") == "error bad-command\n"
     expect console.send_as(2, "ping") == "ok\n"
-    expect console.send_as(1, "bye") == "old\n"
-    expect console.send_as(Int.max_value(), "bye") == "resend 3\n"
-    expect console.send_as(3, "bye") == "ok\n"
-    expect console.send_as(4, "ping") == "no-session\n"
+    expect console.send_as(3, "ping") == "ok\n"
+    expect console.send_as(1, "bye") == "error bad-command\n"
+    expect console.send_as(2, "bye") == "old\n"
+    expect console.send_as(Int.max_value(), "bye") == "resend 4\n"
+    expect console.send_as(4, "bye") == "ok\n"
+    expect console.send_as(5, "ping") == "no-session\n"
   })
 }
 

@@ -5,15 +5,22 @@ import ./names { Name }
 import ./protocol { Refusal }
 
 const max_consoles = 256
-const max_receipts = 64  // for each console
+const max_receipts = 64  // of each kind, for each console
 
 // A token only works from the address that it was sent to. Otherwise its owner could forge a
 // victim's address, and have long replies sent there.
 pub data SessionId { address: Text, token: Text }
 
-// How a store ended. Its console may send later requests before it hears, so this is kept for
-// longer than other replies are.
+// How a store ended, or why a request was refused. Its console may send later requests before it
+// hears, so this is kept for longer than other replies are.
 data Receipt { number: Int, reply: Text }
+
+// Newest first.
+type Receipts = Frozen<List<Receipt>>
+
+fn with_newest(receipts: Receipts, number: Int, reply: Str) -> Receipts {
+  Frozen.of([Receipt { number, reply }] + receipts.first_items(max_receipts - 1))
+}
 
 pub type Session {
   pub readonly name: Name,
@@ -21,7 +28,8 @@ pub type Session {
   pub readonly last_number: Int = 0,
   pub readonly held: Set<Key> = Set(),
   last_reply: Frozen<Text> = Frozen.of(""),  // It can be long, and each change copies the session.
-  receipts: Frozen<List<Receipt>> = Frozen.of([]),  // newest first
+  stores: Receipts = Frozen.of([]),
+  refusals: Receipts = Frozen.of([]),
 }
 
 fn Session.is_unused(self) -> Bool { @last_number == 0 and @held.is_empty() }
@@ -79,7 +87,9 @@ pub fn Sessions.turn(self, id: SessionId, number: Int) -> Turn {
 
   session = @by_id.get(id) else return :no_session
   if number < session.last_number {
-    receipt = session.receipts.first_where(receipt => receipt.number == number) else return :old
+    receipt = session.stores.first_where(receipt => receipt.number == number)
+      else session.refusals.first_where(receipt => receipt.number == number)
+      else return :old
     return :repeat(receipt.reply)
   }
 
@@ -94,14 +104,16 @@ pub fn Sessions.advance(edit self, id: SessionId, reply: Str, now: MonotonicTime
   session.last_number += 1
   session.last_reply = Frozen.of(copy reply)
   session.expires_at = now + @timeout
+  if reply.starts_with("error ") {
+    session.refusals = with_newest(session.refusals, session.last_number, reply)
+  }
 }
 
 // Records how a store ended, as the reply to any repeat of it, unless its console has gone.
 pub fn Sessions.keep_receipt(edit self, id: SessionId, number: Int, reply: Str) {
   edit session = @by_id.get(id) else return
   if session.last_number == number { session.last_reply = Frozen.of(copy reply) }
-  earlier = session.receipts.first_items(max_receipts - 1)
-  session.receipts = Frozen.of([Receipt { number, reply }] + earlier)
+  session.stores = with_newest(session.stores, number, reply)
 }
 
 pub fn Sessions.first_deadline(self) -> MonotonicTime? {
