@@ -414,6 +414,41 @@ test "a slow disk holds up only the piston that's being saved" {
   })
 }
 
+// Sends a request twice a second until it's answered, as a console that waits for replies does.
+fn Client.insist(edit self, command: Str) -> Text {
+  @number += 1
+  for _ in 0..60 {
+    reply = exchange(@name, "{@token} {@number} {command}").trim_prefix("{@number} ")
+    if reply is not "" | "busy\n" { return copy reply }
+    wait(500ms)
+  }
+
+  panic("no answer to {command}")
+}
+
+test "a console that waits for a slow disk keeps its chord, and learns how its store ended" {
+  with_server(() => {
+    var console = connect("console")
+    console.play(["on principal-8", "press great 60"])
+    set_disk_fault(:slow(8s))
+    expect console.insist("store 1") == "ok\n"
+    var monitor = connect("monitor")
+    expect monitor.poll("pipes") == ["principal 60"]
+  })
+}
+
+test "a console that waits for another's store keeps its chord" {
+  with_server(() => {
+    var storer = connect("storer"), player = connect("player")
+    player.play(["on principal-8", "press great 60"])
+    set_disk_fault(:slow(8s))
+    expect exchange("storer", "{storer.token} 1 store 1") == ""
+    expect player.insist(each("recall 1", "store 1")) == "ok\n"
+    var monitor = connect("monitor")
+    expect monitor.poll("pipes") == ["principal 60"]
+  })
+}
+
 test "a full disk refuses a store, and the organ plays on" {
   with_server("1m", () => {
     var console = connect("console")
