@@ -167,6 +167,15 @@ spec fn Organ.has_obeyed(
     }
 }
 
+// The request is a store that's still being saved, or it's next and can't begin until a save ends.
+spec fn Organ.awaits_disk(self, id: SessionId, request: Request) -> Bool {
+  match @sessions.turn(id, request.number) {
+    :old | :repeat(_) => @is_saving_for(id, request.number)
+    :next => @must_wait(request.command)
+    :early(_) | :no_session => false
+  }
+}
+
 // `stored` is what the piston holds, if the request is to recall one.
 pub fn Organ.answer(
   edit self,
@@ -190,6 +199,11 @@ pub fn Organ.answer(
       @sessions.deadline(id) == now + @sessions.timeout
         and @sessions.by_id[id].last_number == request.number
     }
+  }
+
+  // **A slow disk never costs a console its session,** as long as it goes on asking.
+  claim if (old self).awaits_disk(id, request) {
+    result == :reply(busy) and @sessions.deadline(id) == now + @sessions.timeout
   }
 
   // **No request touches another console's keys or deadline.**
