@@ -2,10 +2,11 @@
 
 ## Open questions about the spec
 - **Should a ring of couplers be refused, or made harmless?** It's made harmless, so no coupler or combination is ever refused for it. Couplers act through one another, but a note is transposed at most once on its way. So an octave coupler adds one octave, and doesn't climb the keyboard.
-- **When has a console vanished?** When none of its requests has been carried out for 3 seconds, which the operator can change. Its keys come up, and the stops stay as they are.
+- **When has a console vanished?** When none of its requests has been carried out or told `busy` for 3 seconds, which the operator can change. Its keys come up, and the stops stay as they are.
 - **Does a pipe fall silent when the wind fails?** No. The spec says that it sounds exactly while a key reaches it, so only the pressure shows the shortage.
 - **Do stored combinations outlast a restart?** Yes. Keys, stops and wind don't.
 - **Which lost replies can a console get again?** That of its latest request, its last 64 refusals, and those of its last 64 stores to finish. Any other gets `old`, so an earlier poll has to be asked anew, and a console with over 64 requests unanswered can miss an `error`.
+- **Should a `recall` wait for a piston that's being saved?** It does, as does a second `store`, and that console's later requests wait behind it. So on a slow disk its `release` is late by as long as the save takes. The alternative is to refuse it at once.
 - **Who may play?** Anyone who can reach the port. The spec has no accounts.
 
 ## Rules that must always hold
@@ -25,6 +26,6 @@
 - A stop that has one rank at several pitches gets one line of `why` for each console and key, by its shortest way.
 - A keyboard's combination includes the couplers that are played from it, such as swell-to-great on the great.
 - Combinations are saved by name. After the organ file changes, one that draws a knob that's gone is refused, and a new knob is turned off by those that govern it.
-- Up to 64 pistons can be on their way to the disk. A further `store` gets `busy`. A console whose request is `busy` for the whole timeout loses its session.
+- Up to 64 pistons can be on their way to the disk. A further `store` gets `busy`.
 - Bellows start full. Consoles that vanish within 100 ms of one another may all stop drawing air at the first one's deadline.
 - The organ file is refused if it repeats a name among parts of one kind (stops and couplers are one kind), refers to a part that isn't there, or has a bellows that holds less than 10 ms of its blower's air. Pressures, volumes and flows are whole numbers from 1 to 1,000,000.

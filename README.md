@@ -78,14 +78,14 @@ Requests are carried out once each, in order. A console needn't wait for one rep
 | `ok` | It was carried out |
 | `error REASON` | It was refused, and its number is used up. Nothing changed, unless the reason is `maybe-saved` |
 | `resend N` | Request N hasn't been carried out. Send them all again from there |
-| `busy` | The piston is being saved. Send the same request again shortly |
+| `busy` | The piston is being saved. Send the same request again shortly. This keeps the session alive |
 | `old` | It was answered before, and that reply is no longer kept. It was `ok`, unless 64 later requests have been refused or 64 later `store`s have finished |
 | `no-session` | The session has ended, or the server has restarted. Say hello, and press any keys that are still down |
 | `part I/N` | A reply of over 1,200 bytes comes in N datagrams. Join what follows their first lines. They're sent together, so give the socket room for them all |
 
 The reasons are `bad-command`, `empty-piston`, `not-saved`, `maybe-saved`, and with the word at fault, `no-such-keyboard`, `no-such-key`, `no-such-knob`, `no-such-rank` and `no-such-pipe`. A hello can get `error too-many-consoles`. Any other datagram is ignored.
 
-**A session ends, and its keys come up, when the timeout passes with no new request in order.** So an idle console should ping about once a second. One whose `release` was lost has to send it again, or lose its session.
+**A session ends, and its keys come up, when the timeout passes with no new request in order, and none that gets `busy`.** So an idle console should ping about once a second. One whose `release` was lost has to send it again, or lose its session.
 
 ## What's proved
 The proofs start from a parsed request and the organ as it was read. `stet prove --list-claims` lists them.
@@ -98,10 +98,10 @@ The proofs start from a parsed request and the organ as it was read. `stet prove
 **Commands**
 - A valid request that's next in order is carried out, unless it's a `store` or a `recall` that has to wait for the disk. An invalid one gets `error`, and moves no key or knob.
 - `press` and `release` move just the keys that they name, and `on` and `off` just the knobs. `cancel` turns every knob off, and `bye` lifts all of that console's keys. Polls, `ping`, `store` and hellos move no key or knob.
-- A repeated, late or early request changes nothing.
+- A request that's waiting for the disk gets `busy`, and moves only its console's deadline. Any other repeated, late or early request changes nothing.
 
 **Vanished consoles**
-- A console's deadline is one timeout after its hello, and then after each request that uses up a number.
+- A console's deadline is one timeout after its hello, and then after each request that uses up a number or is waiting for the disk.
 - No request changes another console's keys or deadline. A hello can only displace a console that has made no request and holds no key.
 - The organ catches up with the clock before each hello and request. Then a console that's past its deadline is gone with its keys, and the others are untouched. That it also catches up between requests is only tested.
 

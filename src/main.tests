@@ -449,6 +449,19 @@ test "a console that waits for another's store keeps its chord" {
   })
 }
 
+test "a console that vanishes during a slow save leaves no note stuck" {
+  with_server(() => {
+    var console = connect("console")
+    console.play(["on principal-8", "press great 60"])
+    set_disk_fault(:slow(20s))
+    expect exchange("console", "{console.token} 3 store 1") == ""
+    expect console.send_as(3, "store 1") == "busy\n"
+    wait(3s)
+    var monitor = connect("monitor")
+    expect monitor.poll("pipes").is_empty()
+  })
+}
+
 test "a full disk refuses a store, and the organ plays on" {
   with_server("1m", () => {
     var console = connect("console")

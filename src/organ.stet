@@ -184,14 +184,22 @@ pub fn Organ.answer(
   stored: Combination?,
   now: MonotonicTime,
 ) -> Answer {
-  // A request that's repeated, late or early changes nothing, so it can't keep a console alive.
-  claim if (old @sessions).turn(id, request.number) is not :next { identical(self, old self) }
+  spec is_waiting = (old self).awaits_disk(id, request)
+  spec is_due = (old @sessions).turn(id, request.number) is :next and not is_waiting
 
-  // Nor does one that has to wait for the disk. Any other uses up its number, and unless it's
-  // `bye`, gives its console one more timeout from now.
-  spec is_due =
-    (old @sessions).turn(id, request.number) is :next and not (old self).must_wait(request.command)
-  claim if not is_due { identical(self, old self) }
+  // **A slow disk never costs a console its session,** as long as it goes on asking. Only its
+  // deadline moves.
+  claim if is_waiting {
+    result == :reply(busy)
+      and @sessions.is_renewed(id, now, old @sessions)
+      and identical(self, Organ { ..old self, sessions: @sessions })
+  }
+
+  // Any other request that's repeated, late or early changes nothing, so it can't keep a console
+  // alive.
+  claim if not is_due and not is_waiting { identical(self, old self) }
+
+  // The rest use up their numbers, and except for `bye`, give their consoles one more timeout.
   claim if is_due {
     if request.command is some(:change(:bye)) {
       not @sessions.by_id.has(id)
@@ -199,11 +207,6 @@ pub fn Organ.answer(
       @sessions.deadline(id) == now + @sessions.timeout
         and @sessions.by_id[id].last_number == request.number
     }
-  }
-
-  // **A slow disk never costs a console its session,** as long as it goes on asking.
-  claim if (old self).awaits_disk(id, request) {
-    result == :reply(busy) and @sessions.deadline(id) == now + @sessions.timeout
   }
 
   // **No request touches another console's keys or deadline.**
@@ -224,15 +227,11 @@ pub fn Organ.answer(
   // **A store is busy until its save ends,** whatever its console has sent since.
   claim if result is :save(_) { @is_saving_for(id, request.number) }
   claim every piston, storer in old @saving { @saving.get(piston) == storer }
-  claim if (old self).is_saving_for(id, request.number)
-      and (old @sessions).turn(id, request.number) is :old | :repeat(_) {
-    result == :reply(busy)
-  }
 
   // Meanwhile, nobody recalls that piston's old combination, or races to store another.
   claim if request.command is some(:recall(piston) | :store(piston, _))
       and (old @saving).has(piston) {
-    identical(self, old self)
+    result is :reply(_) and identical(@registration, old @registration)
   }
 
   // Only time moves air.
@@ -240,11 +239,11 @@ pub fn Organ.answer(
 
   match @sessions.turn(id, request.number) {
     :no_session => :reply("no-session\n")
-    :old | :repeat(_) if @is_saving_for(id, request.number) => :reply(busy)
+    :old | :repeat(_) if @is_saving_for(id, request.number) => @keep_waiting(id, now)
     :old => :reply("old\n")
     :repeat(reply) => :reply(reply)
     :early(missing) => :reply("resend {missing}\n")
-    :next if @must_wait(request.command) => :reply(busy)
+    :next if @must_wait(request.command) => @keep_waiting(id, now)
     :next => {
       answer = @run(id, request.command, stored) catch refusal { Answer.reply(refusal.reply()) }
       spec after_command = @sessions
@@ -260,6 +259,12 @@ pub fn Organ.answer(
       answer
     }
   }
+}
+
+// The delay is the organ's own, so it doesn't count against the console.
+fn Organ.keep_waiting(edit self, id: SessionId, now: MonotonicTime) -> Answer {
+  @sessions.renew(id, now)
+  :reply(busy)
 }
 
 fn Organ.is_saving_for(self, id: SessionId, number: Int) -> Bool {

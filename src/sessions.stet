@@ -97,8 +97,18 @@ pub fn Sessions.turn(self, id: SessionId, number: Int) -> Turn {
   if number - 1 == session.last_number { :next } else { :early(session.last_number + 1) }
 }
 
-// Records that a console's next request was carried out. Nothing else keeps a console alive, so
-// one that never makes good a lost request is dropped, however much it sends.
+// This session has one timeout from now, and is otherwise as it was.
+pub spec fn Sessions.is_renewed(self, id: SessionId, now: MonotonicTime, before: Sessions) -> Bool {
+  before.by_id.get(id) is some(session)
+    and identical(@by_id.get(id), Session { ..session, expires_at: now + before.timeout })
+}
+
+pub fn Sessions.renew(edit self, id: SessionId, now: MonotonicTime) {
+  @by_id[id].expires_at = now + @timeout
+}
+
+// Records that a console's next request was carried out. Only this and waiting for the disk keep a
+// console alive, so one that never makes good a lost request is dropped, however much it sends.
 pub fn Sessions.advance(edit self, id: SessionId, reply: Str, now: MonotonicTime) {
   edit session = @by_id.get(id) else return  // The request was `bye`.
   session.last_number += 1
