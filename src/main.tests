@@ -569,3 +569,24 @@ test "whatever fails, a store in a burst is told only what became of it" {
     }
   })
 }
+
+// ## A console that starts again from the same port
+
+fn Client.greet_again(self) -> Client {
+  reply = exchange(@name, "hello pipe-organ-action/1 {@name}")
+  Client { name: @name, token: reply.trim().strip_prefix("ok ") else panic("no welcome: {reply}") }
+}
+
+test "a rebooted console isn't told ok for its store by the end of an earlier one" {
+  with_server("1m", () => {
+    before = connect("console")
+    set_disk_fault(:slow(2s))
+    expect exchange("console", "{before.token} 1 store 1") == ""
+    after = before.greet_again()
+    wait(10s)
+
+    // It takes the next datagram for its reply, and this store is never saved.
+    set_disk_fault(:full)
+    expect after.send_as(1, "store 2") == "error not-saved\n"
+  })
+}
