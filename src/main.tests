@@ -590,3 +590,34 @@ test "a rebooted console isn't told ok for its store by the end of an earlier on
     expect after.send_as(1, "store 2") == "error not-saved\n"
   })
 }
+
+type Parting = reboot | bye | timeout
+
+test "however the last session ended, a new one is sent nothing that it didn't ask for" {
+  parting = each(Parting.all)
+  stores = each(1..=3)
+  hellos = each(1..=2)
+  with_server(() => {
+    var console = connect("console")
+    set_disk_fault(:slow(5s))
+    for number in 1..=stores {
+      expect exchange("console", "{console.token} {number} store {number}") == ""
+    }
+
+    match parting {
+      :reboot => {}
+      :bye => expect console.send_as(stores + 1, "bye") == "ok\n"
+      :timeout => wait(3.5s)
+    }
+
+    for _ in 0..hellos { console = console.greet_again() }
+
+    for _ in 0..10 {
+      wait(2s)
+      expect exchange("console", "") == ""
+      console.play(["ping"])
+    }
+
+    for piston in 1..=stores { console.play(["recall {piston}"]) }
+  })
+}
