@@ -7,6 +7,7 @@
 - **Do stored combinations outlast a restart?** Yes. Keys, stops and wind don't.
 - **Which lost replies can a console get again?** That of its latest request, its last 64 refusals, and those of its last 64 stores to finish. Any other gets `old`, so an earlier poll has to be asked anew, and a console with over 64 requests unanswered can miss an `error`.
 - **Should a `recall` wait for a piston that's being saved?** It does, as does a second `store`, and that console's later requests wait behind it. So on a slow disk its `release` is late by as long as the save takes. The alternative is to refuse it at once.
+- **Should a reply name its session?** It doesn't, so one that the network delays past a new hello from the same port looks like the new session's. A console avoids that by using a new port for each hello. The alternative is a new version of the protocol.
 - **Who may play?** Anyone who can reach the port. The spec has no accounts.
 
 ## Rules that must always hold
@@ -22,6 +23,7 @@
 - There's room for 256 sessions. When it's full, a hello replaces the oldest session that hasn't made a request, and is refused if there's none.
 - Each hello starts a new session, even under a name that's in use. So a console that reboots leaves its old keys down until the timeout.
 - A repeated `bye` gets `no-session`. So does a repeated `store` after it, though the save goes on and its reply is sent once.
+- If a hello comes from a console's address and port while its `store` is being saved, the reply is only given to a repeat.
 - An address without a session is never sent more bytes than it sent.
 - A stop that has one rank at several pitches gets one line of `why` for each console and key, by its shortest way.
 - A keyboard's combination includes the couplers that are played from it, such as swell-to-great on the great.

@@ -47,7 +47,7 @@ Stops and couplers are both *knobs*. Couplers act through one another and may fo
 A load that a blower can meet sags its bellows by up to a tenth, and a greater one drains it. [src/wind.stet](src/wind.stet) has the model.
 
 ## The protocol
-A datagram is one line of words, of up to 8,192 bytes. A console begins with a hello, which gets it a token for that address and port. It then numbers its requests from 1.
+A datagram is one line of words, of up to 8,192 bytes. A console begins with a hello, which gets it a token for that address and port. It then numbers its requests from 1. Use a new port for each session if you can, so that a reply that the network delays can't reach the next one.
 
     → hello pipe-organ-action/1 NAME
     ← ok TOKEN

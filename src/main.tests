@@ -621,3 +621,17 @@ test "however the last session ended, a new one is sent nothing that it didn't a
     for piston in 1..=stores { console.play(["recall {piston}"]) }
   })
 }
+
+test "a hello during a save costs its own port a repeat, and other consoles nothing" {
+  with_server("1m", () => {
+    console = connect("console")
+    other = connect("other")
+    set_disk_fault(:slow(2s))
+    expect exchange("console", "{console.token} 1 store 1") == ""
+    expect exchange("other", "{other.token} 1 store 2") == ""
+    _ = console.greet_again()  // It's a late copy of the first hello.
+    wait(10s)
+    expect exchange("other", "") == "1 ok\n"
+    expect exchange("console", "") == "" and console.send_as(1, "store 1") == "ok\n"
+  })
+}

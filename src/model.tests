@@ -196,7 +196,7 @@ fn Bench.send_as(edit self, name: Str, number: Int, command: Str) -> List<Text> 
     :reply(reply) => reply.lines().map(line => copy line)
     :save(save) => {
       @disk[save.piston] = save.combination
-      @organ.finish_save(id, number, save.piston, "ok\n")
+      expect @organ.finish_save(id, number, save.piston, "ok\n")
       ["ok"]
     }
   }

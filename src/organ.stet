@@ -12,8 +12,9 @@ import ./wind { Wind }
 const max_saves = 64  // at once, so that a stalled disk can't take up all of the server's tasks
 const busy = "busy\n"
 
-// The request that's owed a reply when a save ends.
-data Storer { id: SessionId, number: Int }
+// The request that's owed a reply when a save ends. A reply doesn't name its session, so once a
+// newer one has begun at that address, the reply is only given to a repeat of the request.
+data Storer { id: SessionId, number: Int, is_superseded: Bool = false }
 
 pub type Organ {
   layout: Frozen<Layout>,
@@ -116,12 +117,26 @@ pub fn Organ.greet(edit self, id: SessionId, name: Name, now: MonotonicTime) -> 
 
   // It moves no key or knob, and no console that has made a request loses its place or its time.
   claim @sessions.has_same_keys(old @sessions)
-  claim identical(self, Organ { ..old self, sessions: @sessions })
+  claim identical(self, Organ { ..old self, sessions: @sessions, saving: @saving })
   claim every other, session in (old @sessions).by_id {
     session.last_number == 0 or identical(@sessions.by_id.get(other), session)
   }
 
+  // Every save goes on, and just those from this address are superseded.
+  claim if result.starts_with("ok ") {
+    every piston: Piston {
+      @saving.get(piston) == (old @saving).get(piston).map(storer => Storer {
+        ..storer,
+        is_superseded: storer.is_superseded or storer.id.address == id.address,
+      })
+    }
+  }
+
   @sessions.join(id, name, now) catch refusal { return refusal.reply() }
+  for _, edit storer in @saving {
+    if storer.id.address == id.address { storer.is_superseded = true }
+  }
+
   "ok {id.token}\n"
 }
 
@@ -285,8 +300,16 @@ fn Organ.must_wait(self, command: Command?) -> Bool {
   }
 }
 
-// Call this once for each Save, however it ended.
-pub fn Organ.finish_save(edit self, id: SessionId, number: Int, piston: Piston, reply: Str) {
+// Call this once for each Save, however it ended. Returns whether to send the reply now.
+pub fn Organ.finish_save(
+  edit self,
+  id: SessionId,
+  number: Int,
+  piston: Piston,
+  reply: Str,
+) -> Bool {
+  claim (old @saving).get(piston) is some(storer) and result == not storer.is_superseded
+
   // A repeat of the store now gets its own reply, even if later requests have been carried out.
   claim if (old @sessions).turn(id, number) is :old | :repeat(_) {
     @sessions.turn(id, number) == :repeat(reply)
@@ -301,8 +324,9 @@ pub fn Organ.finish_save(edit self, id: SessionId, number: Int, piston: Piston, 
   claim @sessions.has_same_keys(old @sessions)
   claim every other: SessionId { @sessions.deadline(other) == (old @sessions).deadline(other) }
 
-  @saving.swap_remove(piston)
+  storer = @saving.swap_remove(piston) else panic("that piston isn't being saved")
   @sessions.keep_receipt(id, number, reply)
+  not storer.is_superseded
 }
 
 // A command that's refused changes nothing.

@@ -37,7 +37,7 @@ test "only so many pistons are saved at once" {
     expect if number <= 64 { answer is :save(_) } else { answer == :reply("busy\n") }
   }
 
-  organ.finish_save(id, 1, 1, "ok\n")
+  expect organ.finish_save(id, 1, 1, "ok\n")
   expect organ.sessions.turn(id, 64) == :repeat("busy\n")
   last = Request { token: id.token, number: 65, command: :store(65, none) }
   expect organ.answer(id, last, none, now) is :save(_)
@@ -106,7 +106,7 @@ fn Organ.send(edit self, number: Int, command: Str) -> Text {
   match @answer(id, request, none, @wind.time) {
     :reply(reply) => reply
     :save(save) => {
-      @finish_save(id, number, save.piston, "ok\n")
+      expect @finish_save(id, number, save.piston, "ok\n")
       "ok\n"
     }
   }

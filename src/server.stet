@@ -76,20 +76,22 @@ fn handle_datagram(socket: net.Socket, datagram: Datagram) {
       send(socket, datagram.sender, change_organ((organ, now) => organ.greet(id, name, now)))
     }
     :request(request) => {
-      reply = handle_request(SessionId { address, token: request.token }, request)
+      reply = handle_request(SessionId { address, token: request.token }, request) else return
       for part in protocol.datagrams(request.number, reply) { send(socket, datagram.sender, part) }
     }
   }
 }
 
-fn handle_request(id: SessionId, request: Request) -> Text {
+// Returns the reply, unless a newer session at that address could mistake it for one of its own.
+fn handle_request(id: SessionId, request: Request) -> Text? {
   stored = if request.command is some(:recall(piston)) { pistons.stored_on(piston) } else { none }
   match change_organ((organ, now) => organ.answer(id, request, stored, now)) {
     :reply(reply) => reply
     :save(save) => {
       reply = write_to_disk(save)
-      change_organ((organ, _) => organ.finish_save(id, request.number, save.piston, reply))
-      reply
+      is_awaited =
+        change_organ((organ, _) => organ.finish_save(id, request.number, save.piston, reply))
+      if is_awaited { reply } else { none }
     }
   }
 }
