@@ -28,6 +28,7 @@ pub type Organ {
   claim @wind.is_for(@layout.value)
   claim is_in_step(@wind, @layout.value, @registration, @sessions)
   claim every method { identical(@layout, old @layout) }
+  claim every method { @sessions.timeout == (old @sessions).timeout }
 
 // A held key reaches this pipe, through the couplers and stops that are on.
 spec fn sounds(layout: Layout, registration: Registration, sessions: Sessions, pipe: Pipe) -> Bool {
@@ -79,7 +80,7 @@ pub fn Organ.catch_up(edit self, now: MonotonicTime) -> List<Session> {
     }
   }
 
-  // Those keep their deadlines, the rest are gone, and no knob moves.
+  // Those keep their deadlines, the rest are gone, no knob moves, and every save goes on.
   claim every id: SessionId {
     if (old @sessions).is_alive(id, now) {
       identical(@sessions.by_id.get(id), (old @sessions).by_id.get(id))
@@ -88,7 +89,7 @@ pub fn Organ.catch_up(edit self, now: MonotonicTime) -> List<Session> {
     }
   }
 
-  claim identical(@registration, old @registration)
+  claim identical(self, Organ { ..old self, sessions: @sessions, wind: @wind })
 
   var vanished = List<Session>()
 
@@ -108,18 +109,19 @@ pub fn Organ.is_behind(self, now: MonotonicTime) -> Bool { now - @wind.time >= 1
 
 pub fn Organ.greet(edit self, id: SessionId, name: Name, now: MonotonicTime) -> Text {
   // A new console has one timeout in which to make a request. It's refused only if the organ is
-  // full.
+  // full of consoles that are in use.
   claim if result.starts_with("ok ") {
     @sessions.deadline(id) == now + @sessions.timeout
   } else {
-    identical(self, old self) and @sessions.by_id.size >= 256
+    identical(self, old self) and @sessions.is_full()
   }
 
   // It moves no key or knob, and no console that has made a request loses its place or its time.
   claim @sessions.has_same_keys(old @sessions)
   claim identical(self, Organ { ..old self, sessions: @sessions, saving: @saving })
   claim every other, session in (old @sessions).by_id {
-    session.last_number == 0 or identical(@sessions.by_id.get(other), session)
+    identical(@sessions.by_id.get(other), session)
+      or (session.last_number == 0 and (old @sessions).by_id.size >= 256)
   }
 
   // Every save goes on, and just those from this address are superseded.
@@ -185,7 +187,9 @@ spec fn Organ.has_obeyed(
 // The request is a store that's still being saved, or it's next and can't begin until a save ends.
 spec fn Organ.awaits_disk(self, id: SessionId, request: Request) -> Bool {
   match @sessions.turn(id, request.number) {
-    :old | :repeat(_) => @is_saving_for(id, request.number)
+    :old | :repeat(_) => any _, storer in @saving {
+      storer.id == id and storer.number == request.number
+    }
     :next => @must_wait(request.command)
     :early(_) | :no_session => false
   }
@@ -240,8 +244,13 @@ pub fn Organ.answer(
   }
 
   // **A store is busy until its save ends,** whatever its console has sent since.
-  claim if result is :save(_) { @is_saving_for(id, request.number) }
-  claim every piston, storer in old @saving { @saving.get(piston) == storer }
+  claim every piston: Piston {
+    if result is :save(save) and save.piston == piston {
+      @saving.get(piston) == Storer { id, number: request.number }
+    } else {
+      @saving.get(piston) == (old @saving).get(piston)
+    }
+  }
 
   // Meanwhile, nobody recalls that piston's old combination, or races to store another.
   claim if request.command is some(:recall(piston) | :store(piston, _))
@@ -262,6 +271,14 @@ pub fn Organ.answer(
     :next => {
       answer = @run(id, request.command, stored) catch refusal { Answer.reply(refusal.reply()) }
       spec after_command = @sessions
+
+      // The command leaves the numbering alone, and only `bye` ends the session.
+      prove if request.command is some(:change(:bye)) {
+        not @sessions.by_id.has(id)
+      } else {
+        @sessions.by_id.get(id) is some(session) and session.last_number + 1 == request.number
+      }
+
       @sessions.advance(id, if answer is :reply(reply) { reply } else { busy }, now)
       if request.command is some(:store(piston, _)) {
         match answer {
@@ -290,7 +307,8 @@ fn Organ.is_saving_for(self, id: SessionId, number: Int) -> Bool {
 // Nothing else waits for the disk.
 fn Organ.must_wait(self, command: Command?) -> Bool {
   claim if result {
-    command is some(:recall(_) | :store(_, _)) and not @saving.is_empty()
+    (command is some(:recall(piston) | :store(piston, _)) and @saving.has(piston))
+      or (command is some(:store(_, _)) and @saving.size >= 64)
   }
 
   match command {
@@ -323,6 +341,10 @@ pub fn Organ.finish_save(
   claim identical(self, Organ { ..old self, sessions: @sessions, saving: @saving })
   claim @sessions.has_same_keys(old @sessions)
   claim every other: SessionId { @sessions.deadline(other) == (old @sessions).deadline(other) }
+
+  // Nor can it have a request carried out twice, or skipped.
+  claim @sessions.differs_only_in(id, old @sessions)
+  claim @sessions.by_id.get(id)?.last_number == (old @sessions).by_id.get(id)?.last_number
 
   storer = @saving.swap_remove(piston) else panic("that piston isn't being saved")
   @sessions.keep_receipt(id, number, reply)

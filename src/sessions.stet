@@ -48,6 +48,11 @@ pub spec fn Sessions.differs_only_in(self, id: SessionId, before: Sessions) -> B
   }
 }
 
+pub spec fn Sessions.is_full(self) -> Bool {
+  @by_id.size >= 256
+    and every _, session in @by_id { session.last_number != 0 or not session.held.is_empty() }
+}
+
 pub fn Sessions.new(timeout: Duration) -> Sessions { Sessions { timeout } }
 
 // When there's no room, this replaces the oldest console that has only said hello, since a hello's
@@ -55,13 +60,14 @@ pub fn Sessions.new(timeout: Duration) -> Sessions { Sessions { timeout } }
 pub fn Sessions.join(edit self, id: SessionId, name: Name, now: MonotonicTime) fails Refusal {
   require not @by_id.has(id)  // A token is never given out twice.
 
-  claim if fails { identical(self, old self) and @by_id.size >= 256 }
+  claim if fails { identical(self, old self) and @is_full() }
   claim if succeeds {
     @deadline(id) == now + @timeout and @by_id[id].last_number == 0
   }
 
   claim every other, session in old @by_id {
-    identical(@by_id.get(other), session) or (session.is_unused() and not @by_id.has(other))
+    identical(@by_id.get(other), session)
+      or (session.is_unused() and not @by_id.has(other) and (old @by_id).size >= 256)
   }
 
   claim @has_same_keys(old self)
