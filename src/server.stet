@@ -41,6 +41,8 @@ fn next_event(socket: net.Socket) -> tasks.Next<Event> {
 
 // Makes one change to the organ, at the present moment. Nobody can see it half done.
 fn change_organ<R: Owned>(change: pure fn(edit Organ, MonotonicTime) -> R) -> R {
+  claim before Organ.catch_up(now: at) { last Clock.monotonic returned time and time == at }
+
   shared_state.change(Instrument, (organ, tx) => {
     now = Clock.monotonic()
     for session in organ.catch_up(now) { tx.log_after_commit("console {session.name} vanished") }
@@ -84,6 +86,24 @@ fn handle_datagram(socket: net.Socket, datagram: Datagram) {
 
 // Returns the reply, unless a newer session at that address could mistake it for one of its own.
 fn handle_request(id: SessionId, request: Request) -> Text? {
+  // The combination that's written is the one that the organ handed over.
+  claim before write_to_disk(written) { last Organ.answer returned :save(save) and save == written }
+
+  // The store's console is told what came of that, now or when it asks again.
+  claim before Organ.finish_save(id: storer, number: number, piston: piston, reply: kept) {
+    last write_to_disk(written) returned reply
+      and kept == reply
+      and piston == written.piston
+      and storer == id
+      and number == request.number
+  }
+
+  claim after write_to_disk(_) returned _ { Organ.finish_save called }
+  claim if result is some(given) {
+    (last Organ.answer returned :reply(reply) and given == reply)
+      or (last write_to_disk returned reply and given == reply)
+  }
+
   stored = if request.command is some(:recall(piston)) { pistons.stored_on(piston) } else { none }
   match change_organ((organ, now) => organ.answer(id, request, stored, now)) {
     :reply(reply) => reply
