@@ -71,7 +71,7 @@ fn handle_datagram(socket: net.Socket, datagram: Datagram) {
 
   // A stream of other datagrams leaves no silence, so time has to pass for those too.
   message = protocol.parse(datagram.bytes) else return let_time_pass()
-  address = "{datagram.sender.endpoint() else return}"
+  address = "{datagram.sender.endpoint() else panic("a UDP sender has an address")}"
   match message {
     :hello(name) => {
       id = SessionId { address, token: codec.base64_url(Random.bytes(16)) }
