@@ -21,7 +21,7 @@
 ## Other rules
 - A key that two consoles hold stays down until both let go. Pressing a key that's down, or releasing one that's up, does nothing.
 - There's room for 256 sessions. When it's full, a hello replaces the oldest session that hasn't made a request, and is refused if there's none.
-- Each hello starts a new session, even under a name that's in use. So a console that reboots leaves its old keys down until the timeout.
+- Each hello starts a new session, even under a name that's in use. So a console that reboots leaves its old keys down until the timeout, and `why` gives the same line twice if both sessions hold the key.
 - A repeated `bye` gets `no-session`. So does a repeated `store` after it, though the save goes on and its reply is sent once.
 - If a hello comes from a console's address and port while its `store` is being saved, the reply is only given to a repeat.
 - An address without a session is never sent more bytes than it sent.

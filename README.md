@@ -113,7 +113,7 @@ The proofs start from a parsed request and the organ as it was read. `stet prove
 **Reasons**
 - The reply to `why` has lines exactly when the pipe sounds.
 - Each line is true: that console holds the key, which sounds the pipe through those couplers and that stop, and no way to that stop has fewer couplers.
-- Every console, key and stop that sound the pipe have a line, unless 1,000 are given. A key has one reason for each stop. The words and order of the lines, that none is printed twice and the count in `more N` are only tested.
+- Every console, key and stop that sound the pipe have a line, unless 1,000 are given. A key has one reason for each stop. The words and order of the lines, that no console's is printed twice and the count in `more N` are only tested.
 
 **Wind**
 - After every hello, request and expiry, each bellows' demand is the sum over its sounding pipes, each counted once. How much one pipe draws is only tested.

@@ -263,6 +263,19 @@ test "a pipe gives every key and stop that sound it" {
   })
 }
 
+test "two consoles of one name that hold a key each get a line" {
+  with_server(() => {
+    var before = connect("console")
+    before.play(["on principal-8", "press great 60"])
+    var after = before.greet_again()
+    after.play(["press great 60"])
+    line: Text = "console great 60 principal-8"
+    expect after.poll("why principal 60") == [line, line]
+    before.play(["bye"])
+    expect after.poll("why principal 60") == [line]
+  })
+}
+
 test "a reason names the shortest of several ways to a stop" {
   with_server(() => {
     var console = connect("console")
@@ -459,6 +472,20 @@ test "a console that vanishes during a slow save leaves no note stuck" {
     wait(3s)
     var monitor = connect("monitor")
     expect monitor.poll("pipes").is_empty()
+  })
+}
+
+test "a sync that fails gets maybe-saved, and the organ plays on" {
+  with_server("1m", () => {
+    var console = connect("console")
+    console.play(["on principal-8", "press great 60"])
+    set_disk_fault(:error)
+    expect console.send("store 1") == "error maybe-saved\n"
+    expect console.poll("pipes") == ["principal 60"]
+    set_disk_fault(:ok)
+    wait(30s)
+    console.play(["store 1", "cancel", "recall 1"])
+    expect console.poll("pipes") == ["principal 60"]
   })
 }
 
