@@ -80,7 +80,7 @@ Requests are carried out once each, in order. A console needn't wait for one rep
 | `resend N` | Request N hasn't been carried out. Send them all again from there |
 | `busy` | The piston is being saved. Send the same request again shortly. This keeps the session alive |
 | `old` | It was answered before, and that reply is no longer kept. It was `ok`, unless 64 later requests have been refused or 64 later `store`s have finished |
-| `no-session` | The session has ended, or the server has restarted. Say hello, and press any keys that are still down |
+| `no-session` | The session has ended, or the server has restarted. Say hello, and press any keys that are still down. An unanswered `store` may or may not have been saved |
 | `part I/N` | A reply of over 1,200 bytes comes in N datagrams. Join what follows their first lines. They're sent together, so give the socket room for them all |
 
 The reasons are `bad-command`, `empty-piston`, `not-saved`, `maybe-saved`, and with the word at fault, `no-such-keyboard`, `no-such-key`, `no-such-knob`, `no-such-rank` and `no-such-pipe`. A hello can get `error too-many-consoles`. Any other datagram is ignored.
@@ -96,18 +96,19 @@ The proofs start from a parsed request and the organ as it was read. `stet prove
 - In an organ file that's accepted, no two parts of one kind share a name, and each stop and coupler goes by the true compass of what it plays. That the organ has just the parts in the file is only tested.
 
 **Commands**
-- A valid request that's next in order is carried out, unless it's a `store` or a `recall` that has to wait for the disk. An invalid one gets `error`, and moves no key or knob.
+- A valid request that's next in order is carried out, unless it has to wait for the disk. Only a `store` or a `recall` of a piston that's being saved does, or a `store` while 64 are. An invalid one gets `error`, and moves no key or knob.
 - `press` and `release` move just the keys that they name, and `on` and `off` just the knobs. `cancel` turns every knob off, and `bye` lifts all of that console's keys. Polls, `ping`, `store` and hellos move no key or knob.
 - A request that's waiting for the disk gets `busy`, and moves only its console's deadline. Any other repeated, late or early request changes nothing.
 
 **Vanished consoles**
 - A console's deadline is one timeout after its hello, and then after each request that uses up a number or is waiting for the disk.
-- No request changes another console's keys or deadline. A hello can only displace a console that has made no request and holds no key.
+- No request changes another console's keys or deadline. A hello can only displace a console that has used no request number and holds no key, when all 256 places are taken. It's refused only if there's no such console.
 - The organ catches up with the clock before each hello and request. Then a console that's past its deadline is gone with its keys, and the others are untouched. That it also catches up between requests is only tested.
 
 **Combinations**
 - A `store` captures the knobs that it governs, as they are then. A recall sets every knob that it governs and no other, or else changes nothing. A stored combination is refused only if it names something that the organ no longer has there.
-- A save is reported as `ok` only after the call that saves it has succeeded. Until it ends, a repeat of that `store` gets `busy` while its session lasts, and no request recalls or replaces that piston. When it ends, a repeat gets its own reply. That this reply is kept for 64 stores, and a refusal for 64 refusals, is only tested.
+- A save is reported as `ok` only after the call that saves it has succeeded. Until it ends, a repeat of that `store` gets `busy` while its session lasts, and no request recalls or replaces that piston. When it ends, the piston is freed, and a repeat gets its own reply. That this reply is kept for 64 stores, and a refusal for 64 refusals, is only tested.
+- A store's reply is marked to be held back exactly when a hello from its address is accepted during the save. That it's then not sent is only tested.
 - What happens on the disk is only tested: that a combination survives crashes and a bad disk, and that a recall reads back the right one.
 
 **Reasons**
