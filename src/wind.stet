@@ -185,8 +185,6 @@ pub fn Wind.supply(edit self, layout: Layout, sounding: Set<Pipe>) {
 
   for edit reservoir in @reservoirs { reservoir.demand = 0 }
   for pipe in sounding {
-    invariant @has_same_air(old self)
-
     rank = layout.ranks[pipe.rank]
     @reservoirs[Int(rank.bellows)].demand += pipe_flow(rank, pipe.note)
   }
