@@ -1,16 +1,8 @@
 # Notes
 
 ## Open questions about the spec
-- **Should a ring of couplers be refused, or made harmless?** It's made harmless, so no coupler or combination is ever refused for it. Couplers act through one another, but a note is transposed at most once on its way. So an octave coupler adds one octave, and doesn't climb the keyboard.
-- **When has a console vanished?** When none of its requests has been carried out or told `busy` for 3 seconds, which the operator can change. Its keys come up, and the stops stay as they are.
-- **Does a pipe fall silent when the wind fails?** No. The spec says that it sounds exactly while a key reaches it, so only the pressure shows the shortage.
-- **Do stored combinations outlast a restart?** Yes. Keys, stops and wind don't.
-- **Which lost replies can a console get again?** That of its latest request, its last 64 refusals, and those of its last 64 stores to finish. Any other gets `old`, so an earlier poll has to be asked anew, and an `error` that's followed by 64 more can be missed.
-- **Should a `recall` wait for a piston that's being saved?** It does, as does a second `store`, and that console's later requests wait behind it. So on a slow disk its `release` is late by as long as the save takes. The alternative is to refuse it at once.
-- **Should a reply name its session?** It doesn't, so one that the network delays past a new hello from the same port looks like the new session's. A console avoids that by using a new port for each hello. The alternative is a new version of the protocol.
-- **Who may play?** Anyone who can reach the port. The spec has no accounts, so one sender can also take all 256 sessions.
-- **Should consoles get fair shares of the server?** They don't. Datagrams are taken as they come, and a request's time counts from when it's read. So a flood, or seconds' worth of another console's polls on a huge organ, can cost a live console its session. The alternative is a queue or a rate limit for each sender.
-- **Should a console be able to ask for one part of a long reply?** It can't, and a repeat sends them all again. With Linux's default buffer, one that doesn't read them as they come never gets past about 90 parts.
+- **Should the history tell two sessions of one name apart?** It doesn't, since the ticket's lines give only the name. Each has its own lines, so a reader has to count a key once for each `down`, as `state` does. The alternative is a session's number in each line.
+- **How long may the N of `history N` be?** 100 digits, and a longer one gets `bad-command`. The history keeps each `error` line whole, so with no limit 100,000 refusals could hold 800 MB, and 100 of them make a reply of 700 parts.
 
 ## Rules that must always hold
 1. A pipe sounds exactly while at least one held key reaches it, even when stops change under a chord.
@@ -19,8 +11,36 @@
 4. A vanished console leaves no note stuck, and nor does a lost, late or repeated datagram. A slow disk never makes my console count as vanished.
 5. The reason that I'm given for a pipe is true, and every sounding pipe has one.
 6. Wind doesn't come from nowhere: more pipes never raise the pressure, and a shared pipe draws its air once.
+7. If I take any `state` and apply the entries after it, I get exactly the keys, knobs and pipes of any later `state`. No pipe speaks twice without falling silent between.
+8. No change is entered twice or in part, so a recall is one step. An entry never changes, and I never miss one without being told.
+9. Keeping or reading the history never changes what sounds or the wind.
 
 ## Other rules
+
+### Decided by the owner
+- A ring of couplers is harmless, so no coupler or combination is ever refused for it. Couplers act through one another, but a note is transposed at most once on its way. So an octave coupler adds one octave, and doesn't climb the keyboard.
+- A console has vanished when none of its requests has been carried out or told `busy` for 3 seconds, which the operator can change. Its keys come up, and the stops stay as they are.
+- A pipe doesn't fall silent when the wind fails. Only the pressure shows the shortage.
+- Stored combinations outlast a restart. Keys, stops and wind don't.
+- A console can get again the reply to its latest request, its last 64 refusals, and those of its last 64 stores to finish. Any other gets `old`, so an earlier poll has to be asked anew, and an `error` that's followed by 64 more can be missed.
+- A `recall` waits for a piston that's being saved, as does a second `store`, and that console's later requests wait behind it. So on a slow disk its `release` is late by as long as the save takes.
+- A reply doesn't name its session, so one that the network delays past a new hello from the same port looks like the new session's. A console avoids that by using a new port for each hello.
+- Anyone who can reach the port may play, and one sender can take all 256 sessions.
+- Consoles don't get fair shares of the server. Datagrams are taken as they come, and a request's time counts from when it's read. So a flood, or seconds' worth of another console's polls on a huge organ, can cost a live console its session.
+- A console can't ask for one part of a long reply, and a repeat sends them all again. With Linux's default buffer, one that doesn't read them as they come never gets past about 90 parts.
+
+### The history
+- Entries are numbered from 1 at each start, aren't saved, and their times never go backward.
+- Each request that's refused with `error` is entered, even a poll. So is each that's carried out, except polls and `ping`. Hellos, and repeated, late, early or waiting requests, aren't.
+- A `store` is entered when it takes the knobs, and again if it ends in `not-saved` or `maybe-saved`, even if its console has gone.
+- Consoles that are dropped together share an entry, if any of them held a key. It's timed when they stop drawing air, at the first one's deadline, even if that one held no key.
+- An entry lists only the keys, knobs and pipes that really moved, and the bellows of those pipes.
+- Lines of keys go by name, then by keyboard, then by their notes, even for two sessions of one name. Names are in ASCII order.
+- A heading ends at the console's name if the command is empty, and with a space if the cut at 100 characters falls after one. Bytes that aren't UTF-8 show as `?`.
+- A reply to `history` ends after 100 entries, or after the one that brings it to 1,000 items.
+- The oldest entries are dropped, whole, just as needed to keep at most 100,000 entries and 2,000,000 items. So a single entry of more items than that is lost at once, with all before it.
+
+### The rest
 - A key that two consoles hold stays down until both let go. Pressing a key that's down, or releasing one that's up, does nothing.
 - There's room for 256 sessions. When it's full, a hello replaces the oldest session that hasn't used a request number, and is refused if there's none.
 - Each hello starts a new session, even under a name that's in use. So a console that reboots leaves its old keys down until the timeout, and `why` gives the same line twice if both sessions hold the key.

@@ -85,7 +85,7 @@ Requests are carried out once each, in order. A console needn't wait for one rep
 
 The reasons are `bad-command`, `empty-piston`, `not-saved`, `maybe-saved`, and with the word at fault, `no-such-keyboard`, `no-such-key`, `no-such-knob`, `no-such-rank` and `no-such-pipe`. A hello can get `error too-many-consoles`. Any other datagram is ignored.
 
-**A session ends, and its keys come up, when the timeout passes with no new request in order, and none that gets `busy`.** So an idle console should ping about once a second. One whose `release` was lost has to send it again, or lose its session.
+**A session ends, and its keys come up, when the timeout passes with no new request in order, and none that gets `busy`.** So an idle console should ping about once a second. One whose `release` was lost has to send it again, or lose its session. Datagrams are taken as they come, so a flood of them, from anyone, can cost a live console its session.
 
 ## What's proved
 The proofs start from a parsed request and the organ as it was read. `stet prove --list-claims` lists them.
