@@ -1,0 +1,81 @@
+// What the consoles did and the pipes played, as numbered entries. Only the newest are kept.
+import shared_state { Table, Visitor }
+import ./action { Key, Pipe }
+import ./layout { BellowsId, KnobId }
+import ./names { Name }
+
+const max_entries = 100_000
+const max_items = 2_000_000
+const entries_per_page = 100
+const items_per_page = 1000
+
+// Some of one session's keys. Two sessions can have the same name.
+pub data ConsoleKeys { console: Name, keys: List<Key> }
+
+// The keys, knobs and pipes that moved in one step. They're put in order when they're read.
+pub data Moves {
+  up: List<ConsoleKeys> = [],
+  down: List<ConsoleKeys> = [],
+  off: List<KnobId> = [],
+  on: List<KnobId> = [],
+  silent: List<Pipe> = [],
+  speak: List<Pipe> = [],
+}
+
+pub type Cause = request(console: Name, words: Text) | vanish
+
+pub data Entry {
+  ms: Int,  // since the start
+  cause: Cause,
+  error: Text? = none,  // the reply, if it was a refusal
+  moves: Moves = Moves {},
+  pressures: List<(BellowsId, Int)> = [],
+}
+
+// An item is a note or a knob.
+fn Entry.items(self) -> Size {
+  Moves { up, down, off, on, silent, speak } = @moves
+  keys = up.sum(each => each.keys.size) + down.sum(each => each.keys.size)
+  keys + off.size + on.size + silent.size + speak.size
+}
+
+// Each change to the organ copies it, so the entries are in a Table, whose copies share their rows.
+pub type History {
+  pub readonly newest: Size = 0,  // the number of the newest entry
+  dropped: Size = 0,              // how many of the oldest are gone
+  kept: Table<Int, Entry> = Table(),
+  items: Size = 0,  // in those that are kept
+}
+
+pub fn History.new() -> History { History {} }
+
+pub fn History.visit_tables(edit self, edit visitor: Visitor) { @kept.visit(edit visitor) }
+
+pub fn History.add(edit self, take entry: Entry) {
+  @newest += 1
+  @items += entry.items()
+  @kept.put(@newest, entry)
+  while @newest - @dropped > max_entries or @items > max_items {
+    @dropped += 1
+    @items -= @kept.at(@dropped).items()
+    @kept.remove(@dropped)
+  }
+}
+
+// Of the entries that were asked for, `lost` are gone, these come next, and `more` are newer still.
+pub data Page { lost: Size, entries: List<Entry>, more: Size }
+
+pub fn History.page(self, after: Size) -> Page {
+  require after <= @newest
+
+  var last = max(after, @dropped), entries = List<Entry>(), items = 0
+  lost = last - after
+  while last < @newest and entries.size < entries_per_page and items < items_per_page {
+    last += 1
+    entry = @kept.at(last)
+    items += entry.items()
+    entries.push(entry)
+  }
+
+  Page { lost, entries, more: @newest - last }
+}
