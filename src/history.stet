@@ -63,13 +63,14 @@ pub fn History.add(edit self, take entry: Entry) {
 }
 
 // Of the entries that were asked for, `lost` are gone, these come next, and `more` are newer still.
-pub data Page { lost: Size, entries: List<Entry>, more: Size }
+// `first` is the number of the first one that isn't lost.
+pub data Page { lost: Size, first: Size, entries: List<Entry>, more: Size }
 
 pub fn History.page(self, after: Size) -> Page {
   require after <= @newest
 
-  var last = max(after, @dropped), entries = List<Entry>(), items = 0
-  lost = last - after
+  start = max(after, @dropped)
+  var last = start, entries = List<Entry>(), items = 0
   while last < @newest and entries.size < entries_per_page and items < items_per_page {
     last += 1
     entry = @kept.at(last)
@@ -77,5 +78,5 @@ pub fn History.page(self, after: Size) -> Page {
     entries.push(entry)
   }
 
-  Page { lost, entries, more: @newest - last }
+  Page { lost: start - after, first: start + 1, entries, more: @newest - last }
 }

@@ -30,7 +30,9 @@ fn history_of(sizes: [Int]) -> History {
 }
 
 fn History.outline(self, after: Size) -> (Int, List<Int>, Int) {
-  Page { lost, entries, more } = @page(after)
+  Page { lost, first, entries, more } = @page(after)
+  for at, entry in entries { expect entry.ms == first + at }
+
   (lost, entries.map(entry => entry.ms), more)
 }
 

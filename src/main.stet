@@ -30,7 +30,7 @@ fn main() {
 
   data_folder: Path = data?.path() else "data"
   with saved_state.Store = database.open_in(data_folder),
-      Instrument = shared_state.new(Organ(layout, timeout, Clock.monotonic())) {
+      Instrument = shared_state.new(Organ(layout, timeout, Clock.monotonic()), Organ.visit_tables) {
     database.upkeep().run(() => serve_until_stopped(address))
   }
 }

@@ -662,3 +662,79 @@ test "a hello during a save costs its own port a repeat, and other consoles noth
     expect exchange("console", "") == "" and console.send_as(1, "store 1") == "ok\n"
   })
 }
+
+// ## The history
+
+// Returns the whole reply to a poll, with " / " between its lines and T for each entry's time.
+fn Client.read(edit self, command: Str) -> Text {
+  @send(command)
+    .lines()
+    .map(line => {
+      var words = line.split(' ').map(word => copy word)
+      if words[0] is "request" | "vanish" { words[2] = "T" }
+      words.join(" ")
+    })
+    .join(" / ")
+}
+
+test "any console can read another's refusals" {
+  with_server(() => {
+    var a = connect("a"), b = connect("b")
+    for _ in 0..2 {
+      expect a.send_as(1, "press great 60 6") == "error no-such-key 6\n"
+    }
+
+    expect a.send_as(3, "cancel") == "resend 2\n"
+    expect a.send_as(2, "prés   60") == "error bad-command\n"
+    expect b.read("history 0")
+      == "ok / request 1 T a press great 60 6 / error no-such-key 6"
+        + " / request 2 T a pr?s 60 / error bad-command"
+    expect b.read("history 9") == "error no-such-entry 9"
+    expect b.read("history 2") == "ok / request 3 T b history 9 / error no-such-entry 9"
+    for command in ["history", "history -1", "history +1", "history 0 1", "history 0x", ""] {
+      expect b.read(command) == "error bad-command"
+    }
+
+    expect b.read("history 8") == "ok / request 9 T b / error bad-command"
+  })
+}
+
+test "a number beyond the newest entry is refused, up to 100 digits" {
+  with_server(() => {
+    var a = connect("a")
+    expect a.read("history 00") == "ok"
+    for number in ["1", "9223372036854775808", "9".repeat(100)] {
+      expect a.read("history 0{number}") == "error no-such-entry {number}"
+    }
+
+    expect a.read("history {"9".repeat(101)}") == "error bad-command"
+  })
+}
+
+test "hellos, pings, polls and requests out of turn make no entry" {
+  with_server(() => {
+    var a = connect("a")
+    a.play(["cancel", "ping"])
+    for poll in ["layout", "drawn", "pipes", "wind", "why principal 60", "history 0"] {
+      _ = a.poll(poll)
+    }
+
+    a.play(["cancel"])
+    for number in [1, a.number, a.number + 2] { _ = a.send_as(number, "cancel") }
+
+    expect a.read("history 0") == "ok / request 1 T a cancel / request 2 T a cancel"
+  })
+}
+
+test "a store is entered when it takes the knobs, and a request that waits for it isn't yet" {
+  with_server("1m", () => {
+    var a = connect("a"), b = connect("b"), monitor = connect("monitor")
+    set_disk_fault(:slow(2s))
+    expect exchange("a", "{a.token} 1 store 1") == ""
+    expect a.send_as(1, "store 1") == "busy\n" and b.send_as(1, "recall 1") == "busy\n"
+    expect monitor.read("history 0") == "ok / request 1 T a store 1"
+    wait(10s)
+    b.play(["recall 1"])
+    expect monitor.read("history 0") == "ok / request 1 T a store 1 / request 2 T b recall 1"
+  })
+}

@@ -18,8 +18,9 @@ pub spec fn has_pipe(layout: Layout, rank: Name, note: Note) -> Bool {
     and found.compass.low <= note <= found.compass.high
 }
 
-// Any other command is refused. `stored` is what the piston holds, if it's a recall.
-pub spec fn is_valid(layout: Layout, command: Command, stored: Combination?) -> Bool {
+// Any other command is refused. `stored` is what the piston holds, if it's a recall, and `newest`
+// is the number of the history's newest entry.
+pub spec fn is_valid(layout: Layout, command: Command, stored: Combination?, newest: Int) -> Bool {
   match command {
     :change(:press(keyboard, notes) | :release(keyboard, notes)) =>
       has_keys(layout, keyboard, notes)
@@ -27,6 +28,7 @@ pub spec fn is_valid(layout: Layout, command: Command, stored: Combination?) -> 
     :recall(_) => stored is some(combination) and fits(layout, combination)
     :store(_, keyboard) => if keyboard is some(name) { layout.find_keyboard(name) is not none }
     :poll(:why(rank, note)) => has_pipe(layout, rank, note)
+    :poll(:history(after)) => after.to_int() is some(number) and 0 <= number <= newest
     :ping | :change(:cancel | :bye) | :poll(:layout | :drawn | :pipes | :wind) => true
   }
 }

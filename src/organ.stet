@@ -1,9 +1,11 @@
 // The whole instrument, and what each message does to it. Nothing here waits or reads the clock.
+import shared_state { Visitor }
 import ./action { Action, Key, Pipe, Reason, drawn_action, reaches }
+import ./history { Cause, Entry, History }
 import ./layout { KnobId, Layout, Note }
 import ./meaning { has_keys, is_held_after, is_listed, is_on_after, is_valid }
 import ./names { Name }
-import ./protocol { Change, Command, Piston, Poll, Refusal, Request }
+import ./protocol { Change, Command, Numeral, Piston, Poll, Refusal, Request }
 import ./registration { Combination, Registration }
 import ./reports
 import ./sessions { Session, SessionId, Sessions }
@@ -22,6 +24,8 @@ pub type Organ {
   registration: Registration = Registration(),
   wind: Wind,
   saving: Map<Piston, Storer> = Map(),
+  started: MonotonicTime,
+  history: History = History(),
 }
   // **Each bellows' demand is the sum over the pipes that sound, each counted once,** after every
   // hello, request and expiry.
@@ -66,8 +70,10 @@ proof fn same_keys_same_wind(
 
 pub fn Organ.new(take layout: Layout, timeout: Duration, now: MonotonicTime) -> Organ {
   wind = Wind(layout, now)
-  Organ { layout: Frozen.of(layout), sessions: Sessions(timeout), wind }
+  Organ { layout: Frozen.of(layout), sessions: Sessions(timeout), wind, started: now }
 }
+
+pub fn Organ.visit_tables(edit self, edit visitor: Visitor) { @history.visit_tables(edit visitor) }
 
 // Brings the organ up to the present, and returns the sessions that ran out on the way. Call it
 // before each message.
@@ -233,7 +239,8 @@ pub fn Organ.answer(
 
   // **A valid command does what it means, and any other is refused and moves nothing.**
   claim if is_due {
-    if request.command is some(command) and is_valid(@layout.value, command, stored) {
+    if request.command is some(command)
+        and is_valid(@layout.value, command, stored, old @history.newest) {
       (old self).is_answered(command, result) and @has_obeyed(old self, id, command, stored)
     } else {
       result is :reply(reply)
@@ -269,7 +276,8 @@ pub fn Organ.answer(
     :early(missing) => :reply("resend {missing}\n")
     :next if @must_wait(request.command) => @keep_waiting(id, now)
     :next => {
-      answer = @run(id, request.command, stored) catch refusal { Answer.reply(refusal.reply()) }
+      cause = Cause.request(@sessions.by_id[id].name, request.words)
+      answer = @run_and_enter(id, request.command, stored, cause)
       spec after_command = @sessions
 
       // The command leaves the numbering alone, and only `bye` ends the session.
@@ -351,10 +359,33 @@ pub fn Organ.finish_save(
   not storer.is_superseded
 }
 
+// Carries out a command or refuses it, and tells the history.
+fn Organ.run_and_enter(
+  edit self,
+  id: SessionId,
+  command: Command?,
+  stored: Combination?,
+  cause: Cause,
+) -> Answer {
+  answer = @run(id, command, stored) catch refusal {
+    @enter(cause, refusal.reply())
+    return :reply(refusal.reply())
+  }
+
+  if command is not some(:ping | :poll(_)) { @enter(cause, none) }
+  answer
+}
+
+// An entry goes by the wind's clock, which counts whole milliseconds from the start.
+fn Organ.enter(edit self, take cause: Cause, take error: Text?) {
+  @history.add(Entry { ms: (@wind.time - @started).ms(), cause, error })
+}
+
 // A command that's refused changes nothing.
 fn Organ.run(edit self, id: SessionId, command: Command?, stored: Combination?) -> Answer
     fails Refusal {
-  claim succeeds == (command is some(given) and is_valid(@layout.value, given, stored))
+  claim succeeds
+    == (command is some(given) and is_valid(@layout.value, given, stored, @history.newest))
   claim if fails { identical(self, old self) }
   claim if succeeds and command is some(given) {
     (old self).is_answered(given, result) and @has_obeyed(old self, id, given, stored)
@@ -376,7 +407,7 @@ fn Organ.run(edit self, id: SessionId, command: Command?, stored: Combination?) 
 }
 
 fn Organ.apply(edit self, id: SessionId, change: Change) fails Refusal {
-  claim succeeds == is_valid(@layout.value, :change(change), none)
+  claim succeeds == is_valid(@layout.value, :change(change), none, @history.newest)
   claim if fails { identical(self, old self) }
   claim if succeeds { @has_obeyed(old self, id, :change(change), none) }
 
@@ -412,6 +443,11 @@ fn Organ.pipe_named(self, name: Name, note: Note) -> Pipe fails Refusal {
   Pipe { rank, note }
 }
 
+fn Organ.entry_named(self, numeral: Numeral) -> Size fails Refusal {
+  if numeral.to_int() is some(number) and 0 <= number <= @history.newest { return number }
+  fail :no_such_entry(numeral)
+}
+
 fn Organ.action(self) -> Action { Action(@layout.value, @registration.drawn) }
 
 // No pipe has a state of its own that could be left on. It's all worked out from keys and knobs.
@@ -441,5 +477,6 @@ fn Organ.report(self, poll: Poll) -> Text fails Refusal {
     :pipes => reports.pipes(@layout.value, sounding(@layout.value, @registration, @sessions))
     :wind => reports.gauges(@layout.value, @wind)
     :why(rank, note) => reports.why(@layout.value, @action(), @sessions, @pipe_named(rank, note))
+    :history(after) => reports.page(@history.page(@entry_named(after)))
   }
 }

@@ -130,3 +130,15 @@ test "the latest request, and the last 64 refusals and stores, get the same repl
     expect organ.send(at + 1, command) == if is_kept { replies[at] } else { "old\n" }
   }
 }
+
+test "a full history says what's lost, and how much more there is" {
+  start = Clock.monotonic()
+  var organ = Organ(village.build(), 3s, start)
+  _ = organ.greet(id, "a", start)
+  _ = organ.catch_up(start + 7900us)
+  for number in 1..=100_050 { _ = organ.send(number, "cancel") }
+
+  rest = List.filled_by(100, at => "request {51 + at} 7 a cancel\n").join("") + "more 99900\n"
+  expect organ.send(100_051, "history 0") == "ok\nlost 50\n{rest}"
+  expect organ.send(100_052, "history 50") == "ok\n{rest}"
+}

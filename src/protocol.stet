@@ -6,7 +6,13 @@ pub const max_request_size = 8192
 const max_part_size = 1200  // With its heading, a part fits in one Ethernet frame.
 pub const token_size = 22   // 16 random bytes, in base64
 
+const max_quoted = 100  // how many characters of a command the history keeps
+
 pub type Piston = Int where 1 <= it <= 9999
+
+// An entry's number. It stays as digits, since one that's too large for an Int is still a number,
+// and is beyond the newest.
+pub type Numeral = Text where 1 <= it.size <= max_quoted and it.bytes.all(byte => byte.is_digit())
 
 // A change alters what sounds, and a poll only asks.
 pub type Command =
@@ -24,10 +30,17 @@ pub type Change =
   | cancel
   | bye
 
-pub type Poll = layout | drawn | pipes | wind | why(rank: Name, note: Note)
+pub type Poll =
+  | layout
+  | drawn
+  | pipes
+  | wind
+  | why(rank: Name, note: Note)
+  | history(after: Numeral)
 
-// `command` is none if the rest of the datagram isn't a command.
-pub data Request { token: Text, number: Int, command: Command? }
+// `command` is none if the rest of the datagram isn't a command. `words` is that rest, as the
+// history shows it.
+pub data Request { token: Text, number: Int, command: Command?, words: Text = "" }
 
 pub type Message = hello(Name) | request(Request)
 
@@ -39,6 +52,7 @@ pub type Refusal =
   | no_such_knob(Name)
   | no_such_rank(Name)
   | no_such_pipe(Note)
+  | no_such_entry(Numeral)
   | empty_piston
   | not_saved
   | maybe_saved
@@ -52,6 +66,7 @@ pub fn Refusal.reply(self) -> Text {
     :no_such_knob(name) => "error no-such-knob {name}\n"
     :no_such_rank(name) => "error no-such-rank {name}\n"
     :no_such_pipe(note) => "error no-such-pipe {note}\n"
+    :no_such_entry(number) => "error no-such-entry {number}\n"
     :empty_piston => "error empty-piston\n"
     :not_saved => "error not-saved\n"
     :maybe_saved => "error maybe-saved\n"
@@ -65,8 +80,12 @@ pub fn parse(datagram: [u8]) -> Message? {
   words = text.words().list()
   match words {
     ["hello", "pipe-organ-action/1", name] => :hello(try Name.of(name))
-    [token, number, ..] if is_token(token) =>
-      :request(Request { token, number: try positive(number), command: parse_command(words[2..]) })
+    [token, number, ..] if is_token(token) => :request(Request {
+      token,
+      number: try positive(number),
+      command: parse_command(words[2..]),
+      words: quote(words[2..]),
+    })
     else => none
   }
 }
@@ -78,6 +97,17 @@ fn is_token(word: Str) -> Bool { word.size == token_size and word.is_ascii() }
 fn positive(word: Str) -> Int? {
   number = try Int.of(try word.to_u64())
   if number > 0 { number } else { none }
+}
+
+// Other consoles are sent this, so nothing in it may break a line or act on a terminal.
+fn quote(words: [Str]) -> Text {
+  var quoted = ""
+  for character in words.join(" ").chars {
+    if quoted.size == max_quoted { break }
+    quoted.push_char(if character is ' '..='~' { character } else { '?' })
+  }
+
+  quoted
 }
 
 fn parse_command(words: [Str]) -> Command? {
@@ -99,6 +129,7 @@ fn parse_command(words: [Str]) -> Command? {
     ["pipes"] => :poll(:pipes)
     ["wind"] => :poll(:wind)
     ["why", rank, note] => :poll(:why(try Name.of(rank), try parse_note(note)))
+    ["history", after] => :poll(:history(try parse_numeral(after)))
     else => none
   }
 }
@@ -106,6 +137,12 @@ fn parse_command(words: [Str]) -> Command? {
 fn parse_piston(word: Str) -> Piston? { Piston.of(try word.to_u64()) }
 
 fn parse_note(word: Str) -> Note? { Note.of(try word.to_u64()) }
+
+// As with a note, a refusal doesn't repeat its leading zeros.
+fn parse_numeral(word: Str) -> Numeral? {
+  first = min(word.bytes.skip(0, "0"), word.size - 1)
+  Numeral.of(word[first..])
+}
 
 fn parse_notes(words: [Str]) -> List<Note>? {
   var notes = List<Note>()

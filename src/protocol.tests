@@ -33,3 +33,22 @@ test "no datagram is shorter than the reply that it gets without a session" (
     }
   }
 }
+
+fn quoted(command: [u8]) -> Text {
+  some(:request(request)) = parse(concat(["{"t".repeat(22)} 1 ", command])) else panic("no request")
+  request.words
+}
+
+test "a command is quoted single-spaced, in printable ASCII, and cut to 100 characters" {
+  expect quoted(" press\t great\r\n060 \n") == "press great 060"
+  expect quoted("é😀 ~!") == "?? ~!"
+  expect quoted([0, 0x0b, 0x1b, 0x7f, 0xff, 'a']) == "?????a"
+  expect quoted("é".repeat(101)) == "?".repeat(100)
+  expect quoted("{"a".repeat(98)}     bc") == "{"a".repeat(98)} b"
+  expect quoted("{"a".repeat(99)} b") == "{"a".repeat(99)} "
+}
+
+test "no command can put a line of its own into the history" (command: List<u8>) {
+  words = quoted(command)
+  expect words.size <= 100 and words.bytes.all(byte => 32 <= byte <= 126)
+}

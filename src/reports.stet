@@ -1,5 +1,6 @@
 // The answers to polls, as lines of words.
 import ./action { Action, Key, Pipe, Reason, is_as_short, reaches }
+import ./history { Entry, Page }
 import ./layout { BellowsId, KnobId, Layout }
 import ./names { Name }
 import ./sessions { Sessions }
@@ -51,6 +52,28 @@ pub fn gauges(layout: Layout, wind: Wind) -> Text {
     lines.add("{bellows.name} {gauge.pressure} {gauge.flow}\n")
   }
 
+  lines
+}
+
+// ## The history
+
+pub fn page(found: Page) -> Text {
+  var lines = ""
+  if found.lost > 0 { lines.add("lost {found.lost}\n") }
+  for at, entry in found.entries { lines.add(entry_lines(found.first + at, entry)) }
+
+  if found.more > 0 { lines.add("more {found.more}\n") }
+  lines
+}
+
+fn entry_lines(number: Int, entry: Entry) -> Text {
+  var lines = match entry.cause {
+    :request(console, "") => "request {number} {entry.ms} {console}\n"
+    :request(console, words) => "request {number} {entry.ms} {console} {words}\n"
+    :vanish => "vanish {number} {entry.ms}\n"
+  }
+
+  if entry.error is some(reply) { lines.add(reply) }
   lines
 }
 
