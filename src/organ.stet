@@ -22,15 +22,17 @@ pub type Organ {
   layout: Frozen<Layout>,
   sessions: Sessions,
   registration: Registration = Registration(),
+  sounding: Frozen<Set<Pipe>> = Frozen.of(Set()),  // so that a change can tell which pipes it moved
   wind: Wind,
   saving: Map<Piston, Storer> = Map(),
   started: MonotonicTime,
   history: History = History(),
 }
-  // **Each bellows' demand is the sum over the pipes that sound, each counted once,** after every
-  // hello, request and expiry.
-  claim @wind.is_for(@layout.value)
-  claim is_in_step(@wind, @layout.value, @registration, @sessions)
+  // **A pipe sounds exactly while a held key reaches it,** after every hello, request and expiry.
+  claim is_in_step(@sounding.value, @layout.value, @registration, @sessions)
+
+  // **Each bellows' demand is the sum over those pipes, each counted once.**
+  claim @wind.is_for(@layout.value) and @wind.feeds(@layout.value, @sounding.keys())
   claim every method { identical(@layout, old @layout) }
   claim every method { @sessions.timeout == (old @sessions).timeout }
 
@@ -42,28 +44,26 @@ spec fn sounds(layout: Layout, registration: Registration, sessions: Sessions, p
 }
 
 spec fn is_in_step(
-  wind: Wind,
+  pipes: Set<Pipe>,
   layout: Layout,
   registration: Registration,
   sessions: Sessions,
 ) -> Bool {
-  any pipes: List<Pipe> {
-    wind.feeds(layout, pipes) and every pipe: Pipe {
-      pipes.has(pipe) == sounds(layout, registration, sessions, pipe)
-    }
+  every pipe: Pipe {
+    pipes.has(pipe) == sounds(layout, registration, sessions, pipe)
   }
 }
 
-proof fn same_keys_same_wind(
-  wind: Wind,
+proof fn same_keys_same_pipes(
+  pipes: Set<Pipe>,
   layout: Layout,
   registration: Registration,
   before: Sessions,
   after: Sessions,
 ) {
-  require is_in_step(wind, layout, registration, before), after.has_same_keys(before)
+  require is_in_step(pipes, layout, registration, before), after.has_same_keys(before)
 
-  claim is_in_step(wind, layout, registration, after)
+  claim is_in_step(pipes, layout, registration, after)
 
   prove every key: Key { after.is_held(key) == before.is_held(key) }
 }
@@ -95,7 +95,7 @@ pub fn Organ.catch_up(edit self, now: MonotonicTime) -> List<Session> {
     }
   }
 
-  claim identical(self, Organ { ..old self, sessions: @sessions, wind: @wind })
+  claim identical(self, Organ { ..old self, sessions: @sessions, sounding: @sounding, wind: @wind })
 
   var vanished = List<Session>()
 
@@ -104,7 +104,7 @@ pub fn Organ.catch_up(edit self, now: MonotonicTime) -> List<Session> {
   if @sessions.first_deadline() is some(deadline) and deadline <= now {
     @wind.run_until(deadline)
     vanished = @sessions.expire(now)
-    update_wind(edit @wind, @layout.value, @registration, @sessions)
+    @sounding = supply_wind(edit @wind, @layout.value, @registration, @sessions)
   }
 
   @wind.run_until(now)
@@ -295,7 +295,9 @@ pub fn Organ.answer(
         }
       }
 
-      proof same_keys_same_wind(@wind, @layout.value, @registration, after_command, @sessions)
+      proof same_keys_same_pipes(
+        @sounding.value, @layout.value, @registration, after_command, @sessions,
+      )
       answer
     }
   }
@@ -397,7 +399,7 @@ fn Organ.run(edit self, id: SessionId, command: Command?, stored: Combination?) 
     :change(change) => @apply(id, change)
     :recall(_) => {
       @registration.recall(@layout.value, stored else fail :empty_piston)
-      update_wind(edit @wind, @layout.value, @registration, @sessions)
+      @sounding = supply_wind(edit @wind, @layout.value, @registration, @sessions)
     }
     :store(piston, keyboard) =>
       return :save(Save { piston, combination: @registration.capture(@layout.value, keyboard) })
@@ -420,7 +422,7 @@ fn Organ.apply(edit self, id: SessionId, change: Change) fails Refusal {
     :bye => @sessions.leave(id)
   }
 
-  update_wind(edit @wind, @layout.value, @registration, @sessions)
+  @sounding = supply_wind(edit @wind, @layout.value, @registration, @sessions)
 }
 
 fn Organ.keys_named(self, name: Name, notes: [Note]) -> Set<Key> fails Refusal {
@@ -450,20 +452,20 @@ fn Organ.entry_named(self, numeral: Numeral) -> Size fails Refusal {
 
 fn Organ.action(self) -> Action { Action(@layout.value, @registration.drawn) }
 
-// No pipe has a state of its own that could be left on. It's all worked out from keys and knobs.
-fn sounding(layout: Layout, registration: Registration, sessions: Sessions) -> Set<Pipe> {
-  claim every pipe: Pipe {
-    result.has(pipe) == sounds(layout, registration, sessions, pipe)
-  }
+// Works out the sounding pipes afresh from the keys and knobs, so that none can be left on, and has
+// the wind feed them. This takes an Organ's fields, since they aren't a valid Organ meanwhile.
+fn supply_wind(
+  edit wind: Wind,
+  layout: Layout,
+  registration: Registration,
+  sessions: Sessions,
+) -> Frozen<Set<Pipe>> {
+  claim is_in_step(result.value, layout, registration, sessions)
+  claim wind.feeds(layout, result.keys()) and wind.has_same_air(old wind)
 
-  Action(layout, registration.drawn).sounding(sessions.held_keys().keys())
-}
-
-// This takes an Organ's fields, since they aren't a valid Organ until it returns.
-fn update_wind(edit wind: Wind, layout: Layout, registration: Registration, sessions: Sessions) {
-  claim is_in_step(wind, layout, registration, sessions) and wind.has_same_air(old wind)
-
-  wind.supply(layout, sounding(layout, registration, sessions))
+  sounding = Action(layout, registration.drawn).sounding(sessions.held_keys().keys())
+  wind.supply(layout, sounding)
+  Frozen.of(sounding)
 }
 
 fn Organ.report(self, poll: Poll) -> Text fails Refusal {
@@ -474,7 +476,7 @@ fn Organ.report(self, poll: Poll) -> Text fails Refusal {
   match poll {
     :layout => "timeout {@sessions.timeout.ms()}\n{reports.parts(@layout.value)}"
     :drawn => reports.knobs(@layout.value, @registration.drawn)
-    :pipes => reports.pipes(@layout.value, sounding(@layout.value, @registration, @sessions))
+    :pipes => reports.pipes(@layout.value, @sounding.value)
     :wind => reports.gauges(@layout.value, @wind)
     :why(rank, note) => reports.why(@layout.value, @action(), @sessions, @pipe_named(rank, note))
     :history(after) => reports.page(@history.page(@entry_named(after)))
