@@ -22,6 +22,24 @@ pub data Moves {
   speak: List<Pipe> = [],
 }
 
+// All that one console's request can move.
+pub data Snapshot { held: Set<Key>, drawn: Set<KnobId>, sounding: Frozen<Set<Pipe>> }
+
+pub fn Moves.between(console: Name, before: Snapshot, after: Snapshot) -> Moves {
+  Moves {
+    up: keys_of(console, before.held.difference(after.held)),
+    down: keys_of(console, after.held.difference(before.held)),
+    off: before.drawn.difference(after.drawn).keys(),
+    on: after.drawn.difference(before.drawn).keys(),
+    silent: before.sounding.difference(after.sounding.value).keys(),
+    speak: after.sounding.difference(before.sounding.value).keys(),
+  }
+}
+
+fn keys_of(console: Name, keys: Set<Key>) -> List<ConsoleKeys> {
+  if keys.is_empty() { [] } else { [ConsoleKeys { console, keys: keys.keys() }] }
+}
+
 pub type Cause = request(console: Name, words: Text) | vanish
 
 pub data Entry {
@@ -29,7 +47,7 @@ pub data Entry {
   cause: Cause,
   error: Text? = none,  // the reply, if it was a refusal
   moves: Moves = Moves {},
-  pressures: List<(BellowsId, Int)> = [],
+  pressures: List<(BellowsId, Int)> = [],  // of the bellows that feed the pipes that moved
 }
 
 // An item is a note or a knob.

@@ -666,12 +666,17 @@ test "a hello during a save costs its own port a repeat, and other consoles noth
 // ## The history
 
 // Returns the whole reply to a poll, with " / " between its lines and T for each entry's time.
+// A pressure that isn't its bellows' full one is P.
 fn Client.read(edit self, command: Str) -> Text {
   @send(command)
     .lines()
     .map(line => {
       var words = line.split(' ').map(word => copy word)
       if words[0] is "request" | "vanish" { words[2] = "T" }
+      if words[0] == "wind" and line is not "wind main 800" | "wind swell-box 950" {
+        words[2] = "P"
+      }
+
       words.join(" ")
     })
     .join(" / ")
@@ -737,4 +742,80 @@ test "a store is entered when it takes the knobs, and a request that waits for i
     b.play(["recall 1"])
     expect monitor.read("history 0") == "ok / request 1 T a store 1 / request 2 T b recall 1"
   })
+}
+
+test "the history shows a contact that bounces" {
+  with_server(() => {
+    var a = connect("a"), b = connect("b")
+    a.play(["on principal-8", "press great 60"])
+    wait(1s)
+    a.play(["release great 60", "press great 60"])
+    expect b.read("history 1")
+      == [
+        "ok",
+        "request 2 T a press great 60 / down a great 60 / speak principal 60 / wind main 800",
+        "request 3 T a release great 60 / up a great 60 / silent principal 60 / wind main P",
+        "request 4 T a press great 60 / down a great 60 / speak principal 60 / wind main P",
+      ].join(" / ")
+    expect b.read("history 4") == "ok"
+  })
+}
+
+test "an entry has just the keys and pipes that really moved" {
+  with_server(() => {
+    var a = connect("a"), b = connect("b")
+    a.play(["on principal-8 octave-4", "press great 48", "press great 60", "release great 48"])
+    b.play(["press great 60", "press great 60"])
+    a.play(["bye"])
+    expect b.read("history 2")
+      == [
+        "ok",
+        "request 3 T a press great 60 / down a great 60 / speak principal 72 / wind main P",
+        "request 4 T a release great 48 / up a great 48 / silent principal 48 / wind main P",
+        "request 5 T b press great 60 / down b great 60",
+        "request 6 T b press great 60",
+        "request 7 T a bye / up a great 60",
+      ].join(" / ")
+  })
+}
+
+test "a recall under a key is one entry" {
+  with_server(() => {
+    var a = connect("a")
+    a.play(["on swell-to-great gamba-8 flute-8", "store 1", "cancel", "on principal-8 flute-8"])
+    a.play(["press great 60", "recall 1"])
+    expect a.read("history 1").starts_with("ok / request 2 T a store 1 / request 3 ")
+    expect a.read("history 5")
+      == [
+        "ok / request 6 T a recall 1 / off principal-8 / on gamba-8 swell-to-great",
+        "silent principal 60 / speak gamba 60 / wind main P / wind swell-box 950",
+      ].join(" / ")
+  })
+}
+
+test "a reply ends after the entry that brings it to 1,000 items" {
+  with_server(() => {
+    var a = connect("a")
+    notes = List.filled_by(61, at => "{36 + at}").join(" ")
+    for _ in 0..10 { a.play(["press great {notes}", "release great {notes}"]) }
+
+    lines = a.read_parts("history 0").lines().map(line => copy line)
+    expect lines.size == 1 + 2 * 17 + 1 and lines[0] == "ok" and lines[35] == "more 3"
+    for number in 1..=17 {
+      (verb, move) = if number % 2 == 1 { ("press", "down") } else { ("release", "up") }
+      expect lines[2 * number - 1].starts_with("request {number} ")
+      expect lines[2 * number - 1].ends_with(" a {"{verb} great {notes}"[..100]}")
+      expect lines[2 * number] == "{move} a great {notes}"
+    }
+  })
+}
+
+// Returns a reply that comes in parts.
+fn Client.read_parts(edit self, command: Str) -> Text {
+  var received = @send(command), reply = ""
+  for _ in 0..10 { received.add(exchange(@name, "")) }
+
+  for part in received.split_text("{@number} part ") { reply.add(part.cut('\n').1 else "") }
+
+  reply
 }

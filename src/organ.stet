@@ -1,7 +1,7 @@
 // The whole instrument, and what each message does to it. Nothing here waits or reads the clock.
 import shared_state { Visitor }
 import ./action { Action, Key, Pipe, Reason, drawn_action, reaches }
-import ./history { Cause, Entry, History }
+import ./history { Cause, Entry, History, Moves, Snapshot }
 import ./layout { KnobId, Layout, Note }
 import ./meaning { has_keys, is_held_after, is_listed, is_on_after, is_valid }
 import ./names { Name }
@@ -276,8 +276,8 @@ pub fn Organ.answer(
     :early(missing) => :reply("resend {missing}\n")
     :next if @must_wait(request.command) => @keep_waiting(id, now)
     :next => {
-      cause = Cause.request(@sessions.by_id[id].name, request.words)
-      answer = @run_and_enter(id, request.command, stored, cause)
+      console = @sessions.by_id[id].name
+      answer = @run_and_enter(id, console, request, stored)
       spec after_command = @sessions
 
       // The command leaves the numbering alone, and only `bye` ends the session.
@@ -365,22 +365,40 @@ pub fn Organ.finish_save(
 fn Organ.run_and_enter(
   edit self,
   id: SessionId,
-  command: Command?,
+  console: Name,
+  request: Request,
   stored: Combination?,
-  cause: Cause,
 ) -> Answer {
-  answer = @run(id, command, stored) catch refusal {
-    @enter(cause, refusal.reply())
+  cause = Cause.request(console, request.words)
+  before = @snapshot(id)
+  answer = @run(id, request.command, stored) catch refusal {
+    @enter(cause, error: refusal.reply())
     return :reply(refusal.reply())
   }
 
-  if command is not some(:ping | :poll(_)) { @enter(cause, none) }
+  if request.command is not some(:ping | :poll(_)) {
+    @enter(cause, Moves.between(console, before, @snapshot(id)))
+  }
+
   answer
 }
 
+// A console that has said `bye` holds no keys.
+fn Organ.snapshot(self, id: SessionId) -> Snapshot {
+  held = if @sessions.by_id.get(id) is some(session) { session.held } else { Set<Key>() }
+  Snapshot { held, drawn: @registration.drawn, sounding: @sounding }
+}
+
 // An entry goes by the wind's clock, which counts whole milliseconds from the start.
-fn Organ.enter(edit self, take cause: Cause, take error: Text?) {
-  @history.add(Entry { ms: (@wind.time - @started).ms(), cause, error })
+fn Organ.enter(
+  edit self,
+  take cause: Cause,
+  take moves: Moves = Moves {},
+  take error: Text? = none,
+) {
+  feeding = Set.of((moves.silent + moves.speak).map(pipe => @layout.ranks[pipe.rank].bellows))
+  pressures = feeding.keys().sorted().map(bellows => (bellows, @wind.gauge(bellows).pressure))
+  @history.add(Entry { ms: (@wind.time - @started).ms(), cause, error, moves, pressures })
 }
 
 // A command that's refused changes nothing.
@@ -476,9 +494,9 @@ fn Organ.report(self, poll: Poll) -> Text fails Refusal {
   match poll {
     :layout => "timeout {@sessions.timeout.ms()}\n{reports.parts(@layout.value)}"
     :drawn => reports.knobs(@layout.value, @registration.drawn)
-    :pipes => reports.pipes(@layout.value, @sounding.value)
+    :pipes => reports.pipes(@layout.value, @sounding.keys())
     :wind => reports.gauges(@layout.value, @wind)
     :why(rank, note) => reports.why(@layout.value, @action(), @sessions, @pipe_named(rank, note))
-    :history(after) => reports.page(@history.page(@entry_named(after)))
+    :history(after) => reports.page(@layout.value, @history.page(@entry_named(after)))
   }
 }

@@ -1,7 +1,7 @@
 // The answers to polls, as lines of words.
 import ./action { Action, Key, Pipe, Reason, is_as_short, reaches }
-import ./history { Entry, Page }
-import ./layout { BellowsId, KnobId, Layout }
+import ./history { ConsoleKeys, Entry, Moves, Page }
+import ./layout { BellowsId, KeyboardId, KnobId, Layout, Note }
 import ./names { Name }
 import ./sessions { Sessions }
 import ./wind { Wind }
@@ -31,12 +31,12 @@ pub fn knobs(layout: Layout, drawn: Set<KnobId>) -> Text {
   drawn.keys().sorted().map(knob => "{layout.knobs[knob].name}\n").join("")
 }
 
-// A line for each rank that's sounding, with its notes from low to high.
-pub fn pipes(layout: Layout, sounding: Set<Pipe>) -> Text {
+// A line for each rank that has any of these pipes, with its notes from low to high.
+pub fn pipes(layout: Layout, listed: [Pipe], prefix: Str = "") -> Text {
   var lines = ""
-  in_order = sounding.keys().sorted_by(pipe => (pipe.rank, pipe.note))
+  in_order = listed.sorted_by(pipe => (pipe.rank, pipe.note))
   for of_rank in in_order.chunks_by(pipe => pipe.rank) {
-    lines.add(layout.ranks[of_rank[0].rank].name)
+    lines.add("{prefix}{layout.ranks[of_rank[0].rank].name}")
     for pipe in of_rank { lines.add(" {pipe.note}") }
 
     lines.add("\n")
@@ -57,16 +57,16 @@ pub fn gauges(layout: Layout, wind: Wind) -> Text {
 
 // ## The history
 
-pub fn page(found: Page) -> Text {
+pub fn page(layout: Layout, found: Page) -> Text {
   var lines = ""
   if found.lost > 0 { lines.add("lost {found.lost}\n") }
-  for at, entry in found.entries { lines.add(entry_lines(found.first + at, entry)) }
+  for at, entry in found.entries { lines.add(entry_lines(layout, found.first + at, entry)) }
 
   if found.more > 0 { lines.add("more {found.more}\n") }
   lines
 }
 
-fn entry_lines(number: Int, entry: Entry) -> Text {
+fn entry_lines(layout: Layout, number: Int, entry: Entry) -> Text {
   var lines = match entry.cause {
     :request(console, "") => "request {number} {entry.ms} {console}\n"
     :request(console, words) => "request {number} {entry.ms} {console} {words}\n"
@@ -74,7 +74,48 @@ fn entry_lines(number: Int, entry: Entry) -> Text {
   }
 
   if entry.error is some(reply) { lines.add(reply) }
+  lines.add(move_lines(layout, entry.moves))
+  for (bellows, pressure) in entry.pressures {
+    lines.add("wind {layout.bellows[bellows].name} {pressure}\n")
+  }
+
   lines
+}
+
+fn move_lines(layout: Layout, moves: Moves) -> Text {
+  key_lines(layout, "up", moves.up)
+    + key_lines(layout, "down", moves.down)
+    + knob_line(layout, "off", moves.off)
+    + knob_line(layout, "on", moves.on)
+    + pipes(layout, moves.silent, "silent ")
+    + pipes(layout, moves.speak, "speak ")
+}
+
+// A line for each session and keyboard, in order of name, keyboard and notes.
+fn key_lines(layout: Layout, verb: Str, sessions: [ConsoleKeys]) -> Text {
+  var rows = List<(Name, KeyboardId, List<Note>)>()
+  for ConsoleKeys { console, keys } in sessions {
+    in_order = keys.sorted_by(key => (key.keyboard, key.note))
+    for of_keyboard in in_order.chunks_by(key => key.keyboard) {
+      rows.push((console, of_keyboard[0].keyboard, of_keyboard.map(key => key.note)))
+    }
+  }
+
+  rows.sort()
+  var lines = ""
+  for (console, keyboard, notes) in rows {
+    lines.add("{verb} {console} {layout.keyboards[keyboard].name}")
+    for note in notes { lines.add(" {note}") }
+
+    lines.add("\n")
+  }
+
+  lines
+}
+
+fn knob_line(layout: Layout, verb: Str, moved: [KnobId]) -> Text {
+  if moved.is_empty() { return "" }
+  "{verb} {moved.sorted().map(knob => layout.knobs[knob].name).join(" ")}\n"
 }
 
 // ## Why a pipe sounds
