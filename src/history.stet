@@ -3,6 +3,7 @@ import shared_state { Table, Visitor }
 import ./action { Key, Pipe }
 import ./layout { BellowsId, KnobId }
 import ./names { Name }
+import ./sessions { Session }
 
 const max_entries = 100_000
 const max_items = 2_000_000
@@ -34,6 +35,11 @@ pub fn Moves.between(console: Name, before: Snapshot, after: Snapshot) -> Moves 
     silent: before.sounding.difference(after.sounding.value).keys(),
     speak: after.sounding.difference(before.sounding.value).keys(),
   }
+}
+
+// The keys that these sessions hold.
+pub fn keys_held_by(sessions: [Session]) -> List<ConsoleKeys> {
+  sessions.flat_map(session => keys_of(session.name, session.held))
 }
 
 fn keys_of(console: Name, keys: Set<Key>) -> List<ConsoleKeys> {

@@ -819,3 +819,30 @@ fn Client.read_parts(edit self, command: Str) -> Text {
 
   reply
 }
+
+// The times of the entries after this one.
+fn Client.times(edit self, after: Int) -> List<Int> {
+  @poll("history {after}")
+    .filter(line => line.starts_with("request ") or line.starts_with("vanish "))
+    .map(line => (line.words().get(2) else "").to_int() else panic("no time: {line}"))
+}
+
+test "a console that vanishes is entered at its deadline, if it held keys" {
+  with_server(() => {
+    var a = connect("a"), b = connect("b")
+    a.play(["on principal-8", "press great 64 60"])
+    for _ in 0..4 {
+      wait(1s)
+      b.play(["ping"])
+    }
+
+    entry = "ok / vanish 3 T / up a great 60 64 / silent principal 60 64 / wind main P"
+    expect b.read("history 2") == entry
+    times = b.times(1)
+    expect times[1] == times[0] + 3000
+
+    wait(4s)
+    var c = connect("c")
+    expect b.send("ping") == "no-session\n" and c.read("history 2") == entry
+  })
+}

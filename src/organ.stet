@@ -1,7 +1,7 @@
 // The whole instrument, and what each message does to it. Nothing here waits or reads the clock.
 import shared_state { Visitor }
 import ./action { Action, Key, Pipe, Reason, drawn_action, reaches }
-import ./history { Cause, Entry, History, Moves, Snapshot }
+import ./history { Cause, Entry, History, Moves, Snapshot, keys_held_by }
 import ./layout { KnobId, Layout, Note }
 import ./meaning { has_keys, is_held_after, is_listed, is_on_after, is_valid }
 import ./names { Name }
@@ -95,7 +95,13 @@ pub fn Organ.catch_up(edit self, now: MonotonicTime) -> List<Session> {
     }
   }
 
-  claim identical(self, Organ { ..old self, sessions: @sessions, sounding: @sounding, wind: @wind })
+  claim identical(self, Organ {
+    ..old self,
+    sessions: @sessions,
+    sounding: @sounding,
+    wind: @wind,
+    history: @history,
+  })
 
   var vanished = List<Session>()
 
@@ -103,8 +109,13 @@ pub fn Organ.catch_up(edit self, now: MonotonicTime) -> List<Session> {
   // out the pipes again for each could stall a large organ until live consoles ran out too.
   if @sessions.first_deadline() is some(deadline) and deadline <= now {
     @wind.run_until(deadline)
+    sounded = @sounding
     vanished = @sessions.expire(now)
     @sounding = supply_wind(edit @wind, @layout.value, @registration, @sessions)
+    up = keys_held_by(vanished)
+    if not up.is_empty() {
+      @enter(:vanish, Moves { up, silent: sounded.difference(@sounding.value).keys() })
+    }
   }
 
   @wind.run_until(now)

@@ -142,3 +142,33 @@ test "a full history says what's lost, and how much more there is" {
   expect organ.send(100_051, "history 0") == "ok\nlost 50\n{rest}"
   expect organ.send(100_052, "history 50") == "ok\n{rest}"
 }
+
+test "consoles that are dropped together share an entry, timed when they stop drawing air" {
+  start = Clock.monotonic()
+  var organ = Organ(village.build(), 3s, start)
+  _ = organ.greet(id, "keyless", start)
+  organ.apply(id, :on(["principal-8"]))
+  _ = organ.catch_up(start + 50ms)
+  chords: List<(Name, List<Note>)> = [("b", [40]), ("a", [62, 60]), ("a", [61]), ("Z", [60])]
+  for at, (name, notes) in chords {
+    other = SessionId { address: "there", token: "{at}" }
+    _ = organ.greet(other, name, start + 50ms)
+    organ.apply(other, :press("pedal", [36 + at]))
+    organ.apply(other, :press("great", notes))
+  }
+
+  _ = organ.catch_up(start + 3100ms)
+  expect organ.report(:history("0")).lines() == [
+    "vanish 1 3000",
+    "up Z great 60",
+    "up Z pedal 39",
+    "up a great 60 62",
+    "up a great 61",
+    "up a pedal 37",
+    "up a pedal 38",
+    "up b great 40",
+    "up b pedal 36",
+    "silent principal 40 60 61 62",
+    "wind main 795",
+  ]
+}
