@@ -1,7 +1,8 @@
 // These tests run the real main on a simulated network and clock. An exchange takes 3 ms there.
 import tasks
 import server/scenarios {
-  checkpoint, power_loss, send_sigterm, set_disk_fault, start, udp_connect_to, wait, write_bytes,
+  DiskFault, checkpoint, power_loss, send_sigterm, set_disk_fault, start, udp_connect_to, wait,
+  write_bytes,
 }
 import ./village
 
@@ -844,5 +845,21 @@ test "a console that vanishes is entered at its deadline, if it held keys" {
     wait(4s)
     var c = connect("c")
     expect b.send("ping") == "no-session\n" and c.read("history 2") == entry
+  })
+}
+
+test "a store that fails is entered again, and a restart empties the history" {
+  with_server(() => {
+    var a = connect("a")
+    (fault, error) = each((DiskFault.full, "error not-saved"), (:error, "error maybe-saved"))
+    set_disk_fault(fault)
+    expect a.read("store 1") == error and a.send_as(1, "store 1") == "{error}\n"
+    expect a.read("history 0") == "ok / request 1 T a store 1 / request 2 T a store 1 / {error}"
+
+    set_disk_fault(:ok)
+    power_loss()
+    start([])
+    a = a.greet_again()
+    expect a.read("history 0") == "ok"
   })
 }

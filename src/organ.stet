@@ -16,7 +16,8 @@ const busy = "busy\n"
 
 // The request that's owed a reply when a save ends. A reply doesn't name its session, so once a
 // newer one has begun at that address, the reply is only given to a repeat of the request.
-data Storer { id: SessionId, number: Int, is_superseded: Bool = false }
+// `cause` is for the history, since the console may have gone by then.
+data Storer { id: SessionId, number: Int, cause: Cause, is_superseded: Bool = false }
 
 pub type Organ {
   layout: Frozen<Layout>,
@@ -264,7 +265,8 @@ pub fn Organ.answer(
   // **A store is busy until its save ends,** whatever its console has sent since.
   claim every piston: Piston {
     if result is :save(save) and save.piston == piston {
-      @saving.get(piston) == Storer { id, number: request.number }
+      cause = Cause.request((old @sessions).by_id[id].name, request.words)
+      @saving.get(piston) == Storer { id, number: request.number, cause }
     } else {
       @saving.get(piston) == (old @saving).get(piston)
     }
@@ -301,7 +303,10 @@ pub fn Organ.answer(
       @sessions.advance(id, if answer is :reply(reply) { reply } else { busy }, now)
       if request.command is some(:store(piston, _)) {
         match answer {
-          :save(_) => @saving[piston] = Storer { id, number: request.number }
+          :save(_) => {
+            cause = Cause.request(console, request.words)
+            @saving[piston] = Storer { id, number: request.number, cause }
+          }
           :reply(refusal) => @sessions.keep_receipt(id, request.number, refusal)
         }
       }
@@ -359,7 +364,13 @@ pub fn Organ.finish_save(
     @saving.get(other) == if other == piston { none } else { (old @saving).get(other) }
   }
 
-  claim identical(self, Organ { ..old self, sessions: @sessions, saving: @saving })
+  claim identical(self, Organ {
+    ..old self,
+    sessions: @sessions,
+    saving: @saving,
+    history: @history,
+  })
+
   claim @sessions.has_same_keys(old @sessions)
   claim every other: SessionId { @sessions.deadline(other) == (old @sessions).deadline(other) }
 
@@ -369,6 +380,7 @@ pub fn Organ.finish_save(
 
   storer = @saving.swap_remove(piston) else panic("that piston isn't being saved")
   @sessions.keep_receipt(id, number, reply)
+  if reply.starts_with("error ") { @enter(storer.cause, error: copy reply) }
   not storer.is_superseded
 }
 

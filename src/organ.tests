@@ -172,3 +172,16 @@ test "consoles that are dropped together share an entry, timed when they stop dr
     "wind main 795",
   ]
 }
+
+test "a save that fails is entered when it ends, even if its console has gone" {
+  start = Clock.monotonic()
+  var organ = Organ(village.build(), 3s, start)
+  _ = organ.greet(id, "a", start)
+  request = Request { token: id.token, number: 1, command: :store(1, none), words: "store 01" }
+  expect organ.answer(id, request, none, start) is :save(_)
+  if each(true, false) { organ.apply(id, :bye) }
+  _ = organ.catch_up(start + 5s)
+  _ = organ.finish_save(id, 1, 1, "error not-saved\n")
+  expect organ.report(:history("0"))
+    == "request 1 0 a store 01\nrequest 2 5000 a store 01\nerror not-saved\n"
+}
