@@ -4,6 +4,7 @@ import server/scenarios {
   DiskFault, checkpoint, power_loss, send_sigterm, set_disk_fault, start, udp_connect_to, wait,
   write_bytes,
 }
+import ./replay { Replay }
 import ./village
 
 with scenarios
@@ -721,7 +722,7 @@ test "hellos, pings, polls and requests out of turn make no entry" {
   with_server(() => {
     var a = connect("a")
     a.play(["cancel", "ping"])
-    for poll in ["layout", "drawn", "pipes", "wind", "why principal 60", "history 0"] {
+    for poll in ["layout", "drawn", "pipes", "wind", "why principal 60", "history 0", "state"] {
       _ = a.poll(poll)
     }
 
@@ -767,6 +768,12 @@ test "an entry has just the keys and pipes that really moved" {
     var a = connect("a"), b = connect("b")
     a.play(["on principal-8 octave-4", "press great 48", "press great 60", "release great 48"])
     b.play(["press great 60", "press great 60"])
+    expect a.read("state")
+      == [
+        "ok / at 6 / down a great 60 / down b great 60",
+        "on principal-8 octave-4 / speak principal 60 72",
+      ].join(" / ")
+
     a.play(["bye"])
     expect b.read("history 2")
       == [
@@ -860,6 +867,47 @@ test "a store that fails is entered again, and a restart empties the history" {
     power_loss()
     start([])
     a = a.greet_again()
-    expect a.read("history 0") == "ok"
+    expect a.read("history 0") == "ok" and a.read("state") == "ok / at 0"
+  })
+}
+
+fn Client.follow(edit self, edit replay: Replay) { replay.apply(@poll("history {replay.at}")) }
+
+data Reader { client: Client, replay: Replay = Replay {} }
+
+test "a state and the entries after it give a later state, while consoles play at the same time" {
+  with_server(() => {
+    var readers = ["a", "b", "c"].map(name => Reader { client: connect(name) })
+    readers[0].client.play(["on flute-8 octave-4", "store 1", "on principal-8", "press great 48"])
+    simulate(only: [], () => tasks.each(edit readers, (i, reader) => {
+      reader.client.play(["press great 60 {61 + i}"])
+      reader.replay = Replay(reader.client.poll("state"))
+      for command in [["recall 1", "on mixture", "off flute-8"][i], "release great 60"] {
+        reader.client.play([command])
+        reader.client.follow(edit reader.replay)
+      }
+    }))
+
+    for edit reader in readers {
+      reader.client.follow(edit reader.replay)
+      expect reader.replay == Replay(reader.client.poll("state")) and reader.replay.at == 13
+    }
+  })
+}
+
+test "a rebooted console's key is listed for each session, and comes up for each" {
+  with_server(() => {
+    var before = connect("a")
+    before.play(["on principal-8", "press great 60"])
+    wait(2s)
+    var after = before.greet_again()
+    after.play(["press great 60"])
+    expect after.read("state")
+      == "ok / at 3 / down a great 60 / down a great 60 / on principal-8 / speak principal 60"
+    var replay = Replay(after.poll("state"))
+    wait(2s)
+    expect after.read("history 3") == "ok / vanish 4 T / up a great 60"
+    after.follow(edit replay)
+    expect replay == Replay(after.poll("state"))
   })
 }

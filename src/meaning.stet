@@ -29,7 +29,7 @@ pub spec fn is_valid(layout: Layout, command: Command, stored: Combination?, new
     :store(_, keyboard) => if keyboard is some(name) { layout.find_keyboard(name) is not none }
     :poll(:why(rank, note)) => has_pipe(layout, rank, note)
     :poll(:history(after)) => after.to_int() is some(number) and 0 <= number <= newest
-    :ping | :change(:cancel | :bye) | :poll(:layout | :drawn | :pipes | :wind) => true
+    :ping | :change(:cancel | :bye) | :poll(:layout | :drawn | :pipes | :wind | :state) => true
   }
 }
 

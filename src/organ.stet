@@ -521,5 +521,15 @@ fn Organ.report(self, poll: Poll) -> Text fails Refusal {
     :wind => reports.gauges(@layout.value, @wind)
     :why(rank, note) => reports.why(@layout.value, @action(), @sessions, @pipe_named(rank, note))
     :history(after) => reports.page(@layout.value, @history.page(@entry_named(after)))
+    :state => reports.state(@layout.value, @history.newest, @state())
+  }
+}
+
+// The moves that would bring an organ at rest to how this one is.
+fn Organ.state(self) -> Moves {
+  Moves {
+    down: keys_held_by(@sessions.by_id.values()),
+    on: @registration.drawn.keys(),
+    speak: @sounding.keys(),
   }
 }

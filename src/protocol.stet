@@ -37,6 +37,7 @@ pub type Poll =
   | wind
   | why(rank: Name, note: Note)
   | history(after: Numeral)
+  | state
 
 // `command` is none if the rest of the datagram isn't a command. `words` is that rest, as the
 // history shows it.
@@ -129,6 +130,7 @@ fn parse_command(words: [Str]) -> Command? {
     ["pipes"] => :poll(:pipes)
     ["wind"] => :poll(:wind)
     ["why", rank, note] => :poll(:why(try Name.of(rank), try parse_note(note)))
+    ["state"] => :poll(:state)
     ["history", after] => :poll(:history(try parse_numeral(after)))
     else => none
   }

@@ -66,6 +66,10 @@ pub fn page(layout: Layout, found: Page) -> Text {
   lines
 }
 
+pub fn state(layout: Layout, newest: Size, moves: Moves) -> Text {
+  "at {newest}\n{move_lines(layout, moves)}"
+}
+
 fn entry_lines(layout: Layout, number: Int, entry: Entry) -> Text {
   var lines = match entry.cause {
     :request(console, "") => "request {number} {entry.ms} {console}\n"
