@@ -4,6 +4,7 @@ import ./layout { Layout }
 import ./organ { Organ }
 import ./protocol
 import ./registration { Combination }
+import ./replay { Replay }
 import ./sessions { SessionId }
 import ./village
 
@@ -83,6 +84,7 @@ data Model {
   drawn: Set<Int> = Set(),
   pistons: Map<Int, Map<Int, Bool>> = Map(),  // whether each knob that a piston sets is on
   air: List<Int> = bellows.map(each => each.1 * 1_000_000),
+  entries: List<List<Text>> = [],  // the lines of each
 }
 
 // One way to sound a pipe. `words` is its line in the reply to `why`.
@@ -163,8 +165,78 @@ fn Model.blow_until(edit self, time: Int) {
 fn Model.wait(edit self, milliseconds: Int) {
   end = @now + milliseconds
   @blow_until(min(@consoles.values().map(console => console.deadline).min() else end, end))
+  before = copy self
   @consoles.retain((_, console) => console.deadline > end)
+  if before.consoles.any((_, console) => console.deadline <= end and not console.held.is_empty()) {
+    @entries.push(["vanish {@entries.size + 1} {@now}"] + @lines_since(before))
+  }
+
   @blow_until(end)
+}
+
+fn Model.pressure(self, source: Int) -> Int {
+  bellows[source].0 * (@air[source] / bellows[source].1) / 1_000_000
+}
+
+// ## The model's history
+
+// No line, if it would have no items.
+fn line_of(start: Str, items: [Text]) -> List<Text> {
+  if items.is_empty() { [] } else { ["{start} {items.join(" ")}"] }
+}
+
+fn notes_where(is_listed: fn(Int) -> Bool) -> List<Text> {
+  List.filled_by(20, note => note).filter(note => is_listed(note)).map(note => "{note}")
+}
+
+fn Model.holds(self, name: ConsoleName, key: (Int, Int)) -> Bool {
+  @consoles.get(name) is some(console) and console.held.has(key)
+}
+
+// Each of these lists what's so in `a` and not in `b`.
+fn key_lines(verb: Str, a: Model, b: Model) -> List<Text> {
+  ConsoleName.all.flat_map(
+    name => [0, 1, 2].flat_map(
+      n => line_of(
+        "{verb} {name} k{n}",
+        notes_where(note => a.holds(name, (n, note)) and not b.holds(name, (n, note))),
+      )
+    )
+  )
+}
+
+fn knob_lines(verb: Str, a: Model, b: Model) -> List<Text> {
+  stops_first = [6, 7, 8, 9, 0, 1, 2, 3, 4, 5]
+  line_of(verb, stops_first.filter(n => a.drawn.has(n) and not b.drawn.has(n)).map(n => "n{n}"))
+}
+
+fn pipe_lines(verb: Str, a: Set<(Int, Int)>, b: Set<(Int, Int)>) -> List<Text> {
+  [0, 1, 2].flat_map(
+    n => line_of("{verb} r{n}", notes_where(note => a.has((n, note)) and not b.has((n, note))))
+  )
+}
+
+fn Model.pipes(self) -> Set<(Int, Int)> { Set.of(@ways().map(way => way.pipe)) }
+
+fn Model.lines_since(self, before: Model) -> List<Text> {
+  (then, now) = (before.pipes(), @pipes())
+  moved = then.difference(now).keys() + now.difference(then).keys()
+  sources = [0, 1].filter(source => moved.any(pipe => pipe.0 % 2 == source))
+  key_lines("up", before, self)
+    + key_lines("down", self, before)
+    + knob_lines("off", before, self)
+    + knob_lines("on", self, before)
+    + pipe_lines("silent", then, now)
+    + pipe_lines("speak", now, then)
+    + sources.map(source => "wind b{source} {@pressure(source)}")
+}
+
+fn Model.state(self) -> List<Text> {
+  at_rest = Model { plan: @plan }
+  ["at {@entries.size}"]
+    + key_lines("down", self, at_rest)
+    + knob_lines("on", self, at_rest)
+    + pipe_lines("speak", @pipes(), Set())
 }
 
 // ## The real organ, used as src/server.stet uses it
@@ -300,8 +372,13 @@ fn play(edit bench: Bench, edit model: Model, name: ConsoleName, move: Move) {
     last = bench.clients[name.name].number
     _ = bench.send_as(name.name, if is_early or last == 0 { last + 2 } else { last }, "cancel")
   } else {
+    before = copy model
     (command, reply) = model.make(name, move)
     expect bench.send(name.name, command)[0] == reply
+    if move is :poll { return }
+    var entry: List<Text> = ["request {model.entries.size + 1} {model.now} {name} {command.trim()}"]
+    if reply != "ok" { entry.push(reply) }
+    model.entries.push(entry + model.lines_since(before))
   }
 }
 
@@ -320,12 +397,11 @@ fn compare_reasons(lines: [Text], ways: [Way]) {
 }
 
 // A console of its own asks, so that the players' deadlines aren't moved.
-fn compare(edit bench: Bench, model: Model) {
+fn compare(edit bench: Bench, edit model: Model, edit replay: Replay) {
   bench.hello("monitor")
   ways = model.ways()
   expect bench.send("monitor", "wind")[1..] == List.filled_by(2, n => {
-    pressure = bellows[n].0 * (model.air[n] / bellows[n].1) / 1_000_000
-    "b{n} {pressure} {drawn_from(n, model.air[n], demand_on(n, ways))}"
+    "b{n} {model.pressure(n)} {drawn_from(n, model.air[n], demand_on(n, ways))}"
   })
 
   expect bench.send("monitor", "drawn")[1..].sorted() == model.drawn.map(n => "n{n}").sorted()
@@ -343,10 +419,18 @@ fn compare(edit bench: Bench, model: Model) {
   }
 
   expect bench.send("monitor", "pipes") == pipes
+
+  // Every entry is read again, since none may change.
+  expect bench.send("monitor", "history 0")[1..] == model.entries.flat_map(lines => lines)
+  state = bench.send("monitor", "state")
+  expect state[1..] == model.state()
+  replay.apply(bench.send("monitor", "history {replay.at}")[1..])
+  expect replay == Replay(state[1..])
   expect bench.send("monitor", "bye") == ["ok"]
+  model.entries.push(["request {model.entries.size + 1} {model.now} monitor bye"])
 }
 
-test "any small organ sounds, explains and draws air as the model does" (
+test "any small organ sounds, explains, draws air and keeps its history as the model does" (
   plan: Plan,
   chords: [(Part, Pitch, Pitch); 2],
   moves: [(ConsoleName, Move); 16],
@@ -362,8 +446,9 @@ test "any small organ sounds, explains and draws air as the model does" (
     play(edit bench, edit model, ConsoleName.all[n], :press(keyboard, a, b))
   }
 
+  var replay = Replay {}
   for (name, move) in moves {
     play(edit bench, edit model, name, move)
-    compare(edit bench, model)
+    compare(edit bench, edit model, edit replay)
   }
 }
