@@ -1,6 +1,6 @@
 # Pipe Organ Action
 
-A simulated pipe organ, for testing a console before the pipes are installed. Consoles send key and stop changes over UDP, and can ask which pipes sound, why, and how the wind is holding up.
+A simulated pipe organ, for testing a console before the pipes are installed. Consoles send key and stop changes over UDP, and can ask which pipes sound, why, how the wind is holding up, and what has happened so far.
 
 ## Running it
     stet build
@@ -30,6 +30,25 @@ It prints:
     demo great 60 principal-8
     ok
     demo great 60 swell-to-great flute-4
+
+To see what every console does as it happens, leave this running in a third terminal:
+
+    python3 demo/console.py 127.0.0.1:9000 --watch
+
+It prints [the history](#the-history) so far, and then each new entry, until you press Ctrl-C or the server stops. For the session above, that's:
+
+    request 1 2140 demo on principal-8 octave-4 flute-4 swell-to-great
+    on principal-8 octave-4 flute-4 swell-to-great
+    request 2 2140 demo press great 48 60
+    down demo great 48 60
+    speak principal 48 60 72
+    speak bourdon 60 72
+    wind main 800
+    request 3 2141 demo bye
+    up demo great 48 60
+    silent principal 48 60 72
+    silent bourdon 60 72
+    wind main 799
 
 ## Describing an organ
 Start from [organs/village.json](organs/village.json). A note is a MIDI number, so middle C is 60, and a `shift` is in semitones. A name is 1 to 32 letters, digits or any of `- _ . /`.
@@ -70,6 +89,8 @@ A datagram is one line of words, of up to 8,192 bytes. A console begins with a h
 | `wind` | `BELLOWS PRESSURE FLOW`, in Pa and ml a second |
 | `drawn` | Each knob that's on |
 | `layout` | `timeout MS`, `bellows NAME PRESSURE`, `rank NAME LOW HIGH`, `keyboard NAME LOW HIGH`, `stop NAME KEYBOARD` and `coupler NAME KEYBOARD` |
+| `history N` | The [entries](#the-history) after number N, which may be 0, oldest first |
+| `state` | `at NUMBER`, which is the newest entry or 0. Then `down`, `on` and `speak` lines, as in an entry, for all that's held, drawn and sounding at that moment |
 
 Requests are carried out once each, in order. A console needn't wait for one reply before it sends the next request, but has to send a request again until it's answered. Repeating the latest request gets the same reply, and so does repeating any of that console's last 64 refused requests, or its last 64 `store`s to finish.
 
@@ -83,9 +104,28 @@ Requests are carried out once each, in order. A console needn't wait for one rep
 | `no-session` | The session has ended, or the server has restarted. Say hello, and press any keys that are still down. An unanswered `store` may or may not have been saved |
 | `part I/N` | A reply of over 1,200 bytes comes in N datagrams. Join what follows their first lines. They're sent together, so give the socket room for them all |
 
-The reasons are `bad-command`, `empty-piston`, `not-saved`, `maybe-saved`, and with the word at fault, `no-such-keyboard`, `no-such-key`, `no-such-knob`, `no-such-rank` and `no-such-pipe`. A hello can get `error too-many-consoles`. Any other datagram is ignored.
+The reasons are `bad-command`, `empty-piston`, `not-saved`, `maybe-saved`, and with the word at fault, `no-such-keyboard`, `no-such-key`, `no-such-knob`, `no-such-rank`, `no-such-pipe` and `no-such-entry`. A hello can get `error too-many-consoles`. Any other datagram is ignored.
 
 **A session ends, and its keys come up, when the timeout passes with no new request in order, and none that gets `busy`.** So an idle console should ping about once a second. One whose `release` was lost has to send it again, or lose its session. Datagrams are taken as they come, so a flood of them, from anyone, can cost a live console its session.
+
+## The history
+Any console can read it. Entries are numbered from 1 at each start, and aren't saved. MS is whole milliseconds since the start. Each entry has one of two headings:
+- `request NUMBER MS CONSOLE WORDS`, for each request that's refused with `error`, and each that's carried out except polls and `ping`. WORDS is the command as sent, single-spaced, with `?` for each character that isn't printable ASCII, cut to 100 characters. Hellos, and repeated, late, early or waiting requests, make no entry. A `store` is entered when it takes the knobs, and again if its save fails.
+- `vanish NUMBER MS`, when consoles that held keys are dropped. Those dropped together share an entry, timed when they stop drawing air.
+
+Under it come these lines, in this order, where they apply. Consoles go by name, then parts in `layout`'s order, and notes upward.
+
+| Line | There's one for |
+|-|-|
+| `error REASON` | A refusal, as in its reply |
+| `up CONSOLE KEYBOARD NOTE…` or `down CONSOLE KEYBOARD NOTE…` | Each session and keyboard whose keys really moved, even if another console holds them |
+| `off KNOB…`, then `on KNOB…` | The knobs that really moved |
+| `silent RANK NOTE…`, then `speak RANK NOTE…` | Each rank with pipes that stopped or started |
+| `wind BELLOWS PRESSURE` | Each bellows that feeds one of those pipes, at that moment |
+
+An *item* is a note or a knob in one of those lines. A reply to `history` has at most 100 entries, and ends early after the one that brings it to 1,000 items. A last line, `more COUNT`, counts any newer entries. The oldest entries are dropped, whole, as needed to keep at most 100,000 entries and 2,000,000 items. If any that you asked for are gone, the first line is `lost COUNT`.
+
+To keep a copy of the organ's state, ask for `state`, and apply the entries after its number. After `lost` or `no-session`, begin again from `state`. Two sessions can have the same name, so count a key once for each `down`. An entry is never split, so on a huge organ one can take hundreds of parts, as `state` can.
 
 ## What's proved
 The proofs start from a parsed request and the organ as it was read. `stet prove --list-claims` lists them.

@@ -1,12 +1,14 @@
 #!/usr/bin/env python3
-"""console.py HOST:PORT
+"""console.py HOST:PORT [--watch]
 
 A small console. It sends each line of its input as a command, and prints the reply.
+With --watch, it prints the organ's history as it's made, until it's interrupted.
 """
 import queue
 import socket
 import sys
 import threading
+import time
 
 
 class Console:
@@ -52,9 +54,41 @@ class Console:
                 yield text[len(prefix):]
 
 
+def watch(console):
+    """Prints every entry that's kept, and then each new one."""
+    seen = 0
+    while True:
+        status, *lines = console.send(f"history {seen}").splitlines()
+        if status != "ok":  # After a restart the numbers begin again, so it can't just go on.
+            sys.exit(f"stopped after entry {seen}: {status}")
+        is_behind = False
+        for line in lines:
+            kind, word = line.split()[:2]
+            if kind == "more":
+                is_behind = True
+                continue
+            if kind == "lost":
+                seen += int(word)
+            elif kind in ("request", "vanish"):
+                seen = int(word)
+            print(line)
+        sys.stdout.flush()
+        if not is_behind:
+            time.sleep(0.05)
+
+
 def main():
+    if len(sys.argv) < 2 or sys.argv[2:] not in ([], ["--watch"]):
+        sys.exit(__doc__)
     host, port = sys.argv[1].rsplit(":", 1)
     console = Console((host, int(port)), "demo")
+    if sys.argv[2:]:
+        try:
+            watch(console)
+        except KeyboardInterrupt:
+            return
+        except (ConnectionError, TimeoutError) as error:
+            sys.exit(f"lost the organ: {error}")
     lines = queue.Queue()
 
     def read_input():

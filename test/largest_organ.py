@@ -72,10 +72,31 @@ def everything_at_once():
     reasons = ask(console, "why rank-0 60")
     assert reasons[1000:] == [f"more {3 * 5 * (8 + 255) - 1000}"]
 
+    at, *state = ask(console, "state")
+    assert at == "at %d" % (8 + 1 + 8 + 255)
+    assert state == (
+        [f"down {name} keyboard-0 {ALL_NOTES}" for name in sorted(f"console-{n}" for n in range(255))]
+        + [f"down organist {keyboard} {ALL_NOTES}" for keyboard in KEYBOARDS]
+        + ["on " + " ".join(KNOBS)] + [f"speak {rank} {ALL_NOTES}" for rank in RANKS])
+
     noise = random.Random(1)
     for size in [0, 1, 8192, 8193, 65000] + [30] * 50:
         others[0].socket.send(noise.randbytes(size))
     ask(console, "ping")
+
+
+def large_entries_fill_the_history():
+    console = Console(ADDRESS, "organist")
+    newest = int(ask(console, "state")[0].split()[1])
+    for verb in ["press", "release"] * 16:
+        ask(console, f"{verb} keyboard-0 {ALL_NOTES}")
+    # Each has 128 keys and 65,536 pipes, so there's room for 30.
+    lost, heading, keys, *lines, more = ask(console, "history 0")
+    assert (lost, more) == (f"lost {newest + 2}", "more 29")
+    assert heading.startswith(f"request {newest + 3} ")
+    assert keys == f"down organist keyboard-0 {ALL_NOTES}"
+    assert lines[:512] == [f"speak {rank} {ALL_NOTES}" for rank in RANKS]
+    assert [line.split()[:2] for line in lines[512:]] == [["wind", f"bellows-{n}"] for n in range(32)]
 
 
 def a_burst_is_played_in_order():
@@ -107,6 +128,7 @@ try:
     server = start("3s")
     a_console_vanishes()
     a_burst_is_played_in_order()
+    large_entries_fill_the_history()
     server.terminate()
     assert server.wait(10) == 0
 finally:
