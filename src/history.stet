@@ -28,22 +28,34 @@ pub data Snapshot { held: Set<Key>, drawn: Set<KnobId>, sounding: Frozen<Set<Pip
 
 pub fn Moves.between(console: Name, before: Snapshot, after: Snapshot) -> Moves {
   Moves {
-    up: keys_of(console, before.held.difference(after.held)),
-    down: keys_of(console, after.held.difference(before.held)),
-    off: before.drawn.difference(after.drawn).keys(),
-    on: after.drawn.difference(before.drawn).keys(),
-    silent: before.sounding.difference(after.sounding.value).keys(),
-    speak: after.sounding.difference(before.sounding.value).keys(),
+    up: keys_of(console, only_in(before.held, after.held)),
+    down: keys_of(console, only_in(after.held, before.held)),
+    off: only_in(before.drawn, after.drawn),
+    on: only_in(after.drawn, before.drawn),
+    silent: only_in(before.sounding.value, after.sounding.value),
+    speak: only_in(after.sounding.value, before.sounding.value),
   }
+}
+
+// As `difference`, but without the cost of a third Set. The history keeps the list, so it's given
+// no spare room.
+pub fn only_in<T: Key + Copy>(these: Set<T>, others: Set<T>) -> List<T> {
+  var items = List<T>()
+  for item in these {
+    if not others.has(item) { items.push(item) }
+  }
+
+  items.shrink_to_fit()
+  items
 }
 
 // The keys that these sessions hold.
 pub fn keys_held_by(sessions: [Session]) -> List<ConsoleKeys> {
-  sessions.flat_map(session => keys_of(session.name, session.held))
+  sessions.flat_map(session => keys_of(session.name, session.held.keys()))
 }
 
-fn keys_of(console: Name, keys: Set<Key>) -> List<ConsoleKeys> {
-  if keys.is_empty() { [] } else { [ConsoleKeys { console, keys: keys.keys() }] }
+fn keys_of(console: Name, take keys: List<Key>) -> List<ConsoleKeys> {
+  if keys.is_empty() { [] } else { [ConsoleKeys { console, keys }] }
 }
 
 pub type Cause = request(console: Name, words: Text) | vanish

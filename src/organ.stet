@@ -1,8 +1,8 @@
 // The whole instrument, and what each message does to it. Nothing here waits or reads the clock.
 import shared_state { Visitor }
 import ./action { Action, Key, Pipe, Reason, drawn_action, reaches }
-import ./history { Cause, Entry, History, Moves, Snapshot, keys_held_by }
-import ./layout { KnobId, Layout, Note }
+import ./history { Cause, Entry, History, Moves, Snapshot, keys_held_by, only_in }
+import ./layout { BellowsId, KnobId, Layout, Note }
 import ./meaning { has_keys, is_held_after, is_listed, is_on_after, is_valid }
 import ./names { Name }
 import ./protocol { Change, Command, Numeral, Piston, Poll, Refusal, Request }
@@ -115,7 +115,7 @@ pub fn Organ.catch_up(edit self, now: MonotonicTime) -> List<Session> {
     @sounding = supply_wind(edit @wind, @layout.value, @registration, @sessions)
     up = keys_held_by(vanished)
     if not up.is_empty() {
-      @enter(:vanish, Moves { up, silent: sounded.difference(@sounding.value).keys() })
+      @enter(:vanish, Moves { up, silent: only_in(sounded.value, @sounding.value) })
     }
   }
 
@@ -419,9 +419,20 @@ fn Organ.enter(
   take moves: Moves = Moves {},
   take error: Text? = none,
 ) {
-  feeding = Set.of((moves.silent + moves.speak).map(pipe => @layout.ranks[pipe.rank].bellows))
-  pressures = feeding.keys().sorted().map(bellows => (bellows, @wind.gauge(bellows).pressure))
+  pressures = pressures_under(moves, @layout.value, @wind)
   @history.add(Entry { ms: (@wind.time - @started).ms(), cause, error, moves, pressures })
+}
+
+// The pressure in each bellows that feeds a pipe that moved, in the layout's order.
+fn pressures_under(moves: Moves, layout: Layout, wind: Wind) -> List<(BellowsId, Int)> {
+  var is_feeding = List.filled(layout.bellows.size, false), pressures = List<(BellowsId, Int)>()
+  for pipe in moves.silent { is_feeding[Int(layout.ranks[pipe.rank].bellows)] = true }
+  for pipe in moves.speak { is_feeding[Int(layout.ranks[pipe.rank].bellows)] = true }
+  for id: BellowsId, _ in layout.bellows {
+    if is_feeding[Int(id)] { pressures.push((id, wind.gauge(id).pressure)) }
+  }
+
+  pressures
 }
 
 // A command that's refused changes nothing.
