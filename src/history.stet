@@ -40,6 +40,12 @@ pub fn Moves.between(console: Name, before: Snapshot, after: Snapshot) -> Moves 
 // As `difference`, but without the cost of a third Set. The history keeps the list, so it's given
 // no spare room.
 pub fn only_in<T: Key + Copy>(these: Set<T>, others: Set<T>) -> List<T> {
+  claim every item: T {
+    result.has(item) == (these.has(item) and not others.has(item))
+  }
+
+  claim result.all_distinct(item => item)
+
   var items = List<T>()
   for item in these {
     if not others.has(item) { items.push(item) }
@@ -69,7 +75,22 @@ pub data Entry {
 }
 
 // An item is a note or a knob.
+spec fn item_count(entry: Entry) -> Int {
+  claim result >= 0
+
+  Moves { up, down, off, on, silent, speak } = entry.moves
+  (up + down).sum(each => each.keys.size) + (off + on).size + (silent + speak).size
+}
+
+spec fn total_items(entries: [Entry]) -> Int { entries.sum(entry => item_count(entry)) }
+
+spec fn is_within_limits(entries: [Entry]) -> Bool {
+  entries.size <= 100_000 and total_items(entries) <= 2_000_000
+}
+
 fn Entry.items(self) -> Size {
+  claim result == item_count(self)
+
   Moves { up, down, off, on, silent, speak } = @moves
   keys = up.sum(each => each.keys.size) + down.sum(each => each.keys.size)
   keys + off.size + on.size + silent.size + speak.size
@@ -80,18 +101,39 @@ pub type History {
   pub readonly newest: Size = 0,  // the number of the newest entry
   dropped: Size = 0,              // how many of the oldest are gone
   kept: Table<Int, Entry> = Table(),
-  items: Size = 0,  // in those that are kept
+  items: Size = 0,                                            // in those that are kept
+  pub readonly all: ProofOnly<List<Entry>> = proof_only([]),  // every entry that was ever made
 }
+  claim @dropped <= @newest and @newest == @all.size
+  claim every number: Int { @kept.has(number) == (@dropped < number <= @newest) }
+  claim @items == total_items(@all[@dropped..])
+
+  // **An entry never changes.**
+  claim every at in @dropped..@newest { @kept.get(at + 1) == @all[at] }
+  claim every method { (old @all).is_prefix_of(@all) }
+
+  // The oldest are dropped just as needed.
+  claim is_within_limits(@all[@dropped..])
+  claim @dropped == 0 or not is_within_limits(@all[@dropped - 1..])
 
 pub fn History.new() -> History { History {} }
 
 pub fn History.visit_tables(edit self, edit visitor: Visitor) { @kept.visit(edit visitor) }
 
 pub fn History.add(edit self, take entry: Entry) {
+  claim @all == old @all + [entry]
+
+  @all = proof_only(@all + [entry])
   @newest += 1
   @items += entry.items()
   @kept.put(@newest, entry)
   while @newest - @dropped > max_entries or @items > max_items {
+    invariant @dropped <= @newest
+    invariant every number: Int { @kept.has(number) == (@dropped < number <= @newest) }
+    invariant @items == total_items(@all[@dropped..])
+    invariant every at in @dropped..@newest { @kept.get(at + 1) == @all[at] }
+    invariant @dropped == 0 or not is_within_limits(@all[@dropped - 1..])
+
     @dropped += 1
     @items -= @kept.at(@dropped).items()
     @kept.remove(@dropped)
@@ -105,9 +147,26 @@ pub data Page { lost: Size, first: Size, entries: List<Entry>, more: Size }
 pub fn History.page(self, after: Size) -> Page {
   require after <= @newest
 
+  // **A reader never misses an entry without being told,** and gets each as it was made.
+  claim result.first == after + result.lost + 1
+  claim after + result.lost + result.entries.size + result.more == @all.size
+  claim result.entries == @all[after + result.lost..@all.size - result.more]
+
+  // None is lost that there was room to keep.
+  claim result.lost == 0 or not is_within_limits(@all[after + result.lost - 1..])
+
+  // It ends at the newest entry, at 100, or with the one that brings it to 1,000 items.
+  claim result.more == 0 or result.entries.size == 100 or total_items(result.entries) >= 1000
+  claim result.entries.size <= 100
+  claim result.entries.is_empty() or total_items(result.entries[..result.entries.size - 1]) < 1000
+
   start = max(after, @dropped)
   var last = start, entries = List<Entry>(), items = 0
   while last < @newest and entries.size < entries_per_page and items < items_per_page {
+    invariant start <= last <= @newest and entries == @all[start..last] and entries.size <= 100
+    invariant items == total_items(entries)
+    invariant entries.is_empty() or total_items(entries[..entries.size - 1]) < 1000
+
     last += 1
     entry = @kept.at(last)
     items += entry.items()
