@@ -161,11 +161,19 @@ The proofs start from a parsed request and the organ as it was read. `stet prove
 - More pipes never raise the pressure. Of two copies of any organ, if one always sounds all the pipes that the other does, its gauges are never higher, however the pipes change and however long they sound. That the server runs the wind up to the right moments is only tested.
 - In each millisecond, a bellows gains no more than its blower gives and loses no more than is demanded. It fills when no pipe sounds, and can't stay full when one does. Its pressure stays between zero and its rating. The pressure at which it settles is only tested.
 
+**History**
+- A request that uses up a number makes exactly one entry, with its console, its words and any refusal, unless it's a poll or a `ping` that isn't refused. So does a save that fails, and each dropping of consoles that held keys. Nothing else makes one, and no key, knob or pipe moves without one.
+- An entry lists just the knobs and pipes that moved in its step, once each, and just the keys, under their consoles' names. `state` has just what's held, drawn and sounding. So a reader who applies every entry stays in step, and no pipe speaks twice without falling silent. That a key is listed once for each session, when two have the same name, is only tested.
+- An entry never changes. The oldest are dropped only as needed to keep within 100,000 entries and 2,000,000 items.
+- A page of the history has the entries that follow the number that it's given, with no gap, and ends just where the limits say. Its `lost` and `more` count all the rest. `history N` is refused exactly when N is beyond the newest entry.
+- Making an entry changes nothing else in the organ, and reading moves no key, knob or air.
+- Only tested: an entry's time and its `wind` lines, how a command is quoted, and that the replies to `history` and `state` give that page and that state, with the right numbers, words and order.
+
 The proofs are about calls that return, and trust Stet's libraries. Most indexes and sums, and that a new token isn't in use, are checked at run time. If such a check failed, that datagram would get no reply, and its change to the organ would be dropped.
 
 ## What's only tested
 All that's named so above, and parsing commands, wording the replies and cutting them into parts.
 
-src/model.tests compares `pipes`, `why`, `drawn` and `wind` with a slow model, on generated organs where two consoles play, use pistons, leave and vanish. src/main.tests runs the server on a simulated network and disk, with crashes, and with a console that doesn't wait for replies.
+src/model.tests compares `pipes`, `why`, `drawn`, `wind`, `history` and `state` with a slow model, on generated organs where two consoles play, use pistons, leave and vanish. src/main.tests runs the server on a simulated network and disk, with crashes, and with a console that doesn't wait for replies.
 
-test/bursts.py sends the built server datagrams back to back. test/largest_organ.py plays it with 65,536 pipes and 256 consoles. With every key down and every knob on, a reply takes up to about 40 ms.
+test/bursts.py sends the built server datagrams back to back. test/history.py fills its history, checks that playing is no slower, and follows it with the demo console. test/largest_organ.py plays it with 65,536 pipes and 256 consoles. With every key down and every knob on, a reply takes up to about 40 ms.

@@ -23,10 +23,29 @@ pub data Moves {
   speak: List<Pipe> = [],
 }
 
+pub spec fn lists(listed: [ConsoleKeys], console: Name, key: Key) -> Bool {
+  any each in listed { each.console == console and each.keys.has(key) }
+}
+
+// It has each of `these` that isn't among the `others`, once, and nothing else.
+pub spec fn is_difference<T: Key + Copy>(listed: [T], these: Set<T>, others: Set<T>) -> Bool {
+  listed.all_distinct(item => item) and every item: T {
+    listed.has(item) == (these.has(item) and not others.has(item))
+  }
+}
+
 // All that one console's request can move.
 pub data Snapshot { held: Set<Key>, drawn: Set<KnobId>, sounding: Frozen<Set<Pipe>> }
 
 pub fn Moves.between(console: Name, before: Snapshot, after: Snapshot) -> Moves {
+  claim every name: Name {
+    every key: Key {
+      (was, is_held) = (before.held.has(key), after.held.has(key))
+      lists(result.up, name, key) == (name == console and was and not is_held)
+        and lists(result.down, name, key) == (name == console and is_held and not was)
+    }
+  }
+
   Moves {
     up: keys_of(console, only_in(before.held, after.held)),
     down: keys_of(console, only_in(after.held, before.held)),
@@ -40,11 +59,7 @@ pub fn Moves.between(console: Name, before: Snapshot, after: Snapshot) -> Moves 
 // As `difference`, but without the cost of a third Set. The history keeps the list, so it's given
 // no spare room.
 pub fn only_in<T: Key + Copy>(these: Set<T>, others: Set<T>) -> List<T> {
-  claim every item: T {
-    result.has(item) == (these.has(item) and not others.has(item))
-  }
-
-  claim result.all_distinct(item => item)
+  claim is_difference(result, these, others)
 
   var items = List<T>()
   for item in these {
@@ -57,6 +72,15 @@ pub fn only_in<T: Key + Copy>(these: Set<T>, others: Set<T>) -> List<T> {
 
 // The keys that these sessions hold.
 pub fn keys_held_by(sessions: [Session]) -> List<ConsoleKeys> {
+  claim every name: Name {
+    every key: Key {
+      lists(result, name, key)
+        == any session in sessions { session.name == name and session.held.has(key) }
+    }
+  }
+
+  claim result.is_empty() == every session in sessions { session.held.is_empty() }
+
   sessions.flat_map(session => keys_of(session.name, session.held.keys()))
 }
 

@@ -1,7 +1,11 @@
 // The whole instrument, and what each message does to it. Nothing here waits or reads the clock.
+part proofs/organ
+
 import shared_state { Visitor }
 import ./action { Action, Key, Pipe, Reason, drawn_action, reaches }
-import ./history { Cause, Entry, History, Moves, Snapshot, keys_held_by, only_in }
+import ./history {
+  Cause, Entry, History, Moves, Snapshot, is_difference, keys_held_by, lists, only_in,
+}
 import ./layout { BellowsId, KnobId, Layout, Note }
 import ./meaning { has_keys, is_held_after, is_listed, is_on_after, is_valid }
 import ./names { Name }
@@ -55,18 +59,53 @@ spec fn is_in_step(
   }
 }
 
-proof fn same_keys_same_pipes(
-  pipes: Set<Pipe>,
-  layout: Layout,
-  registration: Registration,
-  before: Sessions,
-  after: Sessions,
-) {
-  require is_in_step(pipes, layout, registration, before), after.has_same_keys(before)
+// These are just the keys, knobs and pipes that have moved since `before`.
+spec fn Organ.has_made(self, before: Organ, moves: Moves) -> Bool {
+  (every name: Name {
+    every key: Key {
+      lists(moves.up, name, key) == before.sessions.alone_has(@sessions, name, key)
+        and lists(moves.down, name, key) == @sessions.alone_has(before.sessions, name, key)
+    }
+  })
+    and is_difference(moves.off, before.registration.drawn, @registration.drawn)
+    and is_difference(moves.on, @registration.drawn, before.registration.drawn)
+    and is_difference(moves.silent, before.sounding.value, @sounding.value)
+    and is_difference(moves.speak, @sounding.value, before.sounding.value)
+}
 
-  claim is_in_step(pipes, layout, registration, after)
+// The history has one more entry than `before`, which lists all that has moved since.
+spec fn Organ.has_entered(self, before: Organ, cause: Cause, error: Text?) -> Bool {
+  @history.all.last() is some(entry)
+    and @history.all == before.history.all + [entry]
+    and entry.cause == cause
+    and entry.error == error
+    and @has_made(before, entry.moves)
+}
 
-  prove every key: Key { after.is_held(key) == before.is_held(key) }
+// Nothing has been entered, and nothing has moved.
+spec fn Organ.has_no_news(self, before: Organ) -> Bool {
+  identical(@history, before.history)
+    and @sessions.has_same_keys(before.sessions)
+    and identical(@registration, before.registration)
+    and @sounding.value == before.sounding.value
+}
+
+// The rule for a request that has used up its number.
+spec fn Organ.has_entered_request(
+  self,
+  before: Organ,
+  console: Name,
+  request: Request,
+  answer: Answer,
+) -> Bool {
+  cause = Cause.request(console, request.words)
+  if answer is :reply(reply) and reply.starts_with("error ") {
+    @has_entered(before, cause, reply)
+  } else if request.command is some(:ping | :poll(_)) {
+    @has_no_news(before)
+  } else {
+    @has_entered(before, cause, none)
+  }
 }
 
 pub fn Organ.new(take layout: Layout, timeout: Duration, now: MonotonicTime) -> Organ {
@@ -74,7 +113,12 @@ pub fn Organ.new(take layout: Layout, timeout: Duration, now: MonotonicTime) -> 
   Organ { layout: Frozen.of(layout), sessions: Sessions(timeout), wind, started: now }
 }
 
-pub fn Organ.visit_tables(edit self, edit visitor: Visitor) { @history.visit_tables(edit visitor) }
+pub fn Organ.visit_tables(edit self, edit visitor: Visitor) {
+  claim identical(self, Organ { ..old self, history: @history })
+    and @history.all == old @history.all
+
+  @history.visit_tables(edit visitor)
+}
 
 // Brings the organ up to the present, and returns the sessions that ran out on the way. Call it
 // before each message.
@@ -104,6 +148,13 @@ pub fn Organ.catch_up(edit self, now: MonotonicTime) -> List<Session> {
     history: @history,
   })
 
+  // **They share one entry,** unless none of them held a key.
+  claim if @sessions.has_same_keys(old @sessions) {
+    @has_no_news(old self)
+  } else {
+    @has_entered(old self, :vanish, none)
+  }
+
   var vanished = List<Session>()
 
   // All that have run out since the last call stop drawing air at the first one's deadline. To work
@@ -113,9 +164,31 @@ pub fn Organ.catch_up(edit self, now: MonotonicTime) -> List<Session> {
     sounded = @sounding
     vanished = @sessions.expire(now)
     @sounding = supply_wind(edit @wind, @layout.value, @registration, @sessions)
+    proof fewer_keys_fewer_pipes(
+      sounded.value,
+      @sounding.value,
+      @layout.value,
+      @registration,
+      old @sessions,
+      @sessions,
+    )
     up = keys_held_by(vanished)
+    prove up.is_empty() == @sessions.has_same_keys(old @sessions)
+    prove if up.is_empty() { @sounding.value == sounded.value }
+    prove every name: Name {
+      every key: Key { not @sessions.alone_has(old @sessions, name, key) }
+    }
+
+    prove every name: Name {
+      every key: Key {
+        lists(up, name, key) == (old @sessions).alone_has(@sessions, name, key)
+      }
+    }
+
+    prove is_difference(List<Pipe>(), @sounding.value, sounded.value)
     if not up.is_empty() {
       @enter(:vanish, Moves { up, silent: only_in(sounded.value, @sounding.value) })
+      prove @has_entered(old self, :vanish, none)
     }
   }
 
@@ -278,6 +351,11 @@ pub fn Organ.answer(
     result is :reply(_) and identical(@registration, old @registration)
   }
 
+  // **Whatever it moves is in one entry.** Only a poll or a `ping` that isn't refused has none.
+  claim if is_due {
+    @has_entered_request(old self, (old @sessions).by_id[id].name, request, result)
+  }
+
   // Only time moves air.
   claim @wind.has_same_air(old @wind)
 
@@ -378,6 +456,13 @@ pub fn Organ.finish_save(
   claim @sessions.differs_only_in(id, old @sessions)
   claim @sessions.by_id.get(id)?.last_number == (old @sessions).by_id.get(id)?.last_number
 
+  // A store is entered again if its save failed, and only then.
+  claim if reply.starts_with("error ") {
+    @has_entered(old self, (old @saving)[piston].cause, reply)
+  } else {
+    @has_no_news(old self)
+  }
+
   storer = @saving.swap_remove(piston) else panic("that piston isn't being saved")
   @sessions.keep_receipt(id, number, reply)
   if reply.starts_with("error ") { @enter(storer.cause, error: copy reply) }
@@ -392,6 +477,10 @@ fn Organ.run_and_enter(
   request: Request,
   stored: Combination?,
 ) -> Answer {
+  proved require @sessions.by_id.get(id)?.name == console
+
+  claim @has_entered_request(old self, console, request, result)
+
   cause = Cause.request(console, request.words)
   before = @snapshot(id)
   answer = @run(id, request.command, stored) catch refusal {
@@ -419,6 +508,14 @@ fn Organ.enter(
   take moves: Moves = Moves {},
   take error: Text? = none,
 ) {
+  // **Keeping the history changes nothing else.**
+  claim identical(self, Organ { ..old self, history: @history })
+  claim @history.all.last() is some(entry)
+    and @history.all == old @history.all + [entry]
+    and entry.cause == cause
+    and entry.error == error
+    and entry.moves == moves
+
   pressures = pressures_under(moves, @layout.value, @wind)
   @history.add(Entry { ms: (@wind.time - @started).ms(), cause, error, moves, pressures })
 }
@@ -538,6 +635,17 @@ fn Organ.report(self, poll: Poll) -> Text fails Refusal {
 
 // The moves that would bring an organ at rest to how this one is.
 fn Organ.state(self) -> Moves {
+  // **It has just what's held, drawn and sounding.**
+  claim every name: Name {
+    every key: Key {
+      lists(result.down, name, key) == @sessions.is_held_by(name, key)
+    }
+  }
+
+  claim is_difference(result.on, @registration.drawn, Set())
+  claim is_difference(result.speak, @sounding.value, Set())
+  claim result.up.is_empty() and result.off.is_empty() and result.silent.is_empty()
+
   Moves {
     down: keys_held_by(@sessions.by_id.values()),
     on: @registration.drawn.keys(),

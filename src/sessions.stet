@@ -152,8 +152,24 @@ pub fn Sessions.expire(edit self, now: MonotonicTime) -> List<Session> {
     }
   }
 
+  claim every name: Name {
+    every key: Key {
+      (old self).alone_has(self, name, key)
+        == any session in result { session.name == name and session.held.has(key) }
+    }
+  }
+
+  claim @has_same_keys(old self) == every session in result { session.held.is_empty() }
+
   vanished = @by_id.values().filter(session => session.expires_at <= now)
   @by_id.retain((_, session) => now < session.expires_at)
+  prove every id, session in old @by_id {
+    if session.expires_at <= now and not session.held.is_empty() { not @has_same_keys(old self) }
+  } by {
+    key = session.held.keys()[0]
+    prove (old self).holds(id, key) and not @holds(id, key)
+  }
+
   vanished
 }
 
@@ -170,6 +186,13 @@ pub spec fn Sessions.is_held_by(self, name: Name, key: Key) -> Bool {
 
 pub spec fn Sessions.holds(self, id: SessionId, key: Key) -> Bool {
   @by_id.get(id) is some(session) and session.held.has(key)
+}
+
+// A session of this name holds the key here, and doesn't in `other`.
+pub spec fn Sessions.alone_has(self, other: Sessions, name: Name, key: Key) -> Bool {
+  any id, session in @by_id {
+    session.name == name and session.held.has(key) and not other.holds(id, key)
+  }
 }
 
 pub spec fn Sessions.has_same_keys(self, before: Sessions) -> Bool {
