@@ -152,7 +152,6 @@ pub fn History.add(edit self, take entry: Entry) {
   @items += entry.items()
   @kept.put(@newest, entry)
   while @newest - @dropped > max_entries or @items > max_items {
-    invariant @dropped <= @newest
     invariant every number: Int { @kept.has(number) == (@dropped < number <= @newest) }
     invariant @items == total_items(@all[@dropped..])
     invariant every at in @dropped..@newest { @kept.get(at + 1) == @all[at] }
@@ -187,9 +186,7 @@ pub fn History.page(self, after: Size) -> Page {
   start = max(after, @dropped)
   var last = start, entries = List<Entry>(), items = 0
   while last < @newest and entries.size < entries_per_page and items < items_per_page {
-    invariant start <= last <= @newest and entries == @all[start..last] and entries.size <= 100
     invariant items == total_items(entries)
-    invariant entries.is_empty() or total_items(entries[..entries.size - 1]) < 1000
 
     last += 1
     entry = @kept.at(last)

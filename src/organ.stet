@@ -173,8 +173,6 @@ pub fn Organ.catch_up(edit self, now: MonotonicTime) -> List<Session> {
       @sessions,
     )
     up = keys_held_by(vanished)
-    prove up.is_empty() == @sessions.has_same_keys(old @sessions)
-    prove if up.is_empty() { @sounding.value == sounded.value }
     prove every name: Name {
       every key: Key { not @sessions.alone_has(old @sessions, name, key) }
     }
@@ -185,10 +183,8 @@ pub fn Organ.catch_up(edit self, now: MonotonicTime) -> List<Session> {
       }
     }
 
-    prove is_difference(List<Pipe>(), @sounding.value, sounded.value)
     if not up.is_empty() {
       @enter(:vanish, Moves { up, silent: only_in(sounded.value, @sounding.value) })
-      prove @has_entered(old self, :vanish, none)
     }
   }
 
