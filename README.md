@@ -163,7 +163,7 @@ The proofs start from a parsed request and the organ as it was read. `stet prove
 
 **History**
 - A request that uses up a number makes exactly one entry, with its console, its words and any refusal, unless it's a poll or a `ping` that isn't refused. So does a save that fails, and each dropping of consoles that held keys. Nothing else makes one, and no key, knob or pipe moves without one.
-- An entry lists just the knobs and pipes that moved in its step, once each, and just the keys, under their consoles' names. `state` has just what's held, drawn and sounding. So a reader who applies every entry stays in step, and no pipe speaks twice without falling silent. That a key is listed once for each session, when two have the same name, is only tested.
+- An entry lists just the knobs and pipes that moved in its step, once each, and just the keys, under their consoles' names. So no pipe speaks twice without falling silent. `state` has just what's held, drawn and sounding. That both list a key exactly once for each session is only tested.
 - An entry never changes. The oldest are dropped only as needed to keep within 100,000 entries and 2,000,000 items.
 - A page of the history has the entries that follow the number that it's given, with no gap, and ends just where the limits say. Its `lost` and `more` count all the rest. `history N` is refused exactly when N is beyond the newest entry.
 - Making an entry changes nothing else in the organ, and reading moves no key, knob or air.
