@@ -1,8 +1,8 @@
 # Notes
 
 ## Open questions about the spec
-- **Should the history tell two sessions of one name apart?** It doesn't, since the ticket's lines give only the name. Each has its own lines, so a reader has to count a key once for each `down`, as `state` does. The alternative is a session's number in each line.
-- **How long may the N of `history N` be?** 100 digits, and a longer one gets `bad-command`. The history keeps each `error` line whole, so with no limit 100,000 refusals could hold 800 MB, and 100 of them make a reply of 700 parts.
+- **Should a caught key outlast the console that latched it?** It doesn't. The ticket keeps it down "until an `unlatch`", but a toe stud that vanishes would then leave a chord stuck, against rule 4. So it's freed once every session whose `latch` caught it has ended. `bye` counts too, as it does for keys, since otherwise the chord would depend on whether that datagram arrived. So a one-off `latch` from the demo console lasts only while that runs.
+- **Should a caught key outlast the console that pressed it?** It doesn't, for the same rule, and since it counts as that console's. It comes up when that session ends, even if the toe stud is still there.
 
 ## Rules that must always hold
 1. A pipe sounds exactly while at least one held key reaches it, even when stops change under a chord.
@@ -14,6 +14,8 @@
 7. If I take any `state` and apply the entries after it, I get exactly the keys, knobs and pipes of any later `state`. No pipe speaks twice without falling silent between.
 8. No change is entered twice or in part, so a recall is one step. An entry never changes, and I never miss one without being told.
 9. Keeping or reading the history never changes what sounds or the wind.
+10. `unlatch` never cuts off a key that I'm still pressing.
+11. A key that wasn't caught comes up when I release it.
 
 ## Other rules
 
@@ -28,12 +30,21 @@
 - Anyone who can reach the port may play, and one sender can take all 256 sessions.
 - Consoles don't get fair shares of the server. Datagrams are taken as they come, and a request's time counts from when it's read. So a flood, or seconds' worth of another console's polls on a huge organ, can cost a live console its session.
 - A console can't ask for one part of a long reply, and a repeat sends them all again. With Linux's default buffer, one that doesn't read them as they come never gets past about 90 parts.
+- The history doesn't tell two sessions of one name apart. Each has its own lines, so a reader has to count a key once for each `down`, as `state` does.
+- The N of `history N` may have 100 digits, and a longer one gets `bad-command`, since the history keeps each `error` line whole.
+
+### The sostenuto
+- `latch` catches every key that's down on its keyboard, whoever holds it, and no note that a coupler brings. Any console's `unlatch` frees them all.
+- A key is caught for each session that holds it then. If another console presses the same key later, that one's isn't caught.
+- A caught key stays caught however often it's pressed and released.
+- A `latch` also catches the keys that are only down because of an earlier one. So they stay down while either latch's session lasts.
+- Keys that are freed when a session ends behave as at an `unlatch`, and those that come up are in its `bye` or `vanish` entry.
 
 ### The history
 - Entries are numbered from 1 at each start, aren't saved, and their times never go backward.
 - Each request that's refused with `error` is entered, even a poll. So is each that's carried out, except polls and `ping`. Hellos, and repeated, late, early or waiting requests, aren't.
 - A `store` is entered when it takes the knobs, and again if it ends in `not-saved` or `maybe-saved`, even if its console has gone.
-- Consoles that are dropped together share an entry, if any of them held a key. It's timed when they stop drawing air, at the first one's deadline, even if that one held no key.
+- Consoles that are dropped together share an entry, if any key comes up. It's timed when they stop drawing air, at the first one's deadline, even if that one held no key.
 - An entry lists only the keys, knobs and pipes that really moved, and the bellows of those pipes.
 - Lines of keys go by name, then by keyboard, then by their notes, even for two sessions of one name. Names are in ASCII order.
 - A heading ends at the console's name if the command is empty, and with a space if the cut at 100 characters falls after one. Bytes that aren't UTF-8 show as `?`.
