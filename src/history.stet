@@ -3,7 +3,7 @@ import shared_state { Table, Visitor }
 import ./action { Key, Pipe }
 import ./layout { BellowsId, KnobId }
 import ./names { Name }
-import ./sessions { Session }
+import ./sessions { Session, SessionId }
 
 const max_entries = 100_000
 const max_items = 2_000_000
@@ -34,21 +34,17 @@ pub spec fn is_difference<T: Key + Copy>(listed: [T], these: Set<T>, others: Set
   }
 }
 
-// All that one console's request can move.
-pub data Snapshot { held: Set<Key>, drawn: Set<KnobId>, sounding: Frozen<Set<Pipe>> }
+// All that one step can move. It leaves out the sessions whose keys can't.
+pub data Snapshot {
+  sessions: Map<SessionId, Session>,
+  drawn: Set<KnobId>,
+  sounding: Frozen<Set<Pipe>>,
+}
 
-pub fn Moves.between(console: Name, before: Snapshot, after: Snapshot) -> Moves {
-  claim every name: Name {
-    every key: Key {
-      (was, is_held) = (before.held.has(key), after.held.has(key))
-      lists(result.up, name, key) == (name == console and was and not is_held)
-        and lists(result.down, name, key) == (name == console and is_held and not was)
-    }
-  }
-
+pub fn Moves.between(before: Snapshot, after: Snapshot) -> Moves {
   Moves {
-    up: keys_of(console, only_in(before.held, after.held)),
-    down: keys_of(console, only_in(after.held, before.held)),
+    up: keys_only_in(before.sessions, after.sessions),
+    down: keys_only_in(after.sessions, before.sessions),
     off: only_in(before.drawn, after.drawn),
     on: only_in(after.drawn, before.drawn),
     silent: only_in(before.sounding.value, after.sounding.value),
@@ -70,22 +66,36 @@ pub fn only_in<T: Key + Copy>(these: Set<T>, others: Set<T>) -> List<T> {
   items
 }
 
-// The keys that these sessions hold.
-pub fn keys_held_by(sessions: [Session]) -> List<ConsoleKeys> {
+// The keys that each of `these` sessions holds, and doesn't hold among the `others`.
+pub fn keys_only_in(
+  these: Map<SessionId, Session>,
+  others: Map<SessionId, Session>,
+) -> List<ConsoleKeys> {
   claim every name: Name {
     every key: Key {
-      lists(result, name, key)
-        == any session in sessions { session.name == name and session.held.has(key) }
+      lists(result, name, key) == any id, session in these {
+        session.name == name
+          and session.held.has(key)
+          and not (others.get(id) is some(other) and other.held.has(key))
+      }
     }
   }
 
-  claim result.is_empty() == every session in sessions { session.held.is_empty() }
+  claim every each in result { not each.keys.is_empty() }
 
-  sessions.flat_map(session => keys_of(session.name, session.held.keys()))
-}
+  var listed = List<ConsoleKeys>()
+  for id, session in these {
+    keys = if others.get(id) is some(other) {
+      only_in(session.held, other.held)
+    } else {
+      session.held.keys()
+    }
 
-fn keys_of(console: Name, take keys: List<Key>) -> List<ConsoleKeys> {
-  if keys.is_empty() { [] } else { [ConsoleKeys { console, keys }] }
+    if not keys.is_empty() { listed.push(ConsoleKeys { console: session.name, keys }) }
+  }
+
+  listed.shrink_to_fit()
+  listed
 }
 
 pub type Cause = request(console: Name, words: Text) | vanish

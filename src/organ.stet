@@ -4,7 +4,7 @@ part proofs/organ
 import shared_state { Visitor }
 import ./action { Action, Key, Pipe, Reason, drawn_action, reaches }
 import ./history {
-  Cause, Entry, History, Moves, Snapshot, is_difference, keys_held_by, lists, only_in,
+  Cause, Entry, History, Moves, Snapshot, is_difference, keys_only_in, lists, only_in,
 }
 import ./layout { BellowsId, KnobId, Layout, Note }
 import ./meaning { has_keys, is_held_after, is_listed, is_on_after, is_valid }
@@ -162,6 +162,7 @@ pub fn Organ.catch_up(edit self, now: MonotonicTime) -> List<Session> {
   if @sessions.first_deadline() is some(deadline) and deadline <= now {
     @wind.run_until(deadline)
     sounded = @sounding
+    before = @sessions.by_id.filter((_, session) => session.expires_at <= now)
     vanished = @sessions.expire(now)
     @sounding = supply_wind(edit @wind, @layout.value, @registration, @sessions)
     proof fewer_keys_fewer_pipes(
@@ -172,7 +173,7 @@ pub fn Organ.catch_up(edit self, now: MonotonicTime) -> List<Session> {
       old @sessions,
       @sessions,
     )
-    up = keys_held_by(vanished)
+    up = keys_only_in(before, @sessions.by_id)
     prove every name: Name {
       every key: Key { not @sessions.alone_has(old @sessions, name, key) }
     }
@@ -478,23 +479,28 @@ fn Organ.run_and_enter(
   claim @has_entered_request(old self, console, request, result)
 
   cause = Cause.request(console, request.words)
-  before = @snapshot(id)
+  movers = [id]
+  before = @snapshot(movers)
   answer = @run(id, request.command, stored) catch refusal {
     @enter(cause, error: refusal.reply())
     return :reply(refusal.reply())
   }
 
   if request.command is not some(:ping | :poll(_)) {
-    @enter(cause, Moves.between(console, before, @snapshot(id)))
+    @enter(cause, Moves.between(before, @snapshot(movers)))
   }
 
   answer
 }
 
-// A console that has said `bye` holds no keys.
-fn Organ.snapshot(self, id: SessionId) -> Snapshot {
-  held = if @sessions.by_id.get(id) is some(session) { session.held } else { Set<Key>() }
-  Snapshot { held, drawn: @registration.drawn, sounding: @sounding }
+// A console that has said `bye` is left out.
+fn Organ.snapshot(self, ids: [SessionId]) -> Snapshot {
+  var sessions = Map<SessionId, Session>()
+  for id in ids {
+    if @sessions.by_id.get(id) is some(session) { sessions[id] = session }
+  }
+
+  Snapshot { sessions, drawn: @registration.drawn, sounding: @sounding }
 }
 
 // An entry goes by the wind's clock, which counts whole milliseconds from the start.
@@ -643,7 +649,7 @@ fn Organ.state(self) -> Moves {
   claim result.up.is_empty() and result.off.is_empty() and result.silent.is_empty()
 
   Moves {
-    down: keys_held_by(@sessions.by_id.values()),
+    down: keys_only_in(@sessions.by_id, Map()),
     on: @registration.drawn.keys(),
     speak: @sounding.keys(),
   }
