@@ -75,8 +75,8 @@ pub fn keys_only_in(
     every key: Key {
       lists(result, name, key) == any id, session in these {
         session.name == name
-          and session.held.has(key)
-          and not (others.get(id) is some(other) and other.held.has(key))
+          and session.holds(key)
+          and not (others.get(id) is some(other) and other.holds(key))
       }
     }
   }
@@ -85,12 +85,9 @@ pub fn keys_only_in(
 
   var listed = List<ConsoleKeys>()
   for id, session in these {
-    keys = if others.get(id) is some(other) {
-      only_in(session.held, other.held)
-    } else {
-      session.held.keys()
-    }
-
+    var keys = session.held()
+    if others.get(id) is some(other) { keys.retain(key => not other.holds(key)) }
+    keys.shrink_to_fit()
     if not keys.is_empty() { listed.push(ConsoleKeys { console: session.name, keys }) }
   }
 

@@ -24,6 +24,7 @@ pub spec fn is_valid(layout: Layout, command: Command, stored: Combination?, new
   match command {
     :change(:press(keyboard, notes) | :release(keyboard, notes)) =>
       has_keys(layout, keyboard, notes)
+    :change(:latch(keyboard) | :unlatch(keyboard)) => layout.find_keyboard(keyboard) is not none
     :change(:on(names) | :off(names)) => layout.has_knobs(names)
     :recall(_) => stored is some(combination) and fits(layout, combination)
     :store(_, keyboard) => if keyboard is some(name) { layout.find_keyboard(name) is not none }
@@ -37,13 +38,20 @@ pub spec fn is_listed(layout: Layout, key: Key, keyboard: Name, notes: [Note]) -
   layout.find_keyboard(keyboard) == key.keyboard and notes.has(key.note)
 }
 
-// Whether a console holds this key after its own valid command.
-pub spec fn is_held_after(layout: Layout, command: Command, key: Key, was_held: Bool) -> Bool {
+// Whether a console presses this key after its own valid command.
+pub spec fn is_pressed_after(
+  layout: Layout,
+  command: Command,
+  key: Key,
+  was_pressed: Bool,
+) -> Bool {
   match command {
-    :change(:press(keyboard, notes)) => was_held or is_listed(layout, key, keyboard, notes)
-    :change(:release(keyboard, notes)) => was_held and not is_listed(layout, key, keyboard, notes)
+    :change(:press(keyboard, notes)) => was_pressed or is_listed(layout, key, keyboard, notes)
+    :change(:release(keyboard, notes)) =>
+      was_pressed and not is_listed(layout, key, keyboard, notes)
     :change(:bye) => false
-    :change(:on(_) | :off(_) | :cancel) | :recall(_) | :store(_, _) | :poll(_) | :ping => was_held
+    :change(:latch(_) | :unlatch(_) | :on(_) | :off(_) | :cancel) => was_pressed
+    :recall(_) | :store(_, _) | :poll(_) | :ping => was_pressed
   }
 }
 
@@ -63,6 +71,7 @@ pub spec fn is_on_after(
     :recall(_) if stored is some(combination) and governs(layout, combination.keyboard, knob) =>
       combination.drawn.has(knob.name)
     :recall(_) => was_on
-    :change(:press(_, _) | :release(_, _) | :bye) | :store(_, _) | :poll(_) | :ping => was_on
+    :change(:press(_, _) | :release(_, _) | :latch(_) | :unlatch(_) | :bye) => was_on
+    :store(_, _) | :poll(_) | :ping => was_on
   }
 }

@@ -6,8 +6,8 @@ import ./action { Action, Key, Pipe, Reason, drawn_action, reaches }
 import ./history {
   Cause, Entry, History, Moves, Snapshot, is_difference, keys_only_in, lists, only_in,
 }
-import ./layout { BellowsId, KnobId, Layout, Note }
-import ./meaning { has_keys, is_held_after, is_listed, is_on_after, is_valid }
+import ./layout { BellowsId, KeyboardId, KnobId, Layout, Note }
+import ./meaning { has_keys, is_listed, is_on_after, is_pressed_after, is_valid }
 import ./names { Name }
 import ./protocol { Change, Command, Numeral, Piston, Poll, Refusal, Request }
 import ./registration { Combination, Registration }
@@ -264,7 +264,8 @@ spec fn Organ.has_obeyed(
 ) -> Bool {
   layout = before.layout.value
   (every key: Key {
-    @sessions.holds(id, key) == is_held_after(layout, command, key, before.sessions.holds(id, key))
+    @sessions.presses(id, key)
+      == is_pressed_after(layout, command, key, before.sessions.presses(id, key))
   })
     and every at: KnobId, knob in layout.knobs {
       @registration.drawn.has(at)
@@ -479,7 +480,7 @@ fn Organ.run_and_enter(
   claim @has_entered_request(old self, console, request, result)
 
   cause = Cause.request(console, request.words)
-  movers = [id]
+  movers = @movers(id, request.command)
   before = @snapshot(movers)
   answer = @run(id, request.command, stored) catch refusal {
     @enter(cause, error: refusal.reply())
@@ -491,6 +492,14 @@ fn Organ.run_and_enter(
   }
 
   answer
+}
+
+// The sessions whose keys this command might move. To compare the rest would slow every request.
+fn Organ.movers(self, id: SessionId, command: Command?) -> List<SessionId> {
+  if command is not some(:change(:unlatch(_))) { return [id] }
+  @sessions.by_id.filter_map((other, session) => {
+    if other == id or not session.caught.is_empty() { other } else { none }
+  })
 }
 
 // A console that has said `bye` is left out.
@@ -567,6 +576,8 @@ fn Organ.apply(edit self, id: SessionId, change: Change) fails Refusal {
   match change {
     :press(keyboard, notes) => @sessions.press(id, @keys_named(keyboard, notes))
     :release(keyboard, notes) => @sessions.release(id, @keys_named(keyboard, notes))
+    :latch(keyboard) => @sessions.latch(@keyboard_named(keyboard))
+    :unlatch(keyboard) => @sessions.unlatch(@keyboard_named(keyboard))
     :on(knobs) => @registration.draw(@layout.value, knobs)
     :off(knobs) => @registration.retire(@layout.value, knobs)
     :cancel => @registration.cancel()
@@ -574,6 +585,10 @@ fn Organ.apply(edit self, id: SessionId, change: Change) fails Refusal {
   }
 
   @sounding = supply_wind(edit @wind, @layout.value, @registration, @sessions)
+}
+
+fn Organ.keyboard_named(self, name: Name) -> KeyboardId fails Refusal {
+  @layout.find_keyboard(name) else fail :no_such_keyboard(name)
 }
 
 fn Organ.keys_named(self, name: Name, notes: [Note]) -> Set<Key> fails Refusal {
@@ -584,7 +599,7 @@ fn Organ.keys_named(self, name: Name, notes: [Note]) -> Set<Key> fails Refusal {
     }
   }
 
-  keyboard = @layout.find_keyboard(name) else fail :no_such_keyboard(name)
+  keyboard = @keyboard_named(name)
   compass = @layout.keyboards[keyboard].compass
   if notes.first_where(note => not compass.has(note)) is some(note) { fail :no_such_key(note) }
   Set.of(notes.map(note => Key { keyboard, note }))

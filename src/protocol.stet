@@ -25,6 +25,8 @@ pub type Command =
 pub type Change =
   | press(keyboard: Name, notes: List<Note>)
   | release(keyboard: Name, notes: List<Note>)
+  | latch(keyboard: Name)
+  | unlatch(keyboard: Name)
   | on(knobs: List<Name>)
   | off(knobs: List<Name>)
   | cancel
@@ -118,6 +120,8 @@ fn parse_command(words: [Str]) -> Command? {
       :change(:press(try Name.of(keyboard), try parse_notes(words[2..])))
     ["release", keyboard, _, ..] =>
       :change(:release(try Name.of(keyboard), try parse_notes(words[2..])))
+    ["latch", keyboard] => :change(:latch(try Name.of(keyboard)))
+    ["unlatch", keyboard] => :change(:unlatch(try Name.of(keyboard)))
     ["on", _, ..] => :change(:on(try parse_names(words[1..])))
     ["off", _, ..] => :change(:off(try parse_names(words[1..])))
     ["cancel"] => :change(:cancel)

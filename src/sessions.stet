@@ -1,6 +1,7 @@
 // A session for each connected console. Datagrams can be lost, repeated and reordered, so a console
 // numbers its requests, and they're carried out once each and in order.
 import ./action { Key }
+import ./layout { KeyboardId }
 import ./names { Name }
 import ./protocol { Refusal }
 
@@ -26,13 +27,23 @@ pub type Session {
   pub readonly name: Name,
   pub readonly expires_at: MonotonicTime,
   pub readonly last_number: Int = 0,
-  pub readonly held: Set<Key> = Set(),
+  pub readonly pressed: Set<Key> = Set(),
+  pub readonly caught: Set<Key> = Set(),     // by a sostenuto, whether or not they're still pressed
   last_reply: Frozen<Text> = Frozen.of(""),  // It can be long, and each change copies the session.
   stores: Receipts = Frozen.of([]),
   refusals: Receipts = Frozen.of([]),
 }
 
-fn Session.is_unused(self) -> Bool { @last_number == 0 and @held.is_empty() }
+fn Session.is_unused(self) -> Bool {
+  @last_number == 0 and @pressed.is_empty() and @caught.is_empty()
+}
+
+pub fn Session.holds(self, key: Key) -> Bool { @pressed.has(key) or @caught.has(key) }
+
+// Each key that's down, once.
+pub fn Session.held(self) -> List<Key> {
+  @pressed.keys() + @caught.keys().filter(key => not @pressed.has(key))
+}
 
 pub type Sessions {
   pub readonly timeout: Duration,
@@ -49,8 +60,9 @@ pub spec fn Sessions.differs_only_in(self, id: SessionId, before: Sessions) -> B
 }
 
 pub spec fn Sessions.is_full(self) -> Bool {
-  @by_id.size >= 256
-    and every _, session in @by_id { session.last_number != 0 or not session.held.is_empty() }
+  @by_id.size >= 256 and every _, session in @by_id {
+    session.last_number != 0 or any key: Key { session.holds(key) }
+  }
 }
 
 pub fn Sessions.new(timeout: Duration) -> Sessions { Sessions { timeout } }
@@ -155,18 +167,18 @@ pub fn Sessions.expire(edit self, now: MonotonicTime) -> List<Session> {
   claim every name: Name {
     every key: Key {
       (old self).alone_has(self, name, key)
-        == any session in result { session.name == name and session.held.has(key) }
+        == any session in result { session.name == name and session.holds(key) }
     }
   }
 
-  claim @has_same_keys(old self) == every session in result { session.held.is_empty() }
+  claim @has_same_keys(old self) == every session in result { session.held().is_empty() }
 
   vanished = @by_id.values().filter(session => session.expires_at <= now)
   @by_id.retain((_, session) => now < session.expires_at)
   prove every id, session in old @by_id {
-    if session.expires_at <= now and not session.held.is_empty() { not @has_same_keys(old self) }
+    if session.expires_at <= now and not session.held().is_empty() { not @has_same_keys(old self) }
   } by {
-    key = session.held.keys()[0]
+    key = session.held()[0]
     prove (old self).holds(id, key) and not @holds(id, key)
   }
 
@@ -174,24 +186,29 @@ pub fn Sessions.expire(edit self, now: MonotonicTime) -> List<Session> {
 }
 
 // ## Keys
-// A held key is kept only in its console's session, so it can't outlast that.
+// A key is held while it's pressed or caught. It's kept only in the session of the console that
+// pressed it, so it can't outlast that.
 
 pub spec fn Sessions.is_held(self, key: Key) -> Bool {
-  any _, session in @by_id { session.held.has(key) }
+  any _, session in @by_id { session.holds(key) }
 }
 
 pub spec fn Sessions.is_held_by(self, name: Name, key: Key) -> Bool {
-  any _, session in @by_id { session.name == name and session.held.has(key) }
+  any _, session in @by_id { session.name == name and session.holds(key) }
+}
+
+pub spec fn Sessions.presses(self, id: SessionId, key: Key) -> Bool {
+  @by_id.get(id) is some(session) and session.pressed.has(key)
 }
 
 pub spec fn Sessions.holds(self, id: SessionId, key: Key) -> Bool {
-  @by_id.get(id) is some(session) and session.held.has(key)
+  @by_id.get(id) is some(session) and session.holds(key)
 }
 
 // A session of this name holds the key here, and doesn't in `other`.
 pub spec fn Sessions.alone_has(self, other: Sessions, name: Name, key: Key) -> Bool {
   any id, session in @by_id {
-    session.name == name and session.held.has(key) and not other.holds(id, key)
+    session.name == name and session.holds(key) and not other.holds(id, key)
   }
 }
 
@@ -204,29 +221,44 @@ pub spec fn Sessions.has_same_keys(self, before: Sessions) -> Bool {
 pub fn Sessions.press(edit self, id: SessionId, keys: Set<Key>) {
   claim every holder: SessionId {
     every key: Key {
-      @holds(holder, key) == ((old self).holds(holder, key) or (holder == id and keys.has(key)))
+      @presses(holder, key) == ((old self).presses(holder, key) or (holder == id and keys.has(key)))
     }
   }
 
-  @by_id[id].held.add_all(keys)
+  @by_id[id].pressed.add_all(keys)
 }
 
 pub fn Sessions.release(edit self, id: SessionId, keys: Set<Key>) {
   claim every holder: SessionId {
     every key: Key {
-      @holds(holder, key)
-        == ((old self).holds(holder, key) and not (holder == id and keys.has(key)))
+      @presses(holder, key)
+        == ((old self).presses(holder, key) and not (holder == id and keys.has(key)))
     }
   }
 
-  @by_id[id].held.remove_all(keys)
+  @by_id[id].pressed.remove_all(keys)
+}
+
+pub fn Sessions.latch(edit self, keyboard: KeyboardId) {
+  for _, edit session in @by_id {
+    for key in session.pressed {
+      if key.keyboard == keyboard { session.caught.add(key) }
+    }
+  }
+}
+
+pub fn Sessions.unlatch(edit self, keyboard: KeyboardId) {
+  for _, edit session in @by_id { session.caught.retain(key => key.keyboard != keyboard) }
 }
 
 pub fn Sessions.held_keys(self) -> Set<Key> {
   claim every key: Key { result.has(key) == @is_held(key) }
 
   var keys = Set<Key>()
-  for _, session in @by_id { keys.add_all(session.held) }
+  for _, session in @by_id {
+    keys.add_all(session.pressed)
+    keys.add_all(session.caught)
+  }
 
   keys
 }
@@ -237,7 +269,7 @@ pub fn Sessions.holders_of(self, key: Key) -> List<Name> {
 
   var holders = List<Name>()
   for _, session in @by_id {
-    if session.held.has(key) { holders.push(session.name) }
+    if session.holds(key) { holders.push(session.name) }
   }
 
   holders.sorted()
