@@ -1047,3 +1047,106 @@ test "the sostenuto isn't a knob, and a restart forgets it" {
     expect a.read("pipes") == "ok"
   })
 }
+
+// Ends a session by `bye` or by silence, while the others stay. Returns its entry's heading, if
+// that has this number.
+fn Client.go(edit self, is_polite: Bool, edit others: [Client], number: Int) -> Text {
+  if is_polite { @play(["bye"]) }
+  for _ in 0..4 {
+    wait(1s)
+    for edit other in others { other.play(["ping"]) }
+  }
+
+  if is_polite { "request {number} T {@name} bye" } else { "vanish {number} T" }
+}
+
+test "a toe stud that vanishes or leaves frees its keys, and cuts off none that's pressed" {
+  with_server(() => {
+    var (a, b) = catch_middle_c()
+    a.play(["press great 64"])
+    b.play(["latch great"])
+    var staying = [a]
+    heading = b.go(each(true, false), edit staying, 7)
+    expect staying[0].read("history 6")
+      == "ok / {heading} / up a great 60 / silent principal 60 / wind main P"
+    expect staying[0].read("pipes") == "ok / principal 64"
+    staying[0].play(["release great 64"])
+    expect staying[0].read("pipes") == "ok"
+  })
+}
+
+test "a player that vanishes or leaves takes its caught keys with it" {
+  with_server(() => {
+    var (a, b) = catch_middle_c()
+    var staying = [b]
+    heading = a.go(each(true, false), edit staying, 5)
+    expect staying[0].read("history 4")
+      == "ok / {heading} / up a great 60 / silent principal 60 / wind main P"
+  })
+}
+
+test "a key stays caught while any console whose latch caught it is there" {
+  with_server(() => {
+    var (a, b) = catch_middle_c()
+    var c = connect("c")
+    a.play(["press great 64"])
+    c.play(["latch great"])
+    a.play(["release great 64"])
+    (is_first, is_polite) = (each(true, false), each(true, false))
+    if not is_first { (b, c) = (c, b) }
+    var staying = [a, c]
+    _ = b.go(is_polite, edit staying, 8)
+    expect staying[0].read("pipes")
+      == if is_first { "ok / principal 60 64" } else { "ok / principal 60" }
+    staying[1].play(["bye"])
+    expect staying[0].read("pipes") == "ok"
+  })
+}
+
+test "a latch that was undone, or came too early, doesn't keep a later one's keys" {
+  with_server(() => {
+    var (a, b) = catch_middle_c()
+    var c = connect("c")
+    a.play(["press great 60", "unlatch great", "latch swell"])
+    c.play(["latch great"])
+    a.play(["release great 60", "latch pedal"])
+    c.play(["bye"])
+    expect b.read("pipes") == "ok"
+  })
+}
+
+test "a lost unlatch can't leave a note stuck, even if its toe stud goes on sending" {
+  with_server(() => {
+    var (a, b) = catch_middle_c()
+    for number in 3..7 {  // Request 2 was the unlatch.
+      wait(700ms)
+      expect b.send_as(number, "ping") == "resend 2\n" and b.send_as(1, "latch great") == "ok\n"
+      expect a.read("pipes") == "ok / principal 60"
+    }
+
+    wait(200ms)
+    expect a.read("pipes") == "ok"
+  })
+}
+
+test "consoles that latch and unlatch at the same time cut off no finger, and can be followed" {
+  with_server(() => {
+    var readers = ["a", "b", "c"].map(name => Reader { client: connect(name) })
+    readers[0].client.play(["on principal-8"])
+    simulate(only: [], () => tasks.each(edit readers, (i, reader) => {
+      reader.client.play(["press great {60 + i} {70 + i}"])
+      reader.replay = Replay(reader.client.poll("state"))
+      for command in ["latch great", "release great {70 + i}", "unlatch great"] {
+        reader.client.play([command])
+        reader.client.follow(edit reader.replay)
+        expect reader.replay.active.has("pipe principal {60 + i}")
+      }
+    }))
+
+    for edit reader in readers {
+      reader.client.follow(edit reader.replay)
+      expect reader.replay == Replay(reader.client.poll("state"))
+      expect reader.client.poll("pipes") == ["principal 60 61 62"]
+    }
+  })
+}

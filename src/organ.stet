@@ -162,7 +162,10 @@ pub fn Organ.catch_up(edit self, now: MonotonicTime) -> List<Session> {
   if @sessions.first_deadline() is some(deadline) and deadline <= now {
     @wind.run_until(deadline)
     sounded = @sounding
-    before = @sessions.by_id.filter((_, session) => session.expires_at <= now)
+    before = @sessions.by_id.filter((_, session) => {
+      session.expires_at <= now or not session.caught.is_empty()
+    })
+
     vanished = @sessions.expire(now)
     @sounding = supply_wind(edit @wind, @layout.value, @registration, @sessions)
     proof fewer_keys_fewer_pipes(
@@ -496,7 +499,7 @@ fn Organ.run_and_enter(
 
 // The sessions whose keys this command might move. To compare the rest would slow every request.
 fn Organ.movers(self, id: SessionId, command: Command?) -> List<SessionId> {
-  if command is not some(:change(:unlatch(_))) { return [id] }
+  if command is not some(:change(:unlatch(_) | :bye)) { return [id] }
   @sessions.by_id.filter_map((other, session) => {
     if other == id or not session.caught.is_empty() { other } else { none }
   })
@@ -576,7 +579,7 @@ fn Organ.apply(edit self, id: SessionId, change: Change) fails Refusal {
   match change {
     :press(keyboard, notes) => @sessions.press(id, @keys_named(keyboard, notes))
     :release(keyboard, notes) => @sessions.release(id, @keys_named(keyboard, notes))
-    :latch(keyboard) => @sessions.latch(@keyboard_named(keyboard))
+    :latch(keyboard) => @sessions.latch(id, @keyboard_named(keyboard))
     :unlatch(keyboard) => @sessions.unlatch(@keyboard_named(keyboard))
     :on(knobs) => @registration.draw(@layout.value, knobs)
     :off(knobs) => @registration.retire(@layout.value, knobs)

@@ -23,19 +23,24 @@ fn with_newest(receipts: Receipts, number: Int, reply: Str) -> Receipts {
   Frozen.of([Receipt { number, reply }] + receipts.first_items(max_receipts - 1))
 }
 
+// Every console's latches are numbered in one series. A latch catches all that's down, so a key
+// that one has caught was also caught by each later one on its keyboard, and by no earlier one.
+type LatchNumber = Size
+
 pub type Session {
   pub readonly name: Name,
   pub readonly expires_at: MonotonicTime,
   pub readonly last_number: Int = 0,
   pub readonly pressed: Set<Key> = Set(),
-  pub readonly caught: Set<Key> = Set(),     // by a sostenuto, whether or not they're still pressed
+  pub readonly caught: Map<Key, LatchNumber> = Map(),  // by the first latch that caught each
+  last_latch: Map<KeyboardId, LatchNumber> = Map(),
   last_reply: Frozen<Text> = Frozen.of(""),  // It can be long, and each change copies the session.
   stores: Receipts = Frozen.of([]),
   refusals: Receipts = Frozen.of([]),
 }
 
 fn Session.is_unused(self) -> Bool {
-  @last_number == 0 and @pressed.is_empty() and @caught.is_empty()
+  @last_number == 0 and @pressed.is_empty() and @caught.is_empty() and @last_latch.is_empty()
 }
 
 pub fn Session.holds(self, key: Key) -> Bool { @pressed.has(key) or @caught.has(key) }
@@ -48,6 +53,7 @@ pub fn Session.held(self) -> List<Key> {
 pub type Sessions {
   pub readonly timeout: Duration,
   pub readonly by_id: Map<SessionId, Session> = Map(),
+  latches: Size = 0,  // how many there have been
 }
 
 pub spec fn Sessions.deadline(self, id: SessionId) -> MonotonicTime? { @by_id.get(id)?.expires_at }
@@ -89,13 +95,16 @@ pub fn Sessions.join(edit self, id: SessionId, name: Name, now: MonotonicTime) f
         .filter(entry => entry.value.is_unused())
         .min_by(entry => entry.value.expires_at)
       else fail :too_many_consoles
-    @leave(oldest.key)
+    @by_id.swap_remove(oldest.key)
   }
 
   @by_id[id] = Session { name, expires_at: now + @timeout }
 }
 
-pub fn Sessions.leave(edit self, id: SessionId) { @by_id.swap_remove(id) }
+pub fn Sessions.leave(edit self, id: SessionId) {
+  @by_id.swap_remove(id)
+  free_abandoned(edit @by_id)
+}
 
 // How a request's number compares with those that its console has already sent.
 pub type Turn = next | repeat(reply: Text) | old | early(missing: Int) | no_session
@@ -175,6 +184,7 @@ pub fn Sessions.expire(edit self, now: MonotonicTime) -> List<Session> {
 
   vanished = @by_id.values().filter(session => session.expires_at <= now)
   @by_id.retain((_, session) => now < session.expires_at)
+  free_abandoned(edit @by_id)
   prove every id, session in old @by_id {
     if session.expires_at <= now and not session.held().is_empty() { not @has_same_keys(old self) }
   } by {
@@ -239,16 +249,32 @@ pub fn Sessions.release(edit self, id: SessionId, keys: Set<Key>) {
   @by_id[id].pressed.remove_all(keys)
 }
 
-pub fn Sessions.latch(edit self, keyboard: KeyboardId) {
+pub fn Sessions.latch(edit self, id: SessionId, keyboard: KeyboardId) {
+  @latches += 1
+  @by_id[id].last_latch[keyboard] = @latches
   for _, edit session in @by_id {
     for key in session.pressed {
-      if key.keyboard == keyboard { session.caught.add(key) }
+      if key.keyboard == keyboard and not session.caught.has(key) { session.caught[key] = @latches }
     }
   }
 }
 
 pub fn Sessions.unlatch(edit self, keyboard: KeyboardId) {
-  for _, edit session in @by_id { session.caught.retain(key => key.keyboard != keyboard) }
+  for _, edit session in @by_id { session.caught.retain((key, _) => key.keyboard != keyboard) }
+}
+
+// Frees the keys that were caught only by consoles that have gone, which will never unlatch them.
+fn free_abandoned(edit by_id: Map<SessionId, Session>) {
+  var newest = Map<KeyboardId, LatchNumber>()
+  for _, session in by_id {
+    for keyboard, number in session.last_latch {
+      newest[keyboard] = max(newest.get(keyboard) else number, number)
+    }
+  }
+
+  for _, edit session in by_id {
+    session.caught.retain((key, first) => newest.get(key.keyboard) is some(last) and first <= last)
+  }
 }
 
 pub fn Sessions.held_keys(self) -> Set<Key> {
@@ -257,7 +283,7 @@ pub fn Sessions.held_keys(self) -> Set<Key> {
   var keys = Set<Key>()
   for _, session in @by_id {
     keys.add_all(session.pressed)
-    keys.add_all(session.caught)
+    for key, _ in session.caught { keys.add(key) }
   }
 
   keys
