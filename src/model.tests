@@ -1,5 +1,5 @@
 // Compares the organ with a slow model that's written from README.md and NOTES.md, and works on
-// names alone. Two consoles play it, store and recall pistons, leave and vanish.
+// names alone. Three consoles play it, latch keys, store and recall pistons, leave and vanish.
 import ./layout { Layout }
 import ./organ { Organ }
 import ./protocol
@@ -73,9 +73,16 @@ fn Plan.build(self) -> Layout {
 
 // ## The model
 
-type ConsoleName = ann | bo
+type ConsoleName = ann | bo | cy
 
-data ModelConsole { deadline: Int, held: Set<(Int, Int)> = Set() }
+// One of a console's keys, and a console whose latch caught it.
+data Catch { key: (Int, Int), latcher: ConsoleName }
+
+data ModelConsole { deadline: Int, pressed: Set<(Int, Int)> = Set(), catches: Set<Catch> = Set() }
+
+fn ModelConsole.held(self) -> Set<(Int, Int)> {
+  Set.of(@pressed.keys() + @catches.map(each => each.key))
+}
 
 data Model {
   plan: Plan,
@@ -117,7 +124,7 @@ fn Model.ways_from(self, key: (Int, Int), may_shift: Bool, words: [Text]) -> Lis
 fn Model.ways(self) -> List<Way> {
   var ways = List<Way>()
   for name, console in @consoles {
-    for key in console.held {
+    for key in console.held() {
       ways.append(@ways_from(key, true, ["{name}", "k{key.0}", "{key.1}"]))
     }
   }
@@ -161,13 +168,21 @@ fn Model.blow_until(edit self, time: Int) {
   @now = time
 }
 
+fn Model.drop(edit self, name: ConsoleName) {
+  @consoles.swap_remove(name)
+  for _, edit console in @consoles { console.catches.retain(each => each.latcher != name) }
+}
+
 // Consoles that are found to have vanished all stop drawing air at the first one's deadline.
 fn Model.wait(edit self, milliseconds: Int) {
   end = @now + milliseconds
   @blow_until(min(@consoles.values().map(console => console.deadline).min() else end, end))
   before = copy self
-  @consoles.retain((_, console) => console.deadline > end)
-  if before.consoles.any((_, console) => console.deadline <= end and not console.held.is_empty()) {
+  for name, console in before.consoles {
+    if console.deadline <= end { @drop(name) }
+  }
+
+  if not key_lines("up", before, self).is_empty() {
     @entries.push(["vanish {@entries.size + 1} {@now}"] + @lines_since(before))
   }
 
@@ -190,7 +205,7 @@ fn notes_where(is_listed: fn(Int) -> Bool) -> List<Text> {
 }
 
 fn Model.holds(self, name: ConsoleName, key: (Int, Int)) -> Bool {
-  @consoles.get(name) is some(console) and console.held.has(key)
+  @consoles.get(name) is some(console) and console.held().has(key)
 }
 
 // Each of these lists what's so in `a` and not in `b`.
@@ -287,6 +302,8 @@ type Pause = Int where 0 <= it <= timeout + 1
 type Move =
   | press(Part, Pitch, Pitch)
   | release(Part, Pitch)
+  | latch(Part)
+  | unlatch(Part)
   | on(KnobNumber, KnobNumber)
   | off(KnobNumber)
   | cancel
@@ -307,14 +324,28 @@ fn Model.make(edit self, name: ConsoleName, move: Move) -> (Text, Text) {
         if not is_in(keyboards[keyboard], note) { return (command, "error no-such-key {note}") }
       }
 
-      for note in [a, b] { @consoles[name].held.add((Int(keyboard), Int(note))) }
+      for note in [a, b] { @consoles[name].pressed.add((Int(keyboard), Int(note))) }
 
       (command, "ok")
     }
     :release(keyboard, note) => {
-      @consoles[name].held.swap_remove((Int(keyboard), Int(note)))
+      @consoles[name].pressed.swap_remove((Int(keyboard), Int(note)))
       is_key = is_in(keyboards[keyboard], note)
       ("release k{keyboard} {note}", if is_key { "ok" } else { "error no-such-key {note}" })
+    }
+    :latch(keyboard) => {
+      for _, edit console in @consoles {
+        for key in console.held() {
+          if key.0 == keyboard { console.catches.add(Catch { key, latcher: name }) }
+        }
+      }
+
+      ("latch k{keyboard}", "ok")
+    }
+    :unlatch(keyboard) => {
+      for _, edit console in @consoles { console.catches.retain(each => each.key.0 != keyboard) }
+
+      ("unlatch k{keyboard}", "ok")
     }
     :on(a, b) => {
       @drawn.extend([Int(a), Int(b)])
@@ -349,7 +380,7 @@ fn Model.make(edit self, name: ConsoleName, move: Move) -> (Text, Text) {
     }
     :poll => ("pipes", "ok")
     :bye => {
-      @consoles.swap_remove(name)
+      @drop(name)
       ("bye", "ok")
     }
     :stray(_) | :wait(_) => panic("not a request in order")
@@ -430,11 +461,7 @@ fn compare(edit bench: Bench, edit model: Model, edit replay: Replay) {
   model.entries.push(["request {model.entries.size + 1} {model.now} monitor bye"])
 }
 
-test "any small organ sounds, explains, draws air and keeps its history as the model does" (
-  plan: Plan,
-  chords: [(Part, Pitch, Pitch); 2],
-  moves: [(ConsoleName, Move); 16],
-) {
+fn compare_throughout(plan: Plan, chords: [(Part, Pitch, Pitch)], moves: [(ConsoleName, Move)]) {
   now = Clock.monotonic()
   var bench = Bench { organ: Organ(plan.build(), 1ms * timeout, now), now }, model = Model { plan }
 
@@ -451,4 +478,49 @@ test "any small organ sounds, explains, draws air and keeps its history as the m
     play(edit bench, edit model, name, move)
     compare(edit bench, edit model, edit replay)
   }
+}
+
+test "any small organ sounds, explains, draws air and keeps its history as the model does" (
+  plan: Plan,
+  chords: [(Part, Pitch, Pitch); 2],
+  moves: [(ConsoleName, Move); 16],
+) {
+  compare_throughout(plan, chords, moves)
+}
+
+// These keep to four keys, so that most latches catch something and most releases meet it.
+type Manual = Int where 0 <= it <= 1
+type MiddlePitch = Int where 14 <= it <= 15
+
+type SostenutoMove =
+  | press(Manual, MiddlePitch)
+  | release(Manual, MiddlePitch)
+  | latch(Manual)
+  | latch_and_let_go(Manual, player: ConsoleName)
+  | unlatch(Manual)
+  | bye
+  | wait(Pause)
+
+fn SostenutoMove.by(self, name: ConsoleName) -> List<(ConsoleName, Move)> {
+  match self {
+    :press(keyboard, note) => [(name, :press(keyboard, note, note))]
+    :release(keyboard, note) => [(name, :release(keyboard, note))]
+    :latch(keyboard) => [(name, :latch(keyboard))]
+    :latch_and_let_go(keyboard, player) => [
+      (name, :latch(keyboard)),
+      (player, :release(keyboard, 14)),
+      (player, :release(keyboard, 15)),
+    ]
+    :unlatch(keyboard) => [(name, :unlatch(keyboard))]
+    :bye => [(name, :bye)]
+    :wait(pause) => [(name, :wait(pause))]
+  }
+}
+
+test "keys are caught and freed as the model's are, whoever plays, latches and goes" (
+  plan: Plan,
+  moves: [(ConsoleName, SostenutoMove); 14],
+) {
+  chords: List<(Part, Pitch, Pitch)> = [(0, 14, 15), (1, 14, 15), (0, 14, 14)]
+  compare_throughout(plan, chords, moves.flat_map(((name, move)) => move.by(name)))
 }
