@@ -76,11 +76,12 @@ A datagram is one line of words, of up to 8,192 bytes. A console begins with a h
 | Command | What it does |
 |-|-|
 | `press KEYBOARD NOTE…`, `release KEYBOARD NOTE…` | Moves this console's keys |
+| `latch KEYBOARD`, `unlatch KEYBOARD` | Catches the keys that are down on that keyboard, or frees them. See [the sostenuto](#the-sostenuto) |
 | `on KNOB…`, `off KNOB…`, `cancel` | Moves knobs, which all consoles share. `cancel` turns them all off |
 | `store PISTON [KEYBOARD]` | Saves all the knobs, or one keyboard's, on a piston from 1 to 9999. The reply comes once it's on disk |
 | `recall PISTON` | Sets those knobs as they were saved, all at once |
 | `ping` | Keeps the session alive, as any other request does |
-| `bye` | Ends the session, and releases its keys |
+| `bye` | Ends the session. Its keys come up, and its latches end |
 
 | Poll | The lines after `ok` |
 |-|-|
@@ -108,10 +109,20 @@ The reasons are `bad-command`, `empty-piston`, `not-saved`, `maybe-saved`, and w
 
 **A session ends, and its keys come up, when the timeout passes with no new request in order, and none that gets `busy`.** So an idle console should ping about once a second. One whose `release` was lost has to send it again, or lose its session. Datagrams are taken as they come, so a flood of them, from anyone, can cost a live console its session.
 
+## The sostenuto
+Each keyboard has one, which keeps a chord sounding while the hands move on. Any console can work it, so a toe stud may have a session of its own.
+
+- `latch KEYBOARD` catches every key that's down on that keyboard at that moment, whichever console holds it. A caught key stays down after its `release`. Keys that are pressed later aren't caught, unless another `latch` adds them, and nor are notes that a coupler brings.
+- `unlatch KEYBOARD` frees all of that keyboard's caught keys. Those that have been released come up together. One that's still pressed, or has been pressed again, stays down until its next `release`.
+
+Both reply `ok`, even with nothing to catch or free. A caught key counts as *held* by the console that pressed it, in `why`, `state` and the history, where its `up` line is in the entry in which it really comes up. It draws wind and follows the knobs like any held key. The sostenuto isn't a knob, so `cancel`, `store`, `recall`, `drawn` and `layout` ignore it, and a restart forgets it.
+
+**A console that vanishes or says `bye` leaves no note stuck.** Its own keys come up, caught or not. The keys that it latched are freed, unless a console that's still there has caught them too. So a toe stud has to ping while it's down, like any other console.
+
 ## The history
 Any console can read it. Entries are numbered from 1 at each start, and aren't saved. MS is whole milliseconds since the start. Each entry has one of two headings:
 - `request NUMBER MS CONSOLE WORDS`, for each request that's refused with `error`, and each that's carried out except polls and `ping`. WORDS is the command as sent, single-spaced, with `?` for each character that isn't printable ASCII, cut to 100 characters. Hellos, and repeated, late, early or waiting requests, make no entry. A `store` is entered when it takes the knobs, and again if its save fails.
-- `vanish NUMBER MS`, when consoles that held keys are dropped. Those dropped together share an entry, timed when they stop drawing air.
+- `vanish NUMBER MS`, when consoles are dropped and any key comes up, whether they held it or latched it. Those dropped together share an entry, timed when they stop drawing air.
 
 Under it come these lines, in this order, where they apply. Consoles go by name, then parts in `layout`'s order, and notes upward.
 
@@ -174,6 +185,6 @@ The proofs are about calls that return, and trust Stet's libraries. Most indexes
 ## What's only tested
 All that's named so above, and parsing commands, wording the replies and cutting them into parts.
 
-src/model.tests compares `pipes`, `why`, `drawn`, `wind`, `history` and `state` with a slow model, on generated organs where two consoles play, use pistons, leave and vanish. src/main.tests runs the server on a simulated network and disk, with crashes, and with a console that doesn't wait for replies.
+src/model.tests compares `pipes`, `why`, `drawn`, `wind`, `history` and `state` with a slow model, on generated organs where three consoles play, latch keys, use pistons, leave and vanish. src/main.tests runs the server on a simulated network and disk, with crashes, and with a console that doesn't wait for replies.
 
-test/bursts.py sends the built server datagrams back to back. test/history.py fills its history, checks that playing is no slower, and follows it with the demo console. test/largest_organ.py plays it with 65,536 pipes and 256 consoles. With every key down and every knob on, a reply takes up to about 40 ms.
+test/bursts.py sends the built server datagrams back to back. test/history.py fills its history, checks that playing is no slower, and follows it with the demo console. test/largest_organ.py plays it with 65,536 pipes and 256 consoles. With every knob on, and every key down or caught, a reply takes up to about 50 ms.

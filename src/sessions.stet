@@ -43,7 +43,8 @@ fn Session.is_unused(self) -> Bool {
   @last_number == 0 and @pressed.is_empty() and @caught.is_empty() and @last_latch.is_empty()
 }
 
-pub fn Session.holds(self, key: Key) -> Bool { @pressed.has(key) or @caught.has(key) }
+// This is inline because `why` asks it of every session, for every key.
+pub inline fn Session.holds(self, key: Key) -> Bool { @pressed.has(key) or @caught.has(key) }
 
 // Each key that's down, once.
 pub fn Session.held(self) -> List<Key> {

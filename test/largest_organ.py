@@ -85,6 +85,28 @@ def everything_at_once():
     ask(console, "ping")
 
 
+def every_console_latches_every_key():
+    console, *others = [Console(ADDRESS, f"console-{n:03}") for n in range(256)]
+    for other in others:
+        for keyboard in KEYBOARDS:
+            ask(other, f"press {keyboard} {ALL_NOTES}")
+    ask(console, "recall 9999")
+    for keyboard in KEYBOARDS:
+        ask(console, f"latch {keyboard}")
+    for other in others:
+        ask(other, "latch keyboard-0")
+        ask(other, f"release keyboard-0 {ALL_NOTES}")
+    ask(others[0], f"release keyboard-1 {ALL_NOTES}")
+
+    # All the others' latches caught keyboard-0 too, so only keyboard-1 has keys that come up.
+    newest = int(ask(console, "state")[0].split()[1])
+    ask(console, "bye")
+    assert ask(others[0], f"history {newest}")[1:] == [f"up console-001 keyboard-1 {ALL_NOTES}"]
+    ask(others[0], "unlatch keyboard-0")
+    assert ask(others[0], f"history {newest + 1}")[1:] == [
+        f"up console-{n:03} keyboard-0 {ALL_NOTES}" for n in range(1, 256)]
+
+
 def large_entries_fill_the_history():
     console = Console(ADDRESS, "organist")
     newest = int(ask(console, "state")[0].split()[1])
@@ -123,6 +145,10 @@ pathlib.Path("organ.json").write_text(json.dumps(ORGAN))
 server = start("10m")
 try:
     everything_at_once()
+    server.kill()
+    server.wait()
+    server = start("10m")
+    every_console_latches_every_key()
     server.kill()
     server.wait()
     server = start("3s")
