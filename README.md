@@ -148,13 +148,19 @@ The proofs start from a parsed request and the organ as it was read. `stet prove
 
 **Commands**
 - A valid request that's next in order is carried out, unless it has to wait for the disk. Only a `store` or a `recall` of a piston that's being saved does, or a `store` while 64 are. An invalid one gets `error`, and moves no key or knob.
-- `press` and `release` move just the keys that they name, and `on` and `off` just the knobs. `cancel` turns every knob off, and `bye` lifts all of that console's keys. Polls, `ping`, `store` and hellos move no key or knob.
+- `press` and `release` press and let go just the keys that they name, and `on` and `off` move just the knobs. `cancel` turns every knob off, and `bye` lifts all of that console's keys. Polls, `ping`, `store` and hellos move no key or knob.
 - A request that's waiting for the disk gets `busy`, and moves only its console's deadline. Any other repeated, late or early request changes nothing.
+
+**The sostenuto**
+- A key is held exactly while it's pressed, or is caught by the latch of a console that's still there.
+- `latch` catches just the keys that are down on its keyboard, and `unlatch` frees just that keyboard's. Neither moves a knob. When a console vanishes or says `bye`, just its own keys and its own latches end. Nothing else catches or frees a key.
+- `unlatch` never cuts off a key that any console is pressing.
+- After a valid `release`, each key that it names is up for that console, unless it was caught.
 
 **Vanished consoles**
 - A console's deadline is one timeout after its hello, and then after each request that uses up a number or is waiting for the disk.
-- No request changes another console's keys or deadline. A hello can only displace a console that has used no request number and holds no key, when all 256 places are taken. It's refused only if there's no such console.
-- The organ catches up with the clock before each hello and request. Then a console that's past its deadline is gone with its keys, and the others are untouched. That it also catches up between requests is only tested.
+- No request changes another console's deadline or the keys that it presses. A hello can only displace a console that has used no request number, holds no key and has made no latch, when all 256 places are taken. It's refused only if there's no such console.
+- The organ catches up with the clock before each hello and request. Then a console that's past its deadline is gone with its keys and latches, and the others are otherwise untouched. That it also catches up between requests is only tested.
 
 **Combinations**
 - A `store` captures the knobs that it governs, as they are then. A recall sets every knob that it governs and no other, or else changes nothing. A stored combination is refused only if it names something that the organ no longer has there.
@@ -173,7 +179,7 @@ The proofs start from a parsed request and the organ as it was read. `stet prove
 - In each millisecond, a bellows gains no more than its blower gives and loses no more than is demanded. It fills when no pipe sounds, and can't stay full when one does. Its pressure stays between zero and its rating. The pressure at which it settles is only tested.
 
 **History**
-- A request that uses up a number makes exactly one entry, with its console, its words and any refusal, unless it's a poll or a `ping` that isn't refused. So does a save that fails, and each dropping of consoles that held keys. Nothing else makes one, and no key, knob or pipe moves without one.
+- A request that uses up a number makes exactly one entry, with its console, its words and any refusal, unless it's a poll or a `ping` that isn't refused. So does a save that fails, and each dropping of consoles that brings a key up. Nothing else makes one, and no key, knob or pipe moves without one.
 - An entry lists just the knobs and pipes that moved in its step, once each, and just the keys, under their consoles' names. So no pipe speaks twice without falling silent. `state` has just what's held, drawn and sounding. That both list a key exactly once for each session is only tested.
 - An entry never changes. The oldest are dropped only as needed to keep within 100,000 entries and 2,000,000 items.
 - A page of the history has the entries that follow the number that it's given, with no gap, and ends just where the limits say. Its `lost` and `more` count all the rest. `history N` is refused exactly when N is beyond the newest entry.

@@ -3,7 +3,7 @@ import shared_state { Table, Visitor }
 import ./action { Key, Pipe }
 import ./layout { BellowsId, KnobId }
 import ./names { Name }
-import ./sessions { Session, SessionId }
+import ./sessions { Session, SessionId, is_only_in }
 
 const max_entries = 100_000
 const max_items = 2_000_000
@@ -73,11 +73,7 @@ pub fn keys_only_in(
 ) -> List<ConsoleKeys> {
   claim every name: Name {
     every key: Key {
-      lists(result, name, key) == any id, session in these {
-        session.name == name
-          and session.holds(key)
-          and not (others.get(id) is some(other) and other.holds(key))
-      }
+      lists(result, name, key) == is_only_in(these, others, name, key)
     }
   }
 
@@ -85,9 +81,29 @@ pub fn keys_only_in(
 
   var listed = List<ConsoleKeys>()
   for id, session in these {
+    invariant every each in listed { not each.keys.is_empty() }
+    invariant every each in listed {
+      every key in each.keys { is_only_in(these, others, each.console, key) }
+    }
+
+    invariant every done, earlier in these {
+      every key: Key {
+        if not _rest.has(done)
+            and earlier.holds(key)
+            and not (others.get(done) is some(other) and other.holds(key)) {
+          lists(listed, earlier.name, key)
+        }
+      }
+    }
+
     var keys = session.held()
     if others.get(id) is some(other) { keys.retain(key => not other.holds(key)) }
     keys.shrink_to_fit()
+    prove every key: Key {
+      keys.has(key)
+        == (session.holds(key) and not (others.get(id) is some(other) and other.holds(key)))
+    }
+
     if not keys.is_empty() { listed.push(ConsoleKeys { console: session.name, keys }) }
   }
 

@@ -5,6 +5,7 @@ import ./layout { Knob, KnobId, Layout, Note }
 import ./names { Name }
 import ./protocol { Command }
 import ./registration { Combination, fits, governs }
+import ./sessions { SessionId, Sessions }
 
 pub spec fn has_keys(layout: Layout, keyboard: Name, notes: [Note]) -> Bool {
   layout.find_keyboard(keyboard) is some(id)
@@ -52,6 +53,29 @@ pub spec fn is_pressed_after(
     :change(:bye) => false
     :change(:latch(_) | :unlatch(_) | :on(_) | :off(_) | :cancel) => was_pressed
     :recall(_) | :store(_, _) | :poll(_) | :ping => was_pressed
+  }
+}
+
+// Whether a latch of `latcher`'s keeps this key of `holder`'s down, after `sender`'s valid command.
+pub spec fn is_caught_after(
+  layout: Layout,
+  command: Command,
+  sender: SessionId,
+  before: Sessions,
+  latcher: SessionId,
+  holder: SessionId,
+  key: Key,
+) -> Bool {
+  was_caught = before.has_caught(latcher, holder, key)
+  match command {
+    :change(:latch(keyboard)) => was_caught
+      or (latcher == sender
+        and layout.find_keyboard(keyboard) == key.keyboard
+        and before.holds(holder, key))
+    :change(:unlatch(keyboard)) => was_caught and layout.find_keyboard(keyboard) != key.keyboard
+    :change(:bye) => was_caught and latcher != sender and holder != sender
+    :change(:press(_, _) | :release(_, _) | :on(_) | :off(_) | :cancel) => was_caught
+    :recall(_) | :store(_, _) | :poll(_) | :ping => was_caught
   }
 }
 

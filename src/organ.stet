@@ -7,12 +7,12 @@ import ./history {
   Cause, Entry, History, Moves, Snapshot, is_difference, keys_only_in, lists, only_in,
 }
 import ./layout { BellowsId, KeyboardId, KnobId, Layout, Note }
-import ./meaning { has_keys, is_listed, is_on_after, is_pressed_after, is_valid }
+import ./meaning { has_keys, is_caught_after, is_listed, is_on_after, is_pressed_after, is_valid }
 import ./names { Name }
 import ./protocol { Change, Command, Numeral, Piston, Poll, Refusal, Request }
 import ./registration { Combination, Registration }
 import ./reports
-import ./sessions { Session, SessionId, Sessions }
+import ./sessions { Session, SessionId, Sessions, held_is_pressed_or_caught, is_only_in }
 import ./wind { Wind }
 
 const max_saves = 64  // at once, so that a stalled disk can't take up all of the server's tasks
@@ -123,20 +123,36 @@ pub fn Organ.visit_tables(edit self, edit visitor: Visitor) {
 // Brings the organ up to the present, and returns the sessions that ran out on the way. Call it
 // before each message.
 pub fn Organ.catch_up(edit self, now: MonotonicTime) -> List<Session> {
-  // **No stuck notes.** The keys that are still held are just those of consoles that are in time.
+  // **No stuck notes.** A key is still held only if its console is in time, and either presses it
+  // or had it caught by a console that's in time too.
   claim every id: SessionId {
     every key: Key {
       @sessions.holds(id, key)
-        == ((old @sessions).holds(id, key) and (old @sessions).is_alive(id, now))
+        == ((old @sessions).is_alive(id, now)
+          and ((old @sessions).presses(id, key) or any latcher: SessionId {
+            (old @sessions).has_caught(latcher, id, key) and (old @sessions).is_alive(latcher, now)
+          }))
     }
   }
 
-  // Those keep their deadlines, the rest are gone, no knob moves, and every save goes on.
+  // Those keep their deadlines and latches, the rest are gone, no knob moves, and every save goes
+  // on.
   claim every id: SessionId {
     if (old @sessions).is_alive(id, now) {
-      identical(@sessions.by_id.get(id), (old @sessions).by_id.get(id))
+      @sessions.has_kept(id, old @sessions)
     } else {
       not @sessions.by_id.has(id)
+    }
+  }
+
+  claim every latcher: SessionId {
+    every holder: SessionId {
+      every key: Key {
+        @sessions.has_caught(latcher, holder, key)
+          == ((old @sessions).has_caught(latcher, holder, key)
+            and (old @sessions).is_alive(latcher, now)
+            and (old @sessions).is_alive(holder, now))
+      }
     }
   }
 
@@ -148,7 +164,7 @@ pub fn Organ.catch_up(edit self, now: MonotonicTime) -> List<Session> {
     history: @history,
   })
 
-  // **They share one entry,** unless none of them held a key.
+  // **They share one entry,** unless no key comes up.
   claim if @sessions.has_same_keys(old @sessions) {
     @has_no_news(old self)
   } else {
@@ -177,6 +193,7 @@ pub fn Organ.catch_up(edit self, now: MonotonicTime) -> List<Session> {
       @sessions,
     )
     up = keys_only_in(before, @sessions.by_id)
+    proof movers_show_all(old @sessions, @sessions, before, @sessions.by_id)
     prove every name: Name {
       every key: Key { not @sessions.alone_has(old @sessions, name, key) }
     }
@@ -187,12 +204,25 @@ pub fn Organ.catch_up(edit self, now: MonotonicTime) -> List<Session> {
       }
     }
 
+    prove if not up.is_empty() { not @sessions.has_same_keys(old @sessions) } by {
+      prove lists(up, up[0].console, up[0].keys[0])
+    }
+
+    prove every id, session in (old @sessions).by_id {
+      every key: Key {
+        if session.holds(key) and not @sessions.holds(id, key) { lists(up, session.name, key) }
+      }
+    }
+
+    prove if up.is_empty() { @sessions.has_same_keys(old @sessions) }
+
     if not up.is_empty() {
       @enter(:vanish, Moves { up, silent: only_in(sounded.value, @sounding.value) })
     }
   }
 
   @wind.run_until(now)
+  proof held_is_pressed_or_caught(@sessions)
   vanished
 }
 
@@ -208,7 +238,7 @@ pub fn Organ.greet(edit self, id: SessionId, name: Name, now: MonotonicTime) -> 
   }
 
   // It moves no key or knob, and no console that has made a request loses its place or its time.
-  claim @sessions.has_same_keys(old @sessions)
+  claim @sessions.is_played_as(old @sessions)
   claim identical(self, Organ { ..old self, sessions: @sessions, saving: @saving })
   claim every other, session in (old @sessions).by_id {
     identical(@sessions.by_id.get(other), session)
@@ -257,7 +287,54 @@ spec fn Organ.is_answered(self, command: Command, answer: Answer) -> Bool {
   }
 }
 
-// This console's keys and all the knobs are as the command should leave them.
+// This console's pressed keys, and everyone's caught keys, are as the command should leave them.
+spec fn has_played(
+  layout: Layout,
+  before: Sessions,
+  after: Sessions,
+  id: SessionId,
+  command: Command,
+) -> Bool {
+  opaque
+  (every key: Key {
+    after.presses(id, key) == is_pressed_after(layout, command, key, before.presses(id, key))
+  })
+    and every latcher: SessionId {
+      every holder: SessionId {
+        every key: Key {
+          after.has_caught(latcher, holder, key)
+            == is_caught_after(layout, command, id, before, latcher, holder, key)
+        }
+      }
+    }
+}
+
+spec fn cuts_off_no_finger(before: Sessions, after: Sessions) -> Bool {
+  opaque
+  every id: SessionId {
+    every key: Key {
+      if before.presses(id, key) { after.holds(id, key) }
+    }
+  }
+}
+
+spec fn lifts_just_the_uncaught(
+  layout: Layout,
+  before: Sessions,
+  after: Sessions,
+  id: SessionId,
+  keyboard: Name,
+  notes: [Note],
+) -> Bool {
+  opaque
+  every key: Key {
+    if is_listed(layout, key, keyboard, notes) {
+      after.holds(id, key) == any latcher: SessionId { before.has_caught(latcher, id, key) }
+    }
+  }
+}
+
+// The keys and all the knobs are as the command should leave them.
 spec fn Organ.has_obeyed(
   self,
   before: Organ,
@@ -266,14 +343,20 @@ spec fn Organ.has_obeyed(
   stored: Combination?,
 ) -> Bool {
   layout = before.layout.value
-  (every key: Key {
-    @sessions.presses(id, key)
-      == is_pressed_after(layout, command, key, before.sessions.presses(id, key))
-  })
+  has_played(layout, before.sessions, @sessions, id, command)
     and every at: KnobId, knob in layout.knobs {
       @registration.drawn.has(at)
         == is_on_after(layout, command, stored, at, knob, before.registration.drawn.has(at))
     }
+}
+
+// Every other session is as it was, except that these three commands may catch or free its keys.
+spec fn spares_others(before: Sessions, after: Sessions, id: SessionId, command: Command?) -> Bool {
+  if command is some(:change(:latch(_) | :unlatch(_) | :bye)) {
+    every other: SessionId { other == id or after.has_kept(other, before) }
+  } else {
+    after.differs_only_in(id, before)
+  }
 }
 
 // The request is a store that's still being saved, or it's next and can't begin until a save ends.
@@ -320,8 +403,20 @@ pub fn Organ.answer(
     }
   }
 
-  // **No request touches another console's keys or deadline.**
-  claim @sessions.differs_only_in(id, old @sessions)
+  // **No request touches another console's keys or deadline,** except to catch or free keys.
+  claim spares_others(old @sessions, @sessions, id, request.command)
+
+  // **`unlatch` never cuts off a key that anyone is still pressing.**
+  claim if request.command is some(:change(:unlatch(_))) {
+    cuts_off_no_finger(old @sessions, @sessions)
+  }
+
+  // **A key that wasn't caught comes up when it's released.**
+  claim if is_due
+      and request.command is some(:change(:release(keyboard, notes)))
+      and has_keys(@layout.value, keyboard, notes) {
+    lifts_just_the_uncaught(@layout.value, old @sessions, @sessions, id, keyboard, notes)
+  }
 
   // **A valid command does what it means, and any other is refused and moves nothing.**
   claim if is_due {
@@ -331,7 +426,7 @@ pub fn Organ.answer(
     } else {
       result is :reply(reply)
         and reply.starts_with("error ")
-        and @sessions.has_same_keys(old @sessions)
+        and @sessions.is_played_as(old @sessions)
         and identical(@registration, old @registration)
     }
   }
@@ -390,6 +485,19 @@ pub fn Organ.answer(
         }
       }
 
+      prove @sessions.is_played_as(after_command)
+      prove @sessions.differs_only_in(id, after_command)
+      proof same_keys_same_moves(old @sessions, after_command, @sessions)
+      prove spares_others(old @sessions, @sessions, id, request.command)
+      proof same_keys_same_play(
+        @layout.value,
+        old @sessions,
+        after_command,
+        @sessions,
+        id,
+        request.command,
+      )
+      proof playing_does_no_harm(@layout.value, old @sessions, @sessions, id, request.command)
       proof same_keys_same_pipes(
         @sounding.value, @layout.value, @registration, after_command, @sessions,
       )
@@ -450,7 +558,7 @@ pub fn Organ.finish_save(
     history: @history,
   })
 
-  claim @sessions.has_same_keys(old @sessions)
+  claim @sessions.is_played_as(old @sessions)
   claim every other: SessionId { @sessions.deadline(other) == (old @sessions).deadline(other) }
 
   // Nor can it have a request carried out twice, or skipped.
@@ -481,6 +589,16 @@ fn Organ.run_and_enter(
   proved require @sessions.by_id.get(id)?.name == console
 
   claim @has_entered_request(old self, console, request, result)
+  claim keeps_to_itself(old @sessions, @sessions, id, request.command)
+  claim if request.command is some(command)
+      and is_valid(@layout.value, command, stored, old @history.newest) {
+    (old self).is_answered(command, result) and @has_obeyed(old self, id, command, stored)
+  } else {
+    result is :reply(reply)
+      and reply.starts_with("error ")
+      and identical(@sessions, old @sessions)
+      and identical(@registration, old @registration)
+  }
 
   cause = Cause.request(console, request.words)
   movers = @movers(id, request.command)
@@ -491,7 +609,10 @@ fn Organ.run_and_enter(
   }
 
   if request.command is not some(:ping | :poll(_)) {
-    @enter(cause, Moves.between(before, @snapshot(movers)))
+    after = @snapshot(movers)
+    proof movers_show_all(old @sessions, @sessions, before.sessions, after.sessions)
+    proof movers_show_all(@sessions, old @sessions, after.sessions, before.sessions)
+    @enter(cause, Moves.between(before, after))
   }
 
   answer
@@ -499,6 +620,11 @@ fn Organ.run_and_enter(
 
 // The sessions whose keys this command might move. To compare the rest would slow every request.
 fn Organ.movers(self, id: SessionId, command: Command?) -> List<SessionId> {
+  claim if @sessions.by_id.has(id) { result.has(id) }
+  claim if command is some(:change(:unlatch(_) | :bye)) {
+    every other, session in @sessions.by_id { session.caught.is_empty() or result.has(other) }
+  }
+
   if command is not some(:change(:unlatch(_) | :bye)) { return [id] }
   @sessions.by_id.filter_map((other, session) => {
     if other == id or not session.caught.is_empty() { other } else { none }
@@ -507,6 +633,14 @@ fn Organ.movers(self, id: SessionId, command: Command?) -> List<SessionId> {
 
 // A console that has said `bye` is left out.
 fn Organ.snapshot(self, ids: [SessionId]) -> Snapshot {
+  claim every id: SessionId {
+    if ids.has(id) {
+      identical(result.sessions.get(id), @sessions.by_id.get(id))
+    } else {
+      not result.sessions.has(id)
+    }
+  }
+
   var sessions = Map<SessionId, Session>()
   for id in ids {
     if @sessions.by_id.get(id) is some(session) { sessions[id] = session }
@@ -556,6 +690,8 @@ fn Organ.run(edit self, id: SessionId, command: Command?, stored: Combination?) 
     (old self).is_answered(given, result) and @has_obeyed(old self, id, given, stored)
   }
 
+  claim if succeeds { keeps_to_itself(old @sessions, @sessions, id, command) }
+
   match (command else fail :bad_command) {
     :ping => {}
     :poll(poll) => return :reply("ok\n{@report(poll)}")
@@ -575,6 +711,9 @@ fn Organ.apply(edit self, id: SessionId, change: Change) fails Refusal {
   claim succeeds == is_valid(@layout.value, :change(change), none, @history.newest)
   claim if fails { identical(self, old self) }
   claim if succeeds { @has_obeyed(old self, id, :change(change), none) }
+  claim if succeeds {
+    keeps_to_itself(old @sessions, @sessions, id, :change(change))
+  }
 
   match change {
     :press(keyboard, notes) => @sessions.press(id, @keys_named(keyboard, notes))

@@ -48,6 +48,8 @@ pub inline fn Session.holds(self, key: Key) -> Bool { @pressed.has(key) or @caug
 
 // Each key that's down, once.
 pub fn Session.held(self) -> List<Key> {
+  claim every key: Key { result.has(key) == @holds(key) }
+
   @pressed.keys() + @caught.keys().filter(key => not @pressed.has(key))
 }
 
@@ -55,6 +57,21 @@ pub type Sessions {
   pub readonly timeout: Duration,
   pub readonly by_id: Map<SessionId, Session> = Map(),
   latches: Size = 0,  // how many there have been
+}
+  // **A key is only caught while a console that latched it is there.**
+  claim every _, session in @by_id {
+    every key, first in session.caught { is_latched(@by_id, key.keyboard, first) }
+  }
+
+  claim every _, session in @by_id {
+    every _, number in session.last_latch { number <= @latches }
+  }
+
+// One of these consoles made this latch, or a later one on that keyboard.
+spec fn is_latched(by_id: Map<SessionId, Session>, keyboard: KeyboardId, first: Int) -> Bool {
+  any _, session in by_id {
+    session.last_latch.get(keyboard) is some(last) and first <= last
+  }
 }
 
 pub spec fn Sessions.deadline(self, id: SessionId) -> MonotonicTime? { @by_id.get(id)?.expires_at }
@@ -66,9 +83,18 @@ pub spec fn Sessions.differs_only_in(self, id: SessionId, before: Sessions) -> B
   }
 }
 
+// This session is as it was, or as absent, except for which of its keys are caught.
+pub spec fn Sessions.has_kept(self, id: SessionId, before: Sessions) -> Bool {
+  was = before.by_id.get(id) else return not @by_id.has(id)
+  @by_id.get(id) is some(session) and identical(session, Session { ..was, caught: session.caught })
+}
+
 pub spec fn Sessions.is_full(self) -> Bool {
   @by_id.size >= 256 and every _, session in @by_id {
-    session.last_number != 0 or any key: Key { session.holds(key) }
+    session.last_number != 0
+      or not (session.pressed.is_empty()
+        and session.caught.is_empty()
+        and session.last_latch.is_empty())
   }
 }
 
@@ -89,7 +115,7 @@ pub fn Sessions.join(edit self, id: SessionId, name: Name, now: MonotonicTime) f
       or (session.is_unused() and not @by_id.has(other) and (old @by_id).size >= 256)
   }
 
-  claim @has_same_keys(old self)
+  claim @is_played_as(old self)
 
   if @by_id.size >= max_consoles {
     oldest = @by_id.entry_list()
@@ -100,9 +126,32 @@ pub fn Sessions.join(edit self, id: SessionId, name: Name, now: MonotonicTime) f
   }
 
   @by_id[id] = Session { name, expires_at: now + @timeout }
+  prove every other, session in old @by_id {
+    session.last_latch.is_empty() or identical(@by_id.get(other), session)
+  }
+
+  prove every keyboard: KeyboardId {
+    every first: LatchNumber {
+      if is_latched(old @by_id, keyboard, first) { is_latched(@by_id, keyboard, first) }
+    }
+  }
 }
 
 pub fn Sessions.leave(edit self, id: SessionId) {
+  claim @has_no_new_keys(old self)
+  claim every other: SessionId {
+    if other == id { not @by_id.has(id) } else { @has_kept(other, old self) }
+  }
+
+  claim every latcher: SessionId {
+    every holder: SessionId {
+      every key: Key {
+        @has_caught(latcher, holder, key)
+          == ((old self).has_caught(latcher, holder, key) and latcher != id and holder != id)
+      }
+    }
+  }
+
   @by_id.swap_remove(id)
   free_abandoned(edit @by_id)
 }
@@ -138,6 +187,12 @@ pub fn Sessions.renew(edit self, id: SessionId, now: MonotonicTime) {
 // Records that a console's next request was carried out. Only this and waiting for the disk keep a
 // console alive, so one that never makes good a lost request is dropped, however much it sends.
 pub fn Sessions.advance(edit self, id: SessionId, reply: Str, now: MonotonicTime) {
+  claim @is_played_as(old self) and @differs_only_in(id, old self)
+  claim @by_id.get(id)?.name == (old @by_id).get(id)?.name
+  claim if (old @by_id).get(id) is some(was) {
+    @deadline(id) == now + @timeout and @by_id[id].last_number == was.last_number + 1
+  }
+
   edit session = @by_id.get(id) else return  // The request was `bye`.
   session.last_number += 1
   session.last_reply = Frozen.of(copy reply)
@@ -149,6 +204,11 @@ pub fn Sessions.advance(edit self, id: SessionId, reply: Str, now: MonotonicTime
 
 // Records how a store ended, as the reply to any repeat of it, unless its console has gone.
 pub fn Sessions.keep_receipt(edit self, id: SessionId, number: Int, reply: Str) {
+  claim @is_played_as(old self) and @differs_only_in(id, old self)
+  claim @by_id.get(id)?.name == (old @by_id).get(id)?.name
+  claim @by_id.get(id)?.last_number == (old @by_id).get(id)?.last_number
+  claim @deadline(id) == (old self).deadline(id)
+
   edit session = @by_id.get(id) else return
   if session.last_number == number { session.last_reply = Frozen.of(copy reply) }
   session.stores = with_newest(session.stores, number, reply)
@@ -167,32 +227,25 @@ pub spec fn Sessions.is_alive(self, id: SessionId, now: MonotonicTime) -> Bool {
 // Drops the consoles whose time has run out, and returns them.
 pub fn Sessions.expire(edit self, now: MonotonicTime) -> List<Session> {
   claim every id: SessionId {
-    if (old self).is_alive(id, now) {
-      identical(@by_id.get(id), (old @by_id).get(id))
-    } else {
-      not @by_id.has(id)
+    if (old self).is_alive(id, now) { @has_kept(id, old self) } else { not @by_id.has(id) }
+  }
+
+  claim every latcher: SessionId {
+    every holder: SessionId {
+      every key: Key {
+        @has_caught(latcher, holder, key)
+          == ((old self).has_caught(latcher, holder, key)
+            and (old self).is_alive(latcher, now)
+            and (old self).is_alive(holder, now))
+      }
     }
   }
 
-  claim every name: Name {
-    every key: Key {
-      (old self).alone_has(self, name, key)
-        == any session in result { session.name == name and session.holds(key) }
-    }
-  }
-
-  claim @has_same_keys(old self) == every session in result { session.held().is_empty() }
+  claim @has_no_new_keys(old self)
 
   vanished = @by_id.values().filter(session => session.expires_at <= now)
   @by_id.retain((_, session) => now < session.expires_at)
   free_abandoned(edit @by_id)
-  prove every id, session in old @by_id {
-    if session.expires_at <= now and not session.held().is_empty() { not @has_same_keys(old self) }
-  } by {
-    key = session.held()[0]
-    prove (old self).holds(id, key) and not @holds(id, key)
-  }
-
   vanished
 }
 
@@ -212,20 +265,71 @@ pub spec fn Sessions.presses(self, id: SessionId, key: Key) -> Bool {
   @by_id.get(id) is some(session) and session.pressed.has(key)
 }
 
+// A latch of `latcher`'s keeps this key of `holder`'s down.
+pub spec fn Sessions.has_caught(self, latcher: SessionId, holder: SessionId, key: Key) -> Bool {
+  @by_id.get(holder) is some(session)
+    and session.caught.get(key) is some(first)
+    and @by_id.get(latcher) is some(other)
+    and other.last_latch.get(key.keyboard) is some(last)
+    and first <= last
+}
+
 pub spec fn Sessions.holds(self, id: SessionId, key: Key) -> Bool {
   @by_id.get(id) is some(session) and session.holds(key)
 }
 
+// One of `these` sessions has this name and holds the key, and doesn't among the `others`.
+pub spec fn is_only_in(
+  these: Map<SessionId, Session>,
+  others: Map<SessionId, Session>,
+  name: Name,
+  key: Key,
+) -> Bool {
+  any id, session in these {
+    session.name == name
+      and session.holds(key)
+      and not (others.get(id) is some(other) and other.holds(key))
+  }
+}
+
 // A session of this name holds the key here, and doesn't in `other`.
 pub spec fn Sessions.alone_has(self, other: Sessions, name: Name, key: Key) -> Bool {
-  any id, session in @by_id {
-    session.name == name and session.holds(key) and not other.holds(id, key)
-  }
+  is_only_in(@by_id, other.by_id, name, key)
 }
 
 pub spec fn Sessions.has_same_keys(self, before: Sessions) -> Bool {
   every id: SessionId {
     every key: Key { @holds(id, key) == before.holds(id, key) }
+  }
+}
+
+pub spec fn Sessions.has_no_new_keys(self, before: Sessions) -> Bool {
+  every id: SessionId {
+    every key: Key {
+      if @holds(id, key) { before.holds(id, key) }
+    }
+  }
+}
+
+// The same keys are down, pressed and caught, by the same consoles.
+pub spec fn Sessions.is_played_as(self, before: Sessions) -> Bool {
+  @has_same_keys(before) and every id: SessionId {
+    every key: Key {
+      @presses(id, key) == before.presses(id, key) and every latcher: SessionId {
+        @has_caught(latcher, id, key) == before.has_caught(latcher, id, key)
+      }
+    }
+  }
+}
+
+// **Nothing else keeps a key down:** it's pressed, or a console that's still there has caught it.
+pub proof fn held_is_pressed_or_caught(sessions: Sessions) {
+  claim every id: SessionId {
+    every key: Key {
+      sessions.holds(id, key)
+        == (sessions.presses(id, key)
+          or any latcher: SessionId { sessions.has_caught(latcher, id, key) })
+    }
   }
 }
 
@@ -251,21 +355,90 @@ pub fn Sessions.release(edit self, id: SessionId, keys: Set<Key>) {
 }
 
 pub fn Sessions.latch(edit self, id: SessionId, keyboard: KeyboardId) {
+  claim @has_same_keys(old self)
+  claim every other: SessionId { other == id or @has_kept(other, old self) }
+  claim @by_id.get(id) is some(session) and identical(session, Session {
+    ..(old @by_id)[id],
+    caught: session.caught,
+    last_latch: session.last_latch,
+  })
+
+  claim every latcher: SessionId {
+    every holder: SessionId {
+      every key: Key {
+        @has_caught(latcher, holder, key)
+          == ((old self).has_caught(latcher, holder, key)
+            or (latcher == id and key.keyboard == keyboard and (old self).holds(holder, key)))
+      }
+    }
+  }
+
   @latches += 1
   @by_id[id].last_latch[keyboard] = @latches
-  for _, edit session in @by_id {
-    for key in session.pressed {
-      if key.keyboard == keyboard and not session.caught.has(key) { session.caught[key] = @latches }
-    }
+  for _, edit session in @by_id { session.catch_keys(keyboard, @latches) }
+}
+
+fn Session.catch_keys(edit self, keyboard: KeyboardId, number: LatchNumber) {
+  claim identical(self, Session { ..old self, caught: @caught })
+  claim every key: Key {
+    @caught.get(key)
+      == if key.keyboard == keyboard and @pressed.has(key) and not (old @caught).has(key) {
+        number
+      } else {
+        (old @caught).get(key)
+      }
+  }
+
+  for key in @pressed {
+    if key.keyboard == keyboard and not @caught.has(key) { @caught[key] = number }
   }
 }
 
 pub fn Sessions.unlatch(edit self, keyboard: KeyboardId) {
+  claim @has_no_new_keys(old self)
+  claim every id: SessionId { @has_kept(id, old self) }
+  claim every latcher: SessionId {
+    every holder: SessionId {
+      every key: Key {
+        @has_caught(latcher, holder, key)
+          == ((old self).has_caught(latcher, holder, key) and key.keyboard != keyboard)
+      }
+    }
+  }
+
   for _, edit session in @by_id { session.caught.retain((key, _) => key.keyboard != keyboard) }
 }
 
 // Frees the keys that were caught only by consoles that have gone, which will never unlatch them.
 fn free_abandoned(edit by_id: Map<SessionId, Session>) {
+  claim every id: SessionId { by_id.has(id) == (old by_id).has(id) }
+  claim every id, was in old by_id {
+    by_id.get(id) is some(session)
+      and identical(session, Session { ..was, caught: session.caught })
+      and every key: Key {
+        session.caught.get(key)
+          == if was.caught.get(key) is some(first) and is_latched(old by_id, key.keyboard, first) {
+            first
+          } else {
+            none
+          }
+      }
+  }
+
+  newest = newest_latches(by_id)
+  for _, edit session in by_id {
+    session.caught.retain((key, first) => newest.get(key.keyboard) is some(last) and first <= last)
+  }
+}
+
+fn newest_latches(by_id: Map<SessionId, Session>) -> Map<KeyboardId, LatchNumber> {
+  claim every keyboard, last in result { is_latched(by_id, keyboard, last) }
+  claim every _, session in by_id {
+    every keyboard, number in session.last_latch {
+      result.get(keyboard) is some(last) and number <= last
+    }
+  }
+
   var newest = Map<KeyboardId, LatchNumber>()
   for _, session in by_id {
     for keyboard, number in session.last_latch {
@@ -273,9 +446,7 @@ fn free_abandoned(edit by_id: Map<SessionId, Session>) {
     }
   }
 
-  for _, edit session in by_id {
-    session.caught.retain((key, first) => newest.get(key.keyboard) is some(last) and first <= last)
-  }
+  newest
 }
 
 pub fn Sessions.held_keys(self) -> Set<Key> {
