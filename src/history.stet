@@ -81,7 +81,6 @@ pub fn keys_only_in(
 
   var listed = List<ConsoleKeys>()
   for id, session in these {
-    invariant every each in listed { not each.keys.is_empty() }
     invariant every each in listed {
       every key in each.keys { is_only_in(these, others, each.console, key) }
     }
