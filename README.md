@@ -139,17 +139,18 @@ An *item* is a note or a knob in one of those lines. A reply to `history` has at
 To keep a copy of the organ's state, ask for `state`, and apply the entries after its number. After `lost` or `no-session`, begin again from `state`. Two sessions can have the same name, so count a key once for each `down`. An entry is never split, so on a huge organ one can take hundreds of parts, as `state` can.
 
 ## What's proved
-The proofs start from a parsed request and the organ as it was read. `stet prove --list-claims` lists them.
+The proofs start from a parsed request and the organ as it was read. They cover what the organ does and works out. Writing that as a reply's lines, and sending it, is only tested. `stet prove --list-claims` lists the claims.
 
 **Pipes and couplers**
-- A pipe is counted as sounding exactly when a held key reaches it, through the couplers and stops that are on. Listing those pipes in the reply to `pipes` is only tested.
+- A pipe is counted as sounding exactly when a held key reaches it, through the couplers and stops that are on.
 - Following couplers always ends, whatever rings they form.
-- In an organ file that's accepted, no two parts of one kind share a name, and each stop and coupler goes by the true compass of what it plays. That the organ has just the parts in the file is only tested.
+- In an organ file that's accepted, no two parts of one kind share a name, and each stop and coupler keeps to the `low` and `high` notes of the rank or keyboard that it plays. That the organ has just the parts in the file is only tested.
 
 **Commands**
-- A valid request that's next in order is carried out, unless it has to wait for the disk. Only a `store` or a `recall` of a piston that's being saved does, or a `store` while 64 are. An invalid one gets `error`, and moves no key or knob.
+- A request that's next in order is carried out if it's valid, unless it has to wait for the disk. An invalid one gets `error`, and moves no key or knob.
+- Only these have to wait: a `store` or a `recall` of a piston that's being saved, and a `store` while 64 are being saved. Such a request gets `busy`, and moves only its console's deadline.
 - `press` and `release` press and let go just the keys that they name, and `on` and `off` move just the knobs. `cancel` turns every knob off, and `bye` lifts all of that console's keys. Polls, `ping`, `store` and hellos move no key or knob.
-- A request that's waiting for the disk gets `busy`, and moves only its console's deadline. Any other repeated, late or early request changes nothing.
+- A repeated, late or early request changes nothing, except that a `busy` moves its console's deadline. Which reply it gets is only tested. So it isn't proved that a repeated `store` gets `busy` and then the save's true result, or that the last 64 stores' and refusals' replies are kept.
 
 **The sostenuto**
 - A key is held exactly while it's pressed, or is caught by the latch of a console that's still there.
@@ -158,23 +159,23 @@ The proofs start from a parsed request and the organ as it was read. `stet prove
 - After a valid `release`, each key that it names is up for that console, unless it was caught.
 
 **Vanished consoles**
-- A console's deadline is one timeout after its hello, and then after each request that uses up a number or is waiting for the disk.
+- A console's deadline is one timeout after its hello, and then after each request that uses up a number or gets `busy`. That counts from when the server reads the request, and nothing proves that it reads it in time. A stalled disk can hold up the whole server, and so cost live consoles their sessions ([REVIEWS.md](REVIEWS.md)).
 - No request changes another console's deadline or the keys that it presses. A hello can only displace a console that has used no request number, holds no key and has made no latch, when all 256 places are taken. It's refused only if there's no such console.
 - The organ catches up with the clock before each hello and request. Then a console that's past its deadline is gone with its keys and latches, and the others are otherwise untouched. That it also catches up between requests is only tested.
 
 **Combinations**
 - A `store` captures the knobs that it governs, as they are then. A recall sets every knob that it governs and no other, or else changes nothing. A stored combination is refused only if it names something that the organ no longer has there.
-- A save is reported as `ok` only after the call that saves it has succeeded. Until it ends, a repeat of that `store` gets `busy` while its session lasts, and no request recalls or replaces that piston. When it ends, the piston is freed, and a repeat gets its own reply. That this reply is kept for 64 stores, and a refusal for 64 refusals, is only tested.
-- A store's reply is marked to be held back exactly when a hello from its address is accepted during the save. That it's then not sent is only tested.
+- The reply that's made when a save ends is `ok` only if the call that saves it has succeeded. No request recalls or replaces that piston during the save, and afterward it's free again.
+- If a new session begins at the same address and port during a save, that store's reply is marked not to be sent, so that the new session can't take it for its own. No other reply is marked. That a marked reply isn't sent is only tested.
 - What happens on the disk is only tested: that a combination survives crashes and a bad disk, and that a recall reads back the right one.
 
 **Reasons**
 - The reply to `why` has lines exactly when the pipe sounds.
-- Each line is true: that console holds the key, which sounds the pipe through those couplers and that stop, and no way to that stop has fewer couplers.
-- Every console, key and stop that sound the pipe have a line, unless 1,000 are given. A key has one reason for each stop. The words and order of the lines, that no console's is printed twice and the count in `more N` are only tested.
+- Each reason is true: that console holds the key, which sounds the pipe through those couplers and that stop, and no way to that stop has fewer couplers.
+- Every console, key and stop that sound the pipe have a reason, unless 1,000 are given. A key has one reason for each stop. That the reply has exactly one line for each session and reason, and the count in `more N`, are only tested.
 
 **Wind**
-- After every hello, request and expiry, each bellows' demand is the sum over its sounding pipes, each counted once. How much one pipe draws is only tested.
+- After every hello, request and expiry, the air that's demanded of each bellows is the sum over its sounding pipes, each counted once. How much one pipe demands, and the flow that `wind` shows, are only tested.
 - More pipes never raise the pressure. Of two copies of any organ, if one always sounds all the pipes that the other does, its gauges are never higher, however the pipes change and however long they sound. That the server runs the wind up to the right moments is only tested.
 - In each millisecond, a bellows gains no more than its blower gives and loses no more than is demanded. It fills when no pipe sounds, and can't stay full when one does. Its pressure stays between zero and its rating. The pressure at which it settles is only tested.
 
@@ -189,7 +190,7 @@ The proofs start from a parsed request and the organ as it was read. `stet prove
 The proofs are about calls that return, and trust Stet's libraries. Most indexes and sums, and that a new token isn't in use, are checked at run time. If such a check failed, that datagram would get no reply, and its change to the organ would be dropped.
 
 ## What's only tested
-All that's named so above, and parsing commands, wording the replies and cutting them into parts.
+All that's named so above, and parsing commands and cutting long replies into parts.
 
 src/model.tests compares `pipes`, `why`, `drawn`, `wind`, `history` and `state` with a slow model, on generated organs where three consoles play, latch keys, use pistons, leave and vanish. src/main.tests runs the server on a simulated network and disk, with crashes, and with a console that doesn't wait for replies.
 
