@@ -1,14 +1,13 @@
 # Notes
 
 ## Open questions about the spec
-- **Should a caught key outlast the console that latched it?** It doesn't. The ticket keeps it down "until an `unlatch`", but a toe stud that vanishes would then leave a chord stuck, against rule 4. So it's freed once every session whose `latch` caught it has ended. `bye` counts too, as it does for keys, since otherwise the chord would depend on whether that datagram arrived. So a one-off `latch` from the demo console lasts only while that runs.
-- **Should a caught key outlast the console that pressed it?** It doesn't, for the same rule, and since it counts as that console's. It comes up when that session ends, even if the toe stud is still there.
+None.
 
 ## Rules that must always hold
 1. A pipe sounds exactly while at least one held key reaches it, even when stops change under a chord.
 2. Couplers never feed back into an endless loop.
 3. Recalling a combination changes its stops together, and one that I was told is stored isn't lost. I can learn how a store ended, even if I didn't wait for its reply.
-4. A vanished console leaves no note stuck, and nor does a lost, late or repeated datagram. A slow disk never makes my console count as vanished.
+4. A vanished console leaves no note stuck, and nor does a lost, late or repeated datagram. A slow disk never makes my console count as vanished, and one that has really gone still vanishes.
 5. The reason that I'm given for a pipe is true, and every sounding pipe has one.
 6. Wind doesn't come from nowhere: more pipes never raise the pressure, and a shared pipe draws its air once.
 7. If I take any `state` and apply the entries after it, I get exactly the keys, knobs and pipes of any later `state`. No pipe speaks twice without falling silent between.
@@ -16,6 +15,8 @@
 9. Keeping or reading the history never changes what sounds or the wind.
 10. `unlatch` never cuts off a key that I'm still pressing.
 11. A key that wasn't caught comes up when I release it.
+12. The organ never stays running while it can no longer take a key.
+13. Nothing that I type into the demo console leaves a note stuck or drops one that I'm holding.
 
 ## Other rules
 
@@ -32,6 +33,9 @@
 - A console can't ask for one part of a long reply, and a repeat sends them all again. With Linux's default buffer, one that doesn't read them as they come never gets past about 90 parts.
 - The history doesn't tell two sessions of one name apart. Each has its own lines, so a reader has to count a key once for each `down`, as `state` does.
 - The N of `history N` may have 100 digits, and a longer one gets `bad-command`, since the history keeps each `error` line whole.
+- A caught key outlasts neither the console that pressed it nor the last one that latched it, and `bye` counts as going. So a one-off `latch` from the demo console lasts only while that runs.
+- Repeating an answered request doesn't keep a session alive, even for a long reply.
+- The demo console needs IPv4, a timeout of at least a second, and output that isn't blocked.
 
 ### The sostenuto
 - `latch` catches every key that's down on its keyboard, whoever holds it, and no note that a coupler brings. Any console's `unlatch` frees them all.

@@ -31,6 +31,8 @@ It prints:
     ok
     demo great 60 swell-to-great flute-4
 
+The demo console needs IPv4, a `--timeout` of at least a second, and output that isn't blocked, as it is by a pager.
+
 To see what every console does as it happens, leave this running in a third terminal:
 
     python3 demo/console.py 127.0.0.1:9000 --watch
@@ -107,7 +109,7 @@ Requests are carried out once each, in order. A console needn't wait for one rep
 
 The reasons are `bad-command`, `empty-piston`, `not-saved`, `maybe-saved`, and with the word at fault, `no-such-keyboard`, `no-such-key`, `no-such-knob`, `no-such-rank`, `no-such-pipe` and `no-such-entry`. A hello can get `error too-many-consoles`. Any other datagram is ignored.
 
-**A session ends, and its keys come up, when the timeout passes with no new request in order, and none that gets `busy`.** So an idle console should ping about once a second. One whose `release` was lost has to send it again, or lose its session. Datagrams are taken as they come, so a flood of them, from anyone, can cost a live console its session.
+**A session ends, and its keys come up, when the timeout passes with no new request in order, and none that gets `busy`.** So an idle console should ping about once a second. One whose `release` was lost has to send it again, or lose its session. Repeating a request that was answered doesn't keep a session alive, even for a long reply. Datagrams are taken as they come, so a flood of them, from anyone, can cost a live console its session.
 
 ## The sostenuto
 Each keyboard has one, which keeps a chord sounding while the hands move on. Any console can work it, so a toe stud may have a session of its own.
