@@ -4,6 +4,7 @@ import error
 import net
 import shared_state { SharedState }
 import tasks
+import server/saved_state
 import ./organ { Organ, Save }
 import ./pistons
 import ./protocol { Refusal, Request }
@@ -20,6 +21,13 @@ type Event = datagram(Datagram) | silence
 
 // Runs until it's canceled or the socket fails. Each event has a task, so a panic ends only that.
 pub fn serve(socket: net.Socket) {
+  // **No disk holds up a console.** Nothing here touches a file, the store or the log, each of which
+  // can block the core. A change writes to the log only if it's asked to.
+  claim never uses files
+  claim never uses saved_state.Store
+  claim never uses Log except [shared_state.change]
+  claim shared_state.Tx.log_after_commit never called
+
   tasks.workers<Event>(
     limits: tasks.request_limits,
     () => next_event(socket),
