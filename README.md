@@ -111,6 +111,8 @@ The reasons are `bad-command`, `empty-piston`, `not-saved`, `maybe-saved`, and w
 
 **A session ends, and its keys come up, when the timeout passes with no new request in order, and none that gets `busy`.** So an idle console should ping about once a second. One whose `release` was lost has to send it again, or lose its session. Repeating a request that was answered doesn't keep a session alive, even for a long reply. Datagrams are taken as they come, so a flood of them, from anyone, can cost a live console its session.
 
+A slow disk holds up only the requests that get `busy`. The combinations and the log are written by a thread of their own, so the rest are answered as usual.
+
 ## The sostenuto
 Each keyboard has one, which keeps a chord sounding while the hands move on. Any console can work it, so a toe stud may have a session of its own.
 
@@ -161,13 +163,14 @@ The proofs start from a parsed request and the organ as it was read. They cover 
 - After a valid `release`, each key that it names is up for that console, unless it was caught.
 
 **Vanished consoles**
-- A console's deadline is one timeout after its hello, and then after each request that uses up a number or gets `busy`. That counts from when the server reads the request, and nothing proves that it reads it in time. A stalled disk can hold up the whole server, and so cost live consoles their sessions ([REVIEWS.md](REVIEWS.md)).
+- A console's deadline is one timeout after its hello, and then after each request that uses up a number or gets `busy`. That counts from when the server reads the request, and nothing proves that it reads it in time.
+- The code that answers consoles never touches a file, the store or the log. That it has a thread to itself, and so goes on answering while the disk stalls, is only tested.
 - No request changes another console's deadline or the keys that it presses. A hello can only displace a console that has used no request number, holds no key and has made no latch, when all 256 places are taken. It's refused only if there's no such console.
 - The organ catches up with the clock before each hello and request. Then a console that's past its deadline is gone with its keys and latches, and the others are otherwise untouched. That it also catches up between requests is only tested.
 
 **Combinations**
 - A `store` captures the knobs that it governs, as they are then. A recall sets every knob that it governs and no other, or else changes nothing. A stored combination is refused only if it names something that the organ no longer has there.
-- The reply that's made when a save ends is `ok` only if the call that saves it has succeeded. No request recalls or replaces that piston during the save, and afterward it's free again.
+- The reply that's made when a save ends is `ok` only if the call that saves it has succeeded, trusting Stet's mailbox to carry the save and its result between threads. No request recalls or replaces that piston during the save, and afterward it's free again.
 - If a new session begins at the same address and port during a save, that store's reply is marked not to be sent, so that the new session can't take it for its own. No other reply is marked. That a marked reply isn't sent is only tested.
 - What happens on the disk is only tested: that a combination survives crashes and a bad disk, and that a recall reads back the right one.
 
@@ -196,4 +199,4 @@ All that's named so above, and parsing commands and cutting long replies into pa
 
 src/model.tests compares `pipes`, `why`, `drawn`, `wind`, `history` and `state` with a slow model, on generated organs where three consoles play, latch keys, use pistons, leave and vanish. src/main.tests runs the server on a simulated network and disk, with crashes, and with a console that doesn't wait for replies.
 
-test/bursts.py sends the built server datagrams back to back. test/history.py fills its history, checks that playing is no slower, and follows it with the demo console. test/largest_organ.py plays it with 65,536 pipes and 256 consoles. With every knob on, and every key down or caught, a reply takes up to about 50 ms.
+test/slow_disk.py stalls the built server's writes, syncs and log with strace, and slow/slow_disk.py has the cases that take too long for the gate. test/bursts.py sends the built server datagrams back to back. test/history.py fills its history, checks that playing is no slower, and follows it with the demo console. test/largest_organ.py plays it with 65,536 pipes and 256 consoles. With every knob on, and every key down or caught, a reply takes up to about 50 ms.

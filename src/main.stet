@@ -1,12 +1,15 @@
 // A simulated pipe organ that consoles play over UDP. README.md describes it.
 import cli
+import cores
 import net
 import serving
 import settings
 import shared_state
 import tasks
 import server/config
+import server/mailbox
 import server/saved_state
+import ./disk
 import ./organ { Organ }
 import ./organ_file { OrganFile }
 import ./pistons { database }
@@ -30,6 +33,9 @@ fn main() {
 
   data_folder: Path = data?.path() else "data"
   with saved_state.Store = database.open_in(data_folder),
+      disk.Saves = mailbox.new(),
+      disk.Lines = disk.new_lines(),
+      disk.Shelf = disk.Synced { pistons: database.state() },
       Instrument = shared_state.new(Organ(layout, timeout, Clock.monotonic()), Organ.visit_tables) {
     database.upkeep().run(() => serve_until_stopped(address))
   }
@@ -37,14 +43,18 @@ fn main() {
 
 fn serve_until_stopped(address: net.Address) {
   _serving = serving.begin()
-  socket = net.listen_udp(address.host, address.port)
-  Console.line("listening on {address}")
-  was_told_to_stop = tasks.cancel_when(
-    () => {
-      server.serve(socket)
-      tasks.is_canceled()
-    },
+
+  // The store's upkeep runs on main's core, which is the first, so that one is the disk's.
+  tasks.cancel_when(
+    () => cores.each(2, core => if core == 0 { disk.serve() } else { play(address) }),
     () => { _ = Signal.wait_for_term() },
   )
-  if not was_told_to_stop { fail config.exit_error(1, "the socket failed") }
+  disk.finish_log()
+}
+
+fn play(address: net.Address) {
+  socket = net.listen_udp(address.host, address.port)
+  Console.line("listening on {address}")
+  server.serve(socket)
+  if not tasks.is_canceled() { fail config.exit_error(1, "the socket failed") }
 }

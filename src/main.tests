@@ -477,6 +477,17 @@ test "a console that vanishes during a slow save leaves no note stuck" {
   })
 }
 
+test "a recall gives what was last saved, while another piston is being saved" {
+  with_server("1m", () => {
+    var storer = connect("storer"), player = connect("player")
+    player.play(["on mixture", "store 2", "on flute-8", "store 2", "cancel"])
+    set_disk_fault(:slow(2s))
+    expect exchange("storer", "{storer.token} 1 store 1") == ""
+    player.play(["recall 2"])
+    expect player.poll("drawn") == ["flute-8", "mixture"]
+  })
+}
+
 test "a sync that fails gets maybe-saved, and the organ plays on" {
   with_server("1m", () => {
     var console = connect("console")

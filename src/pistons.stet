@@ -14,7 +14,7 @@ pub Pistons is saved_state.Stored {
 
 pub const database = saved_state.Database<Pistons>.new()
 
-pub fn stored_on(piston: Piston) -> Combination? { database.state().combinations.get(piston) }
+pub fn Pistons.stored_on(self, piston: Piston) -> Combination? { @combinations.get(piston) }
 
 // Returns once it's on disk.
 pub fn save(piston: Piston, combination: Combination) {

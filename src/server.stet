@@ -1,18 +1,17 @@
 // Receives datagrams, hands them to the organ, and sends the replies.
 import codec
-import error
 import net
 import shared_state { SharedState }
 import tasks
 import server/saved_state
+import ./disk
 import ./organ { Organ, Save }
-import ./pistons
 import ./protocol { Refusal, Request }
 import ./sessions { SessionId }
 
 const tick = 100ms  // the longest that the organ goes without catching up
 
-pub shared port Instrument = SharedState<Organ>
+pub locked port Instrument = SharedState<Organ>
 
 data Datagram { sender: net.Peer, bytes: List<u8> }
 
@@ -21,8 +20,8 @@ type Event = datagram(Datagram) | silence
 
 // Runs until it's canceled or the socket fails. Each event has a task, so a panic ends only that.
 pub fn serve(socket: net.Socket) {
-  // **No disk holds up a console.** Nothing here touches a file, the store or the log, each of which
-  // can block the core. A change writes to the log only if it's asked to.
+  // **No disk holds up a console.** Nothing here touches a file, the store or the log, each of
+  // which can block the core. A change writes to the log only if it's asked to.
   claim never uses files
   claim never uses saved_state.Store
   claim never uses Log except [shared_state.change]
@@ -51,12 +50,15 @@ fn next_event(socket: net.Socket) -> tasks.Next<Event> {
 fn change_organ<R: Owned>(change: pure fn(edit Organ, MonotonicTime) -> R) -> R {
   claim before Organ.catch_up(now: at) { last Clock.monotonic returned time and time == at }
 
-  shared_state.change(Instrument, (organ, tx) => {
+  (vanished, outcome) = shared_state.change(Instrument, (organ, _) => {
     now = Clock.monotonic()
-    for session in organ.catch_up(now) { tx.log_after_commit("console {session.name} vanished") }
-
-    change(edit organ, now)
+    names = organ.catch_up(now).map(session => session.name)
+    (names, change(edit organ, now))
   })
+
+  for name in vanished { disk.log("console {name} vanished") }
+
+  outcome
 }
 
 // It looks first, since a change copies every session, and a flood of noise mustn't pay for that.
@@ -112,7 +114,7 @@ fn handle_request(id: SessionId, request: Request) -> Text? {
       or (last write_to_disk returned reply and given == reply)
   }
 
-  stored = if request.command is some(:recall(piston)) { pistons.stored_on(piston) } else { none }
+  stored = if request.command is some(:recall(piston)) { disk.stored_on(piston) } else { none }
   match change_organ((organ, now) => organ.answer(id, request, stored, now)) {
     :reply(reply) => reply
     :save(save) => {
@@ -124,19 +126,14 @@ fn handle_request(id: SessionId, request: Request) -> Text? {
   }
 }
 
-// Returns the reply. It's isolated so that the piston is freed even if the save is stopped.
+// Returns the reply, even if the save panics or is stopped, so that the piston is freed.
 fn write_to_disk(save: Save) -> Text {
   // It says `ok` only once the store has taken this combination for this piston.
-  claim if result == "ok\n" {
-    any pistons.save(piston, combination) returned _ {
-      piston == save.piston and combination == save.combination
-    }
-  }
+  claim if result == "ok\n" { disk.save(save) returned _ }
 
-  tasks.isolated(() => pistons.save(save.piston, save.combination)) catch e {
-    Log.line("couldn't save piston {save.piston}: {e}")
-    is_unsaved = e is error.Error(failure) and failure.had_no_effect()
-    return if is_unsaved { Refusal.not_saved.reply() } else { Refusal.maybe_saved.reply() }
+  disk.save(save) catch e {
+    disk.log("couldn't save piston {save.piston}: {e}")
+    return if e.had_no_effect() { Refusal.not_saved.reply() } else { Refusal.maybe_saved.reply() }
   }
 
   "ok\n"
