@@ -1,8 +1,8 @@
 // These tests run the real main on a simulated network and clock. An exchange takes 3 ms there.
 import tasks
 import server/scenarios {
-  DiskFault, checkpoint, power_loss, send_sigterm, set_disk_fault, start, udp_connect_to, wait,
-  write_bytes,
+  DiskFault, main_host, checkpoint, power_loss, send_sigterm, set_disk_fault, start, udp_connect_to,
+  wait, write_bytes,
 }
 import ./replay { Replay }
 import ./village
@@ -1159,5 +1159,16 @@ test "consoles that latch and unlatch at the same time cut off no finger, and ca
       expect reader.replay == Replay(reader.client.poll("state"))
       expect reader.client.poll("pipes") == ["principal 60 61 62"]
     }
+  })
+}
+
+// ## A server that's held up, as by a machine that's swapping to a slow disk
+
+test "a console that goes on asking keeps its note while the server is held up" {
+  with_server(() => {
+    var console = connect("console")
+    console.play(["on principal-8", "press great 60"])
+    main_host().pause(4s)
+    expect console.insist("pipes").starts_with("ok\nprincipal 60\n")
   })
 }
