@@ -1172,3 +1172,34 @@ test "a console that goes on asking keeps its note while the server is held up" 
     expect console.insist("pipes").starts_with("ok\nprincipal 60\n")
   })
 }
+
+type RunMs = Int where 0 <= it <= 2500
+type PauseMs = Int where 0 <= it <= 20_000
+
+test "however the server is held up, a console has one timeout of the time that it runs" (
+  turns: [(RunMs, PauseMs); 3],
+) {
+  with_server(() => {
+    var live = connect("live"), gone = connect("gone"), run_ms = 0
+    live.play(["on principal-8", "press great 60"])
+    gone.play(["press great 64"])
+    for (run, pause) in turns {
+      wait(1ms * run)
+      run_ms += run
+      main_host().pause(1ms * pause)
+      wait(1ms * pause)
+
+      // Up to 200 ms of each pause may pass for running.
+      match live.poll("pipes") {
+        ["principal 60 64"] => expect run_ms < 3000
+        ["principal 60"] => expect run_ms > 3000 - 3 * 200 - 50
+        else => panic("the live console's note has stopped")
+      }
+    }
+
+    wait(2s)
+    live.play(["ping"])
+    wait(1s)
+    expect live.poll("pipes") == ["principal 60"]
+  })
+}
