@@ -66,6 +66,7 @@ None.
 - A keyboard's combination includes the couplers that are played from it, such as swell-to-great on the great.
 - Combinations are saved by name. After the organ file changes, one that draws a knob that's gone is refused, and a new knob is turned off by those that govern it.
 - Up to 64 pistons can be on their way to the disk. A further `store` gets `busy`.
+- If the organ goes over 200 ms without looking at the clock, for any reason, all but 100 ms of that is added to every console's deadline. The wind and the history's times go on meanwhile.
 - The log can be late while the disk is slow. If 4,096 lines about consoles and saves are waiting, further ones are dropped.
 - Bellows start full. Consoles that vanish within 100 ms of one another may all stop drawing air at the first one's deadline.
 - The organ file is refused if it repeats a name among parts of one kind (stops and couplers are one kind), refers to a part that isn't there, or has a bellows that holds less than 10 ms of its blower's air. Pressures, volumes and flows are whole numbers from 1 to 1,000,000.

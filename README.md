@@ -113,6 +113,8 @@ The reasons are `bad-command`, `empty-piston`, `not-saved`, `maybe-saved`, and w
 
 A slow disk holds up only the requests that get `busy`. The combinations and the log are written by a thread of their own, so the rest are answered as usual.
 
+The organ can't answer while its whole process is held up, as when the machine swaps to a slow disk, or while Stet's runtime writes a warning of its own to a log that's stalled. That time doesn't count against any console, and one that has really gone vanishes at most one timeout after the organ can answer again. The organ notices a pause by missing a tick of 100 ms, so up to 200 ms of one can pass for ordinary time.
+
 ## The sostenuto
 Each keyboard has one, which keeps a chord sounding while the hands move on. Any console can work it, so a toe stud may have a session of its own.
 
@@ -164,6 +166,7 @@ The proofs start from a parsed request and the organ as it was read. They cover 
 
 **Vanished consoles**
 - A console's deadline is one timeout after its hello, and then after each request that uses up a number or gets `busy`. That counts from when the server reads the request, and nothing proves that it reads it in time.
+- Only a pause of the organ puts a deadline off further, and it's allowed for before anyone is dropped. No pause costs a console more than 200 ms, or gives it more time than it had left.
 - The code that answers consoles never touches a file, the store or the log. That it has a thread to itself, and so goes on answering while the disk stalls, is only tested.
 - No request changes another console's deadline or the keys that it presses. A hello can only displace a console that has used no request number, holds no key and has made no latch, when all 256 places are taken. It's refused only if there's no such console.
 - The organ catches up with the clock before each hello and request. Then a console that's past its deadline is gone with its keys and latches, and the others are otherwise untouched. That it also catches up between requests is only tested.

@@ -15,6 +15,8 @@ import ./reports
 import ./sessions { Session, SessionId, Sessions, held_is_pressed_or_caught, is_only_in }
 import ./wind { Wind }
 
+pub const tick = 100ms  // the longest that the organ goes without catching up, unless it's held up
+
 const max_saves = 64  // at once, so that a stalled disk can't take up all of the server's tasks
 const busy = "busy\n"
 
@@ -118,6 +120,42 @@ pub fn Organ.visit_tables(edit self, edit visitor: Visitor) {
     and @history.all == old @history.all
 
   @history.visit_tables(edit visitor)
+}
+
+// If the organ has missed a whole tick it was held up, and couldn't hear its consoles. Call this
+// before catching up. The first tick still counts, since the organ may have been listening, and so
+// no run of pauses can keep a console forever.
+pub fn Organ.allow_for_pause(edit self, now: MonotonicTime) {
+  spec caught_up = (old @wind).time
+
+  // **No pause costs a console more than 200 ms, or gives it more time than it had left.**
+  claim every id, was in (old @sessions).by_id {
+    left = was.expires_at - caught_up
+    @sessions.deadline(id) is some(deadline)
+      and if caught_up <= now { now + (left - 200ms) <= deadline <= now + left }
+  }
+
+  // Ordinary time always counts, and so does some of each pause.
+  claim every id, was in (old @sessions).by_id {
+    @sessions.deadline(id)
+      == was.expires_at + if now - caught_up <= 200ms { 0s } else { now - caught_up - 100ms }
+  }
+
+  // Only deadlines move.
+  claim identical(self, Organ { ..old self, sessions: @sessions })
+  claim @sessions.differs_only_in_deadlines(old @sessions)
+
+  pause = now - @wind.time - tick
+  if pause > tick {
+    @sessions.postpone(pause)
+    proof same_keys_same_pipes(
+      @sounding.value,
+      @layout.value,
+      @registration,
+      old @sessions,
+      @sessions,
+    )
+  }
 }
 
 // Brings the organ up to the present, and returns the sessions that ran out on the way. Call it

@@ -5,11 +5,9 @@ import shared_state { SharedState }
 import tasks
 import server/saved_state
 import ./disk
-import ./organ { Organ, Save }
+import ./organ { Organ, Save, tick }
 import ./protocol { Refusal, Request }
 import ./sessions { SessionId }
-
-const tick = 100ms  // the longest that the organ goes without catching up
 
 pub locked port Instrument = SharedState<Organ>
 
@@ -50,8 +48,14 @@ fn next_event(socket: net.Socket) -> tasks.Next<Event> {
 fn change_organ<R: Owned>(change: pure fn(edit Organ, MonotonicTime) -> R) -> R {
   claim before Organ.catch_up(now: at) { last Clock.monotonic returned time and time == at }
 
+  // Nobody is dropped before a pause has been allowed for.
+  claim before Organ.catch_up(now: at) {
+    last Organ.allow_for_pause(now: allowed) returned _ and allowed == at
+  }
+
   (vanished, outcome) = shared_state.change(Instrument, (organ, _) => {
     now = Clock.monotonic()
+    organ.allow_for_pause(now)
     names = organ.catch_up(now).map(session => session.name)
     (names, change(edit organ, now))
   })

@@ -184,6 +184,24 @@ pub fn Sessions.renew(edit self, id: SessionId, now: MonotonicTime) {
   @by_id[id].expires_at = now + @timeout
 }
 
+pub spec fn Sessions.differs_only_in_deadlines(self, before: Sessions) -> Bool {
+  every id: SessionId {
+    if before.by_id.get(id) is some(was) {
+      @by_id.get(id) is some(session)
+        and identical(session, Session { ..was, expires_at: session.expires_at })
+    } else {
+      not @by_id.has(id)
+    }
+  }
+}
+
+pub fn Sessions.postpone(edit self, delay: Duration) {
+  claim @differs_only_in_deadlines(old self) and @has_same_keys(old self)
+  claim every id, was in old @by_id { @deadline(id) == was.expires_at + delay }
+
+  for _, edit session in @by_id { session.expires_at += delay }
+}
+
 // Records that a console's next request was carried out. Only this and waiting for the disk keep a
 // console alive, so one that never makes good a lost request is dropped, however much it sends.
 pub fn Sessions.advance(edit self, id: SessionId, reply: Str, now: MonotonicTime) {
