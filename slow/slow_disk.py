@@ -3,7 +3,6 @@
 
     stet build && PROGRAM=tmp/main PORT=9000 slow/slow_disk.py
 """
-import json
 import pathlib
 import sys
 
@@ -15,11 +14,12 @@ from harness import VILLAGE, Client, run, undisturbed_player
 def many_stores(server):
     server.start()
     a, b = Client(server, "a"), Client(server, "b")
-    a.play("on " + " ".join(stop["name"] for stop in json.loads(VILLAGE.read_text())["stops"]))
+    a.play("on " + " ".join(stop["name"] for stop in VILLAGE["stops"]))
     b.play("press great 60")
     pipes = b.send("pipes")
     with b.repeating("pipes") as replies:
         server.slow_down("fsync", "delay_exit=4s")
+        a.patience = 100
         a.play(*["store 1"] * 30_000)
     assert replies == {pipes} and b.vanishings() == [] and server.delays() > 0
     assert max(a.longest_silence, b.longest_silence) < 2
@@ -28,6 +28,7 @@ def many_stores(server):
 def a_very_long_sync(server):
     with undisturbed_player(server) as a:
         server.slow_down("fdatasync", "delay_exit=70s:when=1")
+        a.patience = 100
         a.play("store 1")
     assert server.delays() > 0
 

@@ -1,9 +1,10 @@
 """What the scripts in test/ and slow/ share: a built server, and consoles that time its replies."""
 import concurrent.futures
 import contextlib
+import json
+import multiprocessing
 import os
 import pathlib
-import queue
 import shutil
 import socket
 import subprocess
@@ -13,7 +14,7 @@ import threading
 import time
 
 PROJECT = pathlib.Path(__file__).resolve().parent.parent
-VILLAGE = PROJECT / "organs" / "village.json"
+VILLAGE = json.loads((PROJECT / "organs" / "village.json").read_text())
 PROGRAM = os.path.abspath(os.environ["PROGRAM"])
 
 
@@ -28,11 +29,17 @@ class Server:
         self.children.append(subprocess.Popen(arguments, **options))
         return self.children[-1]
 
-    def start(self):
+    def launch(self, organ=VILLAGE, memory=None, timeout="3s"):
+        (self.folder / "organ.json").write_text(json.dumps(organ))
         with self.log.open("w") as log:
             self.process = self.spawn(
-                [PROGRAM, "--listen", "%s:%d" % self.address, "--organ", VILLAGE],
-                cwd=self.folder, stdout=subprocess.PIPE, stderr=log)
+                [PROGRAM, "--listen", "%s:%d" % self.address, "--organ", "organ.json",
+                 "--timeout", timeout],
+                cwd=self.folder, stdout=subprocess.PIPE, stderr=log,
+                env={**os.environ, "STET_MEMORY": memory} if memory else None)
+
+    def start(self, *arguments, **options):
+        self.launch(*arguments, **options)
         assert self.process.stdout.readline().startswith(b"listening on"), self.log.read_text()
 
     def stop(self):
@@ -70,6 +77,7 @@ class Client:
         self.socket.send(f"hello pipe-organ-action/1 {name}".encode())
         self.token = self.socket.recv(99).split()[1].decode()
         self.socket.settimeout(0.5)
+        self.patience = 30  # in seconds, for each request
         self.number = 0
         self.longest_silence = 0
 
@@ -77,7 +85,7 @@ class Client:
         """Returns the reply, with " / " between its lines."""
         self.number += 1
         heard, parts = time.monotonic(), {}
-        while time.monotonic() - heard < 30:
+        for _ in range(2 * self.patience):
             self.socket.send(f"{self.token} {self.number} {command}".encode())
             with contextlib.suppress(socket.timeout):
                 while True:
@@ -100,6 +108,10 @@ class Client:
         for command in commands:
             reply = self.send(command)
             assert reply == "ok", (command, reply)
+
+    def draw_all(self, organ):
+        knobs = [knob["name"] for knob in organ["stops"] + organ["couplers"]]
+        self.play(*("on " + " ".join(knobs[at:at + 200]) for at in range(0, len(knobs), 200)))
 
     @contextlib.contextmanager
     def repeating(self, command):
@@ -152,22 +164,24 @@ def undisturbed_player(server):
 
 
 def run(*cases):
-    """Runs the cases, four at a time, each with a Server that it has to start."""
-    ports = queue.Queue()
-    for offset in range(4):
-        ports.put(int(os.environ["PORT"]) + offset)
+    """Runs the cases in four processes, each case with a Server that it has to start."""
+    def run_lane(lane):
+        # Waking a process on another core can take ten times as long as a request.
+        if hasattr(os, "sched_setaffinity"):
+            cores = sorted(os.sched_getaffinity(0))
+            os.sched_setaffinity(0, {cores[lane % len(cores)]})
+        for case in cases[lane::4]:
+            with tempfile.TemporaryDirectory(dir=".") as folder:
+                server = Server(int(os.environ["PORT"]) + lane, pathlib.Path(folder).resolve())
+                try:
+                    case(server)
+                finally:
+                    server.stop()
 
-    def run_case(case):
-        with tempfile.TemporaryDirectory(dir=".") as folder:
-            server = Server(ports.get(), pathlib.Path(folder).resolve())
-            try:
-                case(server)
-            finally:
-                server.stop()
-                ports.put(server.address[1])
-
-    with concurrent.futures.ThreadPoolExecutor(4) as pool:
-        outcomes = [(case, pool.submit(run_case, case)) for case in cases]
-    failures = [f"{case.__name__}: {outcome.exception()!r}"
-                for case, outcome in outcomes if outcome.exception()]
-    sys.exit("\n".join(failures) or 0)
+    lanes = [multiprocessing.get_context("fork").Process(target=run_lane, args=[lane])
+             for lane in range(4)]
+    for lane in lanes:
+        lane.start()
+    for lane in lanes:
+        lane.join()
+    sys.exit(any(lane.exitcode for lane in lanes))
