@@ -73,26 +73,27 @@ class Client:
         self.socket = socket.socket(socket.AF_INET, socket.SOCK_DGRAM)
         self.socket.setsockopt(socket.SOL_SOCKET, socket.SO_RCVBUF, 1 << 20)
         self.socket.connect(server.address)
-        self.socket.settimeout(10)
-        self.socket.send(f"hello pipe-organ-action/1 {name}".encode())
-        self.token = self.socket.recv(99).split()[1].decode()
         self.socket.settimeout(0.5)
         self.patience = 30  # in seconds, for each request
         self.number = 0
         self.longest_silence = 0
+        self.token = self._ask(f"hello pipe-organ-action/1 {name}", "ok ")
 
     def send(self, command):
         """Returns the reply, with " / " between its lines."""
         self.number += 1
+        return self._ask(f"{self.token} {self.number} {command}", f"{self.number} ")
+
+    def _ask(self, request, prefix):
         heard, parts = time.monotonic(), {}
         for _ in range(2 * self.patience):
-            self.socket.send(f"{self.token} {self.number} {command}".encode())
+            self.socket.send(request.encode())
             with contextlib.suppress(socket.timeout):
                 while True:
-                    number, reply = self.socket.recv(2048).decode().split(" ", 1)
+                    datagram = self.socket.recv(2048).decode()
                     self.longest_silence = max(self.longest_silence, time.monotonic() - heard)
-                    heard = time.monotonic()
-                    if int(number) != self.number or reply == "busy\n":
+                    heard, reply = time.monotonic(), datagram[len(prefix):]
+                    if not datagram.startswith(prefix) or reply == "busy\n":
                         continue
                     if reply.startswith("part "):
                         heading, text = reply.split("\n", 1)
@@ -102,7 +103,7 @@ class Client:
                             continue
                         reply = "".join(parts[at] for at in sorted(parts))
                     return " / ".join(reply.splitlines())
-        raise TimeoutError(f"no reply to {command}")
+        raise TimeoutError(f"no reply to {request[:60]}")
 
     def play(self, *commands):
         for command in commands:

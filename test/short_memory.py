@@ -1,11 +1,13 @@
 #!/usr/bin/env python3
 """Plays the built server under memory limits. It has to go on answering, or exit and say why."""
 import contextlib
+import random
+import subprocess
 import sys
 
 sys.dont_write_bytecode = True
 from harness import VILLAGE, Client, run
-from largest import ORGAN as LARGEST
+from largest import ALL_NOTES, KEYBOARDS, ORGAN as LARGEST
 
 
 @contextlib.contextmanager
@@ -17,8 +19,8 @@ def answering_or_exiting(server):
         expect_exit(server)
 
 
-def expect_exit(server):
-    code = server.process.wait(20)
+def expect_exit(server, within=20):
+    code = server.process.wait(within)
     assert code == 1 and "memory is short" in server.log.read_text(), (code, server.log.read_text())
 
 
@@ -57,4 +59,51 @@ def the_pistons_do_not_fit(server):
     Client(server, "a").play("recall 1", "press keyboard-0 60")
 
 
-run(the_history_does_not_fit, the_history_fits, the_pistons_do_not_fit)
+def any_load(seed):
+    """Draws a limit, and a mix of all that takes memory: entries, pistons, sessions and replies."""
+    def case(server):
+        draw = random.Random(seed)
+        server.start(LARGEST, f"{draw.randint(16, 40)}M", "10m")
+        consoles, stored = [Client(server, "a")], []
+        commands = [
+            lambda: f"store {draw.randint(1, 9999)}",
+            lambda: f"{draw.choice(['press', 'release'])} {draw.choice(KEYBOARDS)} 60",
+            lambda: f"{draw.choice(['press', 'release'])} keyboard-0 {ALL_NOTES}",
+            lambda: draw.choice(["state", "pipes", "layout", "history 0", "on tuba"]),
+        ]
+        weights = [draw.random() ** 4 for _ in commands]
+        with answering_or_exiting(server):
+            consoles[0].draw_all(LARGEST)
+            for _ in range(600):
+                if draw.random() < 0.05:
+                    consoles.append(Client(server, "other"))
+                command = draw.choices(commands, weights)[0]()
+                if draw.choice(consoles).send(command) == "ok" and command.startswith("store"):
+                    stored.append(command.replace("store", "recall"))
+        server.stop()
+        server.start(LARGEST)
+        Client(server, "a").play(*stored)
+    return case
+
+
+def a_restart_under_any_lower_limit(server):
+    server.start(LARGEST)
+    a = Client(server, "a")
+    a.draw_all(LARGEST)
+    a.play(*(f"store {piston}" for piston in range(1, 501)))
+
+    # It has to exit unasked, until the limit is high enough for it to take a key.
+    for megabytes in range(16, 100, 4):
+        server.stop()
+        server.launch(LARGEST, f"{megabytes}M")
+        try:
+            expect_exit(server, within=5)
+        except subprocess.TimeoutExpired:
+            break
+    assert server.process.poll() is None
+    with answering_or_exiting(server):
+        Client(server, "a").play("press keyboard-0 60")
+
+
+run(the_history_does_not_fit, the_history_fits, the_pistons_do_not_fit,
+    a_restart_under_any_lower_limit, *map(any_load, range(16)))
