@@ -67,6 +67,7 @@ None.
 - Combinations are saved by name. After the organ file changes, one that draws a knob that's gone is refused, and a new knob is turned off by those that govern it.
 - Up to 64 pistons can be on their way to the disk. A further `store` gets `busy`.
 - If the organ goes over 200 ms without looking at the clock, for any reason, all but 100 ms of that is added to every console's deadline. The wind and the history's times go on meanwhile.
+- Once 70% of the memory limit is in use, a `store` gets `not-saved` unless it replaces a combination that has at least as many knobs on. The organ exits past 75%, or as soon as any request, even a poll, has no room to be answered.
 - The log can be late while the disk is slow. If 4,096 lines about consoles and saves are waiting, further ones are dropped.
 - Bellows start full. Consoles that vanish within 100 ms of one another may all stop drawing air at the first one's deadline.
 - The organ file is refused if it repeats a name among parts of one kind (stops and couplers are one kind), refers to a part that isn't there, or has a bellows that holds less than 10 ms of its blower's air. Pressures, volumes and flows are whole numbers from 1 to 1,000,000.

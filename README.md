@@ -52,6 +52,9 @@ It prints [the history](#the-history) so far, and then each new entry, until you
     silent bourdon 60 72
     wind main 799
 
+## Memory
+The limit is `STET_MEMORY`, as in `STET_MEMORY=128M`, or else the container's or the machine's. The organ can keep about three quarters of it. Near that, a `store` that would add to what's kept gets `not-saved`, which leaves some room to play. If the organ runs out anyway, it writes a line to standard error that says that memory is short, and exits with 1. Stored combinations survive. If they alone are too large for the limit, it exits as soon as it has started.
+
 ## Describing an organ
 Start from [organs/village.json](organs/village.json). A note is a MIDI number, so middle C is 60, and a `shift` is in semitones. A name is 1 to 32 letters, digits or any of `- _ . /`.
 
@@ -167,7 +170,7 @@ The proofs start from a parsed request and the organ as it was read. They cover 
 **Vanished consoles**
 - A console's deadline is one timeout after its hello, and then after each request that uses up a number or gets `busy`. That counts from when the server reads the request, and nothing proves that it reads it in time.
 - Only a pause of the organ puts a deadline off further, and it's allowed for before anyone is dropped. No pause costs a console more than 200 ms, or gives it more time than it had left.
-- The code that answers consoles never touches a file, the store or the log. That it has a thread to itself, and so goes on answering while the disk stalls, is only tested.
+- The code that answers consoles never touches a file or the store, and writes to the log only to say that it's exiting. That it has a thread to itself, and so goes on answering while the disk stalls, is only tested.
 - No request changes another console's deadline or the keys that it presses. A hello can only displace a console that has used no request number, holds no key and has made no latch, when all 256 places are taken. It's refused only if there's no such console.
 - The organ catches up with the clock before each hello and request. Then a console that's past its deadline is gone with its keys and latches, and the others are otherwise untouched. That it also catches up between requests is only tested.
 
@@ -195,11 +198,11 @@ The proofs start from a parsed request and the organ as it was read. They cover 
 - Making an entry changes nothing else in the organ, and reading moves no key, knob or air.
 - Only tested: an entry's time and its `wind` lines, how a command is quoted, and that the replies to `history` and `state` give that page and that state, with the right numbers, words and order.
 
-The proofs are about calls that return, and trust Stet's libraries. Most indexes and sums, and that a new token isn't in use, are checked at run time. If such a check failed, that datagram would get no reply, and its change to the organ would be dropped.
+The proofs are about calls that return, and trust Stet's libraries. Most indexes and sums, and that a new token isn't in use, are checked at run time. If such a check failed, that datagram would get no reply, and its change to the organ would be dropped. What happens when memory is short is only tested.
 
 ## What's only tested
 All that's named so above, and parsing commands and cutting long replies into parts.
 
 src/model.tests compares `pipes`, `why`, `drawn`, `wind`, `history` and `state` with a slow model, on generated organs where three consoles play, latch keys, use pistons, leave and vanish. src/main.tests runs the server on a simulated network and disk, with crashes, and with a console that doesn't wait for replies.
 
-test/slow_disk.py stalls the built server's writes, syncs and log with strace, and slow/slow_disk.py has the cases that take too long for the gate. test/bursts.py sends the built server datagrams back to back. test/history.py fills its history, checks that playing is no slower, and follows it with the demo console. test/largest_organ.py plays it with 65,536 pipes and 256 consoles. With every knob on, and every key down or caught, a reply takes up to about 50 ms.
+test/slow_disk.py stalls the built server's writes, syncs and log with strace, and slow/slow_disk.py has the cases that take too long for the gate. test/short_memory.py plays it under drawn memory limits and loads. test/bursts.py sends the built server datagrams back to back. test/history.py fills its history, checks that playing is no slower, and follows it with the demo console. test/largest_organ.py plays it with 65,536 pipes and 256 consoles. With every knob on, and every key down or caught, a reply takes up to about 50 ms.

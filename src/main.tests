@@ -593,7 +593,14 @@ test "whatever fails, a store in a burst is told only what became of it" {
     var console = connect("console")
     console.play(["on mixture", "store 1", "off mixture", "on gamba-8"])
     burst = ["5 store 1", "6 cancel", "5 store 1"]
-    replies = simulate(() => console.send_burst(burst)) + console.send_burst(burst)
+    since = checkpoint()
+    var replies = simulate(() => console.send_burst(burst))
+    if since.was_logged("memory is short") {
+      expect since.exit_codes() == [1]
+      start([])
+    }
+
+    replies += console.send_burst(burst)
     expect not replies.has("5 old")
     expect replies.any(reply => reply.starts_with("5 ") and reply != "5 busy")
 

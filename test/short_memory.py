@@ -44,7 +44,8 @@ def the_history_does_not_fit(server):
 
 
 def the_history_fits(server):
-    play_the_village_organ(server, "96M")
+    # Without --thorough this gets a build that takes more memory. slow/memory.py tries 96M.
+    play_the_village_organ(server, "112M")
 
 
 def the_pistons_do_not_fit(server):
@@ -105,5 +106,6 @@ def a_restart_under_any_lower_limit(server):
         Client(server, "a").play("press keyboard-0 60")
 
 
-run(the_history_does_not_fit, the_history_fits, the_pistons_do_not_fit,
-    a_restart_under_any_lower_limit, *map(any_load, range(16)))
+if __name__ == "__main__":
+    run(the_history_does_not_fit, the_history_fits, the_pistons_do_not_fit,
+        a_restart_under_any_lower_limit, *map(any_load, range(16)))
