@@ -55,6 +55,15 @@ It prints [the history](#the-history) so far, and then each new entry, until you
 ## Memory
 The limit is `STET_MEMORY`, as in `STET_MEMORY=128M`, or else the container's or the machine's. The organ can keep about three quarters of it. Near that, a `store` that would add to what's kept gets `not-saved`, which leaves some room to play. If the organ runs out anyway, it writes a line to standard error that says that memory is short, and exits with 1. Stored combinations survive. If they alone are too large for the limit, it exits as soon as it has started.
 
+With a full history, every knob on every piston, and 256 consoles:
+
+| Organ | It takes about | Give it a limit of |
+|-|-|-|
+| The village organ | 85 MB | `128M` |
+| The largest, in [test/largest.py](test/largest.py) | 870 MB | `1200M` |
+
+Each console's latest reply is kept, and that allows 250 KB for each on the largest organ. If hundreds of consoles hold every key there, `state` is four times that.
+
 ## Describing an organ
 Start from [organs/village.json](organs/village.json). A note is a MIDI number, so middle C is 60, and a `shift` is in semitones. A name is 1 to 32 letters, digits or any of `- _ . /`.
 
@@ -205,4 +214,4 @@ All that's named so above, and parsing commands and cutting long replies into pa
 
 src/model.tests compares `pipes`, `why`, `drawn`, `wind`, `history` and `state` with a slow model, on generated organs where three consoles play, latch keys, use pistons, leave and vanish. src/main.tests runs the server on a simulated network and disk, with crashes, and with a console that doesn't wait for replies.
 
-test/slow_disk.py stalls the built server's writes, syncs and log with strace, and slow/slow_disk.py has the cases that take too long for the gate. test/short_memory.py plays it under drawn memory limits and loads. test/bursts.py sends the built server datagrams back to back. test/history.py fills its history, checks that playing is no slower, and follows it with the demo console. test/largest_organ.py plays it with 65,536 pipes and 256 consoles. With every knob on, and every key down or caught, a reply takes up to about 50 ms.
+test/slow_disk.py stalls the built server's writes, syncs and log with strace, and slow/slow_disk.py has the cases that take too long for the gate. test/short_memory.py plays it under drawn memory limits and loads, and slow/memory.py under the limits above. test/bursts.py sends the built server datagrams back to back. test/history.py fills its history, checks that playing is no slower, and follows it with the demo console. test/largest_organ.py plays it with 65,536 pipes and 256 consoles. With every knob on, and every key down or caught, a reply takes up to about 50 ms.
