@@ -1,0 +1,46 @@
+#!/usr/bin/env python3
+"""Types into the demo console, and checks what it prints and how it ends."""
+import os
+import subprocess
+import sys
+import time
+
+sys.dont_write_bytecode = True
+from harness import PROJECT, Client, run
+
+LOCALES = [{"LC_ALL": "C"}, {"PYTHONIOENCODING": "utf-8"}, {"PYTHONIOENCODING": "latin-1"}]
+
+
+class Demo:
+    def __init__(self, server, locale={}):
+        self.process = server.spawn(
+            [sys.executable, PROJECT / "demo" / "console.py", "%s:%d" % server.address],
+            stdin=subprocess.PIPE, stdout=subprocess.PIPE, stderr=subprocess.PIPE,
+            env={**os.environ, **locale})
+
+    def type(self, *lines):
+        self.process.stdin.write(b"".join(line + b"\n" for line in lines))
+        self.process.stdin.flush()
+
+    def finish(self):
+        """Ends its input, and returns its exit code and the lines of its output and its errors."""
+        output, errors = self.process.communicate(timeout=30)
+        return self.process.returncode, output.decode().splitlines(), errors.decode().splitlines()
+
+
+def odd_input(locale):
+    def case(server):
+        server.start()
+        demo = Demo(server, locale)
+        demo.type(b"on principal-8", b"press great 60", b"on fl\xfbte", b"on " + b"a" * 9000)
+        for _ in range(14):
+            time.sleep(0.3)
+            demo.type(b"")
+        demo.type(b"pipes")
+        ending = demo.finish()
+        assert ending == (0, ["ok", "ok", *["error bad-command"] * 2, "ok", "principal 60"], []), ending
+        assert Client(server, "other").send("pipes") == "ok"
+    return case
+
+
+run(*map(odd_input, LOCALES))
