@@ -1,6 +1,7 @@
 #!/usr/bin/env python3
 """Types into the demo console, and checks what it prints and how it ends."""
 import os
+import random
 import subprocess
 import sys
 import time
@@ -43,4 +44,32 @@ def odd_input(locale):
     return case
 
 
-run(*map(odd_input, LOCALES))
+def any_input(seed):
+    """Types each kind of line for longer than the timeout, over a held key."""
+    def case(server):
+        draw, refused = random.Random(seed), ["error bad-command"]
+        kinds = [
+            lambda: (bytes(draw.choices(b" \t\r", k=draw.choice([0, 1, 9000]))), []),
+            lambda: (b"x" + draw.randbytes(draw.randint(1, 40)).replace(b"\n", b""), refused),
+            lambda: (b"on " + draw.choice([b"a", "é".encode()]) * draw.randint(4000, 9000), refused),
+            lambda: (b"press great " + b"60".zfill(draw.choice([8156, 8193, 10**6])), refused),
+            lambda: (b"press great " + b"60".zfill(draw.randint(2, 8152)), ["ok"]),
+        ]
+        server.start(timeout="2s")
+        demo, expected = Demo(server, LOCALES[seed % 3]), ["ok", "ok"]
+        demo.type(b"on principal-8", b"press great 60")
+        for kind in draw.sample(kinds, len(kinds)):
+            until, interval = time.monotonic() + 2.5, draw.choice([0.01, 0.3])
+            while time.monotonic() < until:
+                line, printed = kind()
+                demo.type(line)
+                expected += printed
+                time.sleep(interval)
+        demo.type(b"pipes", b"release great 60", b"pipes")
+        ending = demo.finish()
+        assert ending == (0, expected + ["ok", "principal 60", "ok", "ok"], []), ending
+        assert Client(server, "other").vanishings() == []
+    return case
+
+
+run(*map(odd_input, LOCALES), *map(any_input, range(4)))
