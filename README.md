@@ -31,7 +31,7 @@ It prints:
     ok
     demo great 60 swell-to-great flute-4
 
-The demo console needs IPv4, a `--timeout` of at least a second, and output that isn't blocked, as it is by a pager.
+The demo console needs IPv4, a `--timeout` of at least a second, and output that isn't blocked, as it is by a pager. It skips blank lines, and prints `error bad-command` for one that isn't UTF-8 or is too long to send.
 
 To see what every console does as it happens, leave this running in a third terminal:
 
@@ -214,4 +214,4 @@ All that's named so above, and parsing commands and cutting long replies into pa
 
 src/model.tests compares `pipes`, `why`, `drawn`, `wind`, `history` and `state` with a slow model, on generated organs where three consoles play, latch keys, use pistons, leave and vanish. src/main.tests runs the server on a simulated network and disk, with crashes, and with a console that doesn't wait for replies.
 
-test/slow_disk.py stalls the built server's writes, syncs and log with strace, and slow/slow_disk.py has the cases that take too long for the gate. test/short_memory.py plays it under drawn memory limits and loads, and slow/memory.py under the limits above. test/bursts.py sends the built server datagrams back to back. test/history.py fills its history, checks that playing is no slower, and follows it with the demo console. test/largest_organ.py plays it with 65,536 pipes and 256 consoles. With every knob on, and every key down or caught, a reply takes up to about 50 ms.
+test/slow_disk.py stalls the built server's writes, syncs and log with strace, and slow/slow_disk.py has the cases that take too long for the gate. test/short_memory.py plays it under drawn memory limits and loads, and slow/memory.py under the limits above. test/demo_console.py types into the demo console. test/bursts.py sends the built server datagrams back to back. test/history.py fills its history, checks that playing is no slower, and follows it with the demo console. test/largest_organ.py plays it with 65,536 pipes and 256 consoles. With every knob on, and every key down or caught, a reply takes up to about 50 ms.

@@ -10,6 +10,10 @@ import sys
 import threading
 import time
 
+MAX_REQUEST = 8192  # in bytes. The organ ignores a longer datagram.
+PING_INTERVAL = 0.5
+BAD_COMMAND = "error bad-command\n"
+
 
 class Console:
     def __init__(self, address, name):
@@ -24,11 +28,15 @@ class Console:
         self.token = welcome.split()[1]
 
     def send(self, command):
+        request = f"{self.token} {self.number + 1} {command}"
+        if len(request.encode()) > MAX_REQUEST:
+            return BAD_COMMAND
         self.number += 1
-        return self._ask(f"{self.token} {self.number} {command}", f"{self.number} ")
+        return self._ask(request, f"{self.number} ")
 
     def _ask(self, request, prefix):
         """Sends the request until its whole reply has arrived."""
+        self.asked_at = time.monotonic()
         parts = {}
         for _ in range(40):
             self.socket.send(request.encode())
@@ -77,6 +85,43 @@ def watch(console):
             time.sleep(0.05)
 
 
+def read_input(lines):
+    """Queues each line as bytes, so that no locale can refuse one, and then None."""
+    try:
+        # Python aborts at its exit if a thread is reading sys.stdin's own buffer.
+        for line in open(0, "rb", closefd=False):
+            lines.put(line)
+    finally:
+        lines.put(None)
+
+
+def play(console):
+    """Sends each line of the input, and pings whenever it has sent nothing for a while."""
+    lines = queue.Queue(1)
+    threading.Thread(target=read_input, args=[lines], daemon=True).start()
+
+    def until_ping():
+        return max(0, console.asked_at + PING_INTERVAL - time.monotonic())
+
+    while True:
+        if until_ping() == 0:
+            console.send("ping")
+        try:
+            line = lines.get(timeout=until_ping())
+        except queue.Empty:
+            continue
+        if line is None:
+            console.send("bye")
+            return
+        try:
+            command = line.decode().strip()
+        except UnicodeDecodeError:
+            print(BAD_COMMAND, end="", flush=True)
+            continue
+        if command:
+            print(console.send(command), end="", flush=True)
+
+
 def main():
     if len(sys.argv) < 2 or sys.argv[2:] not in ([], ["--watch"]):
         sys.exit(__doc__)
@@ -89,25 +134,7 @@ def main():
             return
         except (ConnectionError, TimeoutError) as error:
             sys.exit(f"lost the organ: {error}")
-    lines = queue.Queue()
-
-    def read_input():
-        for line in sys.stdin:
-            lines.put(line.strip())
-        lines.put(None)
-
-    threading.Thread(target=read_input, daemon=True).start()
-    while True:
-        try:
-            line = lines.get(timeout=0.5)
-        except queue.Empty:
-            console.send("ping")
-            continue
-        if line is None:
-            console.send("bye")
-            return
-        if line:
-            print(console.send(line), end="", flush=True)
+    play(console)
 
 
 if __name__ == "__main__":
