@@ -7,7 +7,7 @@ import sys
 import time
 
 sys.dont_write_bytecode = True
-from harness import PROJECT, Client, run
+from harness import PROJECT, Client, run, skip_without_strace
 
 LOCALES = [{"LC_ALL": "C"}, {"PYTHONIOENCODING": "utf-8"}, {"PYTHONIOENCODING": "latin-1"}]
 
@@ -23,10 +23,22 @@ class Demo:
         self.process.stdin.write(b"".join(line + b"\n" for line in lines))
         self.process.stdin.flush()
 
+    def wait_until_playing(self):
+        self.type(b"press great 60")
+        assert os.read(self.process.stdout.fileno(), 3) == b"ok\n"
+
     def finish(self):
         """Ends its input, and returns its exit code and the lines of its output and its errors."""
         output, errors = self.process.communicate(timeout=30)
         return self.process.returncode, output.decode().splitlines(), errors.decode().splitlines()
+
+    def expect_failure(self):
+        """It has to end by itself. Returns the lines of its output."""
+        code = self.process.wait(20)
+        output, errors = (pipe.read().decode().splitlines()
+                          for pipe in (self.process.stdout, self.process.stderr))
+        assert code == 1 and len(errors) == 1, (code, errors)
+        return output
 
 
 def odd_input(locale):
@@ -72,4 +84,33 @@ def any_input(seed):
     return case
 
 
-run(*map(odd_input, LOCALES), *map(any_input, range(4)))
+def a_long_save(server):
+    server.start()
+    server.slow_down("fdatasync", "delay_exit=12s:when=1")
+    demo = Demo(server)
+    demo.type(b"store 1", b"ping")
+    ending = demo.finish()
+    assert ending == (0, ["ok", "ok"], []) and server.delays() > 0, ending
+
+
+def the_server_stops(server):
+    server.start()
+    demo = Demo(server)
+    demo.wait_until_playing()
+    server.process.terminate()
+    assert demo.expect_failure() == []
+
+
+def the_server_restarts(server):
+    server.start()
+    demo = Demo(server)
+    demo.wait_until_playing()
+    server.process.kill()
+    server.process.wait()
+    server.start()
+    assert demo.expect_failure() == []
+
+
+skip_without_strace()
+run(a_long_save, the_server_stops, the_server_restarts,
+    *map(odd_input, LOCALES), *map(any_input, range(4)))
