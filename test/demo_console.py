@@ -2,6 +2,7 @@
 """Types into the demo console, and checks what it prints and how it ends."""
 import os
 import random
+import signal
 import subprocess
 import sys
 import time
@@ -111,6 +112,52 @@ def the_server_restarts(server):
     assert demo.expect_failure() == []
 
 
+def any_loss(loss, next_input):
+    """However it lost the organ, and whatever it was about to do, it stops there and fails."""
+    def case(server):
+        server.start(timeout="1s" if loss == "timeout" else "3s")
+        demo = Demo(server)
+        demo.wait_until_playing()
+        demo.process.send_signal(signal.SIGSTOP)
+        if loss == "timeout":
+            time.sleep(1.5)
+        elif loss == "silence":
+            server.process.send_signal(signal.SIGSTOP)
+        else:
+            server.process.kill()
+            server.process.wait()
+        if loss == "restart":
+            server.start()
+        if next_input is None:
+            demo.process.stdin.close()
+        else:
+            demo.type(*next_input)
+        demo.process.send_signal(signal.SIGCONT)
+        assert demo.expect_failure() == []
+    return case
+
+
+def a_typed_ending(typed, code, printed):
+    def case(server):
+        server.start()
+        demo = Demo(server)
+        for line in typed:
+            demo.type(line)
+            time.sleep(0.7)  # It would ping meanwhile.
+        ending = demo.finish()
+        assert ending[:2] == (code, printed) and len(ending[2]) == code, ending
+    return case
+
+
+def no_organ(server):
+    assert Demo(server).expect_failure() == []
+
+
 skip_without_strace()
-run(a_long_save, the_server_stops, the_server_restarts,
-    *map(odd_input, LOCALES), *map(any_input, range(4)))
+run(a_long_save, the_server_stops, the_server_restarts, no_organ,
+    *map(odd_input, LOCALES), *map(any_input, range(4)),
+    *(any_loss(loss, next_input) for loss in ["stop", "restart", "timeout", "silence"]
+      for next_input in [None, [], [b"ping", b"pipes"], [b"bye"]]),
+    a_typed_ending([b"on tuba"], 0, ["error no-such-knob tuba"]),
+    a_typed_ending([b"bye", b""], 0, ["ok"]),
+    a_typed_ending([b"bye", b"pipes"], 1, ["ok"]))
