@@ -55,6 +55,12 @@ None.
 - A reply to `history` ends after 100 entries, or after the one that brings it to 1,000 items.
 - The oldest entries are dropped, whole, just as needed to keep at most 100,000 entries and 2,000,000 items. So a single entry of more items than that is lost at once, with all before it.
 
+### The demo console
+- It has lost the organ when the port is closed, or a request goes 10 s without a whole reply or a `busy`.
+- After a typed `bye` it stops pinging, and exits with 0 when its input ends. A further command makes it exit with 1, since that can't be carried out.
+- If it had to repeat its `bye`, it takes `no-session` for `ok`, since the first reply may have been lost.
+- A line that isn't UTF-8 or is too long isn't sent, so it makes no entry in the history.
+
 ### The rest
 - A key that two consoles hold stays down until both let go. Pressing a key that's down, or releasing one that's up, does nothing.
 - There's room for 256 sessions. When it's full, a hello replaces the oldest session that hasn't used a request number, and is refused if there's none.

@@ -31,7 +31,7 @@ It prints:
     ok
     demo great 60 swell-to-great flute-4
 
-The demo console needs IPv4, a `--timeout` of at least a second, and output that isn't blocked, as it is by a pager. It skips blank lines, and prints `error bad-command` for one that isn't UTF-8 or is too long to send.
+The demo console needs IPv4, a `--timeout` of at least a second, and output that isn't blocked, as it is by a pager. It skips blank lines, and prints `error bad-command` for one that isn't UTF-8 or is too long to send. It waits for as long as the organ says `busy`. If it loses its session or the organ, it sends no more commands, prints one line on standard error, and exits with 1. A refused command isn't a failure.
 
 To see what every console does as it happens, leave this running in a third terminal:
 

@@ -3,7 +3,9 @@
 
 A small console. It sends each line of its input as a command, and prints the reply.
 With --watch, it prints the organ's history as it's made, until it's interrupted.
+It exits with 1 if it loses its session or the organ.
 """
+import contextlib
 import queue
 import socket
 import sys
@@ -35,10 +37,11 @@ class Console:
         return self._ask(request, f"{self.number} ")
 
     def _ask(self, request, prefix):
-        """Sends the request until its whole reply has arrived."""
-        self.asked_at = time.monotonic()
+        """Sends the request until its whole reply has arrived, or 10 s pass without a `busy`."""
+        self.asked_at, self.tries = time.monotonic(), 0
         parts = {}
-        for _ in range(40):
+        while self.tries < 40:
+            self.tries += 1
             self.socket.send(request.encode())
             for reply in self._replies(prefix):
                 if reply.startswith("part "):
@@ -47,7 +50,9 @@ class Console:
                     parts[index] = text
                     if len(parts) == count:
                         return "".join(parts[i] for i in sorted(parts))
-                elif reply != "busy\n":
+                elif reply == "busy\n":
+                    self.tries = 0
+                else:
                     return reply
         raise TimeoutError("the organ doesn't answer")
 
@@ -86,55 +91,72 @@ def watch(console):
 
 
 def read_input(lines):
-    """Queues each line as bytes, so that no locale can refuse one, and then None."""
+    """Queues each line as bytes, so that no locale can refuse one, and then None or the failure."""
     try:
         # Python aborts at its exit if a thread is reading sys.stdin's own buffer.
         for line in open(0, "rb", closefd=False):
             lines.put(line)
-    finally:
         lines.put(None)
+    except (OSError, MemoryError) as error:
+        lines.put(error)
 
 
 def play(console):
     """Sends each line of the input, and pings whenever it has sent nothing for a while."""
-    lines = queue.Queue(1)
+    lines, has_left = queue.Queue(1), False
     threading.Thread(target=read_input, args=[lines], daemon=True).start()
 
+    def send(command):
+        reply = console.send(command)
+        if reply != "no-session\n":
+            return reply
+        if command == "bye" and console.tries > 1:  # The first one's reply was lost.
+            return "ok\n"
+        sys.exit("lost the session: it timed out, or the organ has restarted")
+
     def until_ping():
-        return max(0, console.asked_at + PING_INTERVAL - time.monotonic())
+        return None if has_left else max(0, console.asked_at + PING_INTERVAL - time.monotonic())
 
     while True:
         if until_ping() == 0:
-            console.send("ping")
+            send("ping")
         try:
             line = lines.get(timeout=until_ping())
         except queue.Empty:
             continue
         if line is None:
-            console.send("bye")
-            return
+            break
+        if isinstance(line, Exception):
+            sys.exit(f"can't read the input: {line!r}")
         try:
             command = line.decode().strip()
         except UnicodeDecodeError:
             print(BAD_COMMAND, end="", flush=True)
             continue
+        if command and has_left:
+            sys.exit("there's a command after bye")
         if command:
-            print(console.send(command), end="", flush=True)
+            print(send(command), end="", flush=True)
+            has_left = command == "bye"
+    if not has_left:
+        send("bye")
 
 
 def main():
     if len(sys.argv) < 2 or sys.argv[2:] not in ([], ["--watch"]):
         sys.exit(__doc__)
     host, port = sys.argv[1].rsplit(":", 1)
-    console = Console((host, int(port)), "demo")
-    if sys.argv[2:]:
-        try:
-            watch(console)
-        except KeyboardInterrupt:
-            return
-        except (ConnectionError, TimeoutError) as error:
-            sys.exit(f"lost the organ: {error}")
-    play(console)
+    try:
+        console = Console((host, int(port)), "demo")
+        if sys.argv[2:]:
+            with contextlib.suppress(KeyboardInterrupt):
+                watch(console)
+        else:
+            play(console)
+    except BrokenPipeError:
+        sys.exit("the output was closed")
+    except OSError as error:
+        sys.exit(f"lost the organ: {error}")
 
 
 if __name__ == "__main__":

@@ -3,6 +3,7 @@
 import os
 import random
 import signal
+import socket
 import subprocess
 import sys
 import time
@@ -149,12 +150,28 @@ def a_typed_ending(typed, code, printed):
     return case
 
 
+def the_reply_to_bye_is_lost(server):
+    with socket.socket(socket.AF_INET, socket.SOCK_DGRAM) as organ:
+        organ.bind(server.address)
+        organ.settimeout(20)
+        demo = Demo(server)
+        demo.process.stdin.close()
+        request, sender = organ.recvfrom(99)
+        organ.sendto(b"ok token\n", sender)
+        while not request.endswith(b"bye"):
+            request = organ.recv(99)
+            if request.endswith(b"ping"):
+                organ.sendto(request.split()[1] + b" ok\n", sender)
+        organ.sendto(organ.recv(99).split()[1] + b" no-session\n", sender)
+        assert demo.process.wait(20) == 0
+
+
 def no_organ(server):
     assert Demo(server).expect_failure() == []
 
 
 skip_without_strace()
-run(a_long_save, the_server_stops, the_server_restarts, no_organ,
+run(a_long_save, the_server_stops, the_server_restarts, no_organ, the_reply_to_bye_is_lost,
     *map(odd_input, LOCALES), *map(any_input, range(4)),
     *(any_loss(loss, next_input) for loss in ["stop", "restart", "timeout", "silence"]
       for next_input in [None, [], [b"ping", b"pipes"], [b"bye"]]),
