@@ -9,7 +9,7 @@ import sys
 import time
 
 sys.dont_write_bytecode = True
-from harness import PROJECT, Client, run, skip_without_strace
+from harness import PROJECT, Client, run
 
 LOCALES = [{"LC_ALL": "C"}, {"PYTHONIOENCODING": "utf-8"}, {"PYTHONIOENCODING": "latin-1"}]
 
@@ -84,15 +84,6 @@ def any_input(seed):
         assert ending == (0, expected + ["ok", "principal 60", "ok", "ok"], []), ending
         assert Client(server, "other").vanishings() == []
     return case
-
-
-def a_long_save(server):
-    server.start()
-    server.slow_down("fdatasync", "delay_exit=12s:when=1")
-    demo = Demo(server)
-    demo.type(b"store 1", b"ping")
-    ending = demo.finish()
-    assert ending == (0, ["ok", "ok"], []) and server.delays() > 0, ending
 
 
 def the_server_stops(server):
@@ -170,8 +161,7 @@ def no_organ(server):
     assert Demo(server).expect_failure() == []
 
 
-skip_without_strace()
-run(a_long_save, the_server_stops, the_server_restarts, no_organ, the_reply_to_bye_is_lost,
+run(the_server_stops, the_server_restarts, no_organ, the_reply_to_bye_is_lost,
     *map(odd_input, LOCALES), *map(any_input, range(4)),
     *(any_loss(loss, next_input) for loss in ["stop", "restart", "timeout", "silence"]
       for next_input in [None, [], [b"ping", b"pipes"], [b"bye"]]),

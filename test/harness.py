@@ -61,8 +61,12 @@ class Server:
 
 
 def skip_without_strace():
-    if not shutil.which("strace"):
-        pathlib.Path(os.environ["SKIP_FILE"]).write_text("it needs strace, to slow the disk")
+    with subprocess.Popen(["sleep", "1"]) as target:
+        can_attach = shutil.which("strace") and subprocess.run(
+            ["strace", "-p", str(target.pid)], capture_output=True).returncode == 0
+    if not can_attach:
+        reason = "it needs strace, and permission to attach it, to slow the disk"
+        pathlib.Path(os.environ["SKIP_FILE"]).write_text(reason)
         sys.exit()
 
 

@@ -1,10 +1,11 @@
 #!/usr/bin/env python3
 """Plays the built server while its calls on files are slow. slow/slow_disk.py has longer cases."""
+import subprocess
 import sys
 import time
 
 sys.dont_write_bytecode = True
-from harness import Client, run, skip_without_strace, undisturbed_player
+from harness import PROJECT, Client, run, skip_without_strace, undisturbed_player
 
 
 def a_stalled_write(server):
@@ -50,5 +51,16 @@ def a_log_on_the_slow_disk(server):
     assert server.delays() > 0
 
 
+def the_demo_console_waits_for_a_long_save(server):
+    server.start()
+    server.slow_down("fdatasync", "delay_exit=12s:when=1")
+    demo = subprocess.run(
+        [sys.executable, PROJECT / "demo" / "console.py", "%s:%d" % server.address],
+        input=b"store 1\nping\n", capture_output=True, timeout=40)
+    assert (demo.returncode, demo.stdout, demo.stderr) == (0, b"ok\nok\n", b""), demo
+    assert server.delays() > 0
+
+
 skip_without_strace()
-run(a_stalled_write, a_slow_sync_that_fails, one_console_has_really_gone, a_log_on_the_slow_disk)
+run(a_stalled_write, a_slow_sync_that_fails, one_console_has_really_gone, a_log_on_the_slow_disk,
+    the_demo_console_waits_for_a_long_save)
