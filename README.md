@@ -31,7 +31,7 @@ It prints:
     ok
     demo great 60 swell-to-great flute-4
 
-The demo console needs IPv4, a `--timeout` of at least a second, and output that isn't blocked, as it is by a pager. It skips blank lines, and prints `error bad-command` for one that isn't UTF-8 or is too long to send. It waits for as long as the organ says `busy`. If it loses its session or the organ, it sends no more commands, prints one line on standard error, and exits with 1. A refused command isn't a failure.
+The demo console needs IPv4, a `--timeout` of at least a second, and output that isn't blocked, so don't pipe it to a pager. It skips blank lines, and prints `error bad-command` for one that isn't UTF-8 or is too long to send. It waits for as long as the organ says `busy`. If it loses its session or the organ, it sends no more commands, prints one line on standard error, and exits with 1. A refused command isn't a failure.
 
 To see what every console does as it happens, leave this running in a third terminal:
 
@@ -62,7 +62,7 @@ With a full history, every knob on every piston, and 256 consoles:
 | The village organ | 85 MB | `128M` |
 | The largest, in [test/largest.py](test/largest.py) | 870 MB | `1200M` |
 
-Each console's latest reply is kept, and that allows 250 KB for each on the largest organ. If hundreds of consoles hold every key there, `state` is four times that.
+Each console's latest reply is kept, and the largest organ's figures allow 250 KB for each. Give it more if hundreds of consoles will hold every key and ask for `state`, which then takes over 1 MB.
 
 ## Describing an organ
 Start from [organs/village.json](organs/village.json). A note is a MIDI number, so middle C is 60, and a `shift` is in semitones. A name is 1 to 32 letters, digits or any of `- _ . /`.
@@ -178,7 +178,7 @@ The proofs start from a parsed request and the organ as it was read. They cover 
 
 **Vanished consoles**
 - A console's deadline is one timeout after its hello, and then after each request that uses up a number or gets `busy`. That counts from when the server reads the request, and nothing proves that it reads it in time.
-- Only a pause of the organ puts a deadline off further, and it's allowed for before anyone is dropped. No pause costs a console more than 200 ms, or gives it more time than it had left.
+- Only a pause of the organ puts a deadline off further, and it's allowed for before anyone is dropped. That leaves each console the time that it had left at the last catching up, less at most 200 ms. That the organ dates its last catching up rightly, and so allows for each pause just once, is only tested.
 - The code that answers consoles never touches a file or the store, and writes to the log only to say that it's exiting. That it has a thread to itself, and so goes on answering while the disk stalls, is only tested.
 - No request changes another console's deadline or the keys that it presses. A hello can only displace a console that has used no request number, holds no key and has made no latch, when all 256 places are taken. It's refused only if there's no such console.
 - The organ catches up with the clock before each hello and request. Then a console that's past its deadline is gone with its keys and latches, and the others are otherwise untouched. That it also catches up between requests is only tested.
