@@ -104,17 +104,23 @@ def the_server_restarts(server):
     assert demo.expect_failure() == []
 
 
+def freeze(process):
+    process.send_signal(signal.SIGSTOP)
+    os.waitpid(process.pid, os.WUNTRACED)  # A thread that's waiting for the disk can delay it.
+
+
 def any_loss(loss, next_input):
     """However it lost the organ, and whatever it was about to do, it stops there and fails."""
     def case(server):
+        print(f"port {server.address[1]}: {loss}, and then {next_input}", flush=True)
         server.start(timeout="1s" if loss == "timeout" else "3s")
         demo = Demo(server)
         demo.wait_until_playing()
-        demo.process.send_signal(signal.SIGSTOP)
+        freeze(demo.process)
         if loss == "timeout":
-            time.sleep(1.5)
+            server.wait_for_log("console demo vanished")
         elif loss == "silence":
-            server.process.send_signal(signal.SIGSTOP)
+            freeze(server.process)
         else:
             server.process.kill()
             server.process.wait()

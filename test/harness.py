@@ -47,6 +47,12 @@ class Server:
             child.kill()
             child.wait()
 
+    def wait_for_log(self, text):
+        deadline = time.monotonic() + 30
+        while text not in self.log.read_text():
+            assert time.monotonic() < deadline, self.log.read_text()
+            time.sleep(0.1)
+
     def slow_down(self, calls, fault, path=None):
         """From now on these system calls have this fault, in the words of strace's `inject`."""
         tracer = self.spawn(

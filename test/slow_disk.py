@@ -43,10 +43,8 @@ def a_log_on_the_slow_disk(server):
     with undisturbed_player(server) as a, a.repeating("ping") as replies:
         server.slow_down("write,writev", "delay_enter=4s", server.log)
         Client(server, "idle")
-        deadline = time.monotonic() + 30
-        while "console idle vanished" not in server.log.read_text():
-            assert time.monotonic() < deadline, server.log.read_text()
-            time.sleep(0.5)
+        server.wait_for_log("console idle vanished")
+        time.sleep(1)  # for strace to record the delay
     assert replies == {"ok"}, replies
     assert server.delays() > 0
 
