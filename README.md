@@ -6,7 +6,7 @@ A simulated pipe organ, for testing a console before the pipes are installed. Co
     stet build
     tmp/main --listen 127.0.0.1:9000 --organ organs/village.json
 
-`--data DIR` is where combinations are kept (`data` by default), and `--timeout 3s` is how long a console may be silent. There's no sign-in, so listen only on a network that you trust.
+`--data DIR` is where combinations are kept (`data` by default), and `--timeout 3s` is how long a console may be silent. Stored combinations outlast a restart, but keys, stops and wind don't. There's no sign-in, so listen only on a network that you trust.
 
 In another terminal, play it with the demo console:
 
@@ -75,7 +75,7 @@ Start from [organs/village.json](organs/village.json). A note is a MIDI number, 
 | `stops` | its `keyboard`, and the `ranks` that it plays, each with an optional `shift`. Any number of stops may share a rank |
 | `couplers` | its `keyboard`, the keyboard that it `plays`, which may be the same, and an optional `shift` |
 
-Stops and couplers are both *knobs*. Couplers act through one another and may form rings, but a note is transposed by at most one coupler on its way. A note that falls off the end of a keyboard or a rank goes no further.
+Stops and couplers are both *knobs*. Couplers act through one another, and may form rings, for which no coupler or combination is ever refused. A note is transposed by at most one coupler on its way, so an octave coupler adds one octave and doesn't climb the keyboard. A note that falls off the end of a keyboard or a rank goes no further.
 
 A load that a blower can meet sags its bellows by up to a tenth, and a greater one drains it. [src/wind.stet](src/wind.stet) has the model.
 
@@ -121,7 +121,7 @@ Requests are carried out once each, in order. A console needn't wait for one rep
 
 The reasons are `bad-command`, `empty-piston`, `not-saved`, `maybe-saved`, and with the word at fault, `no-such-keyboard`, `no-such-key`, `no-such-knob`, `no-such-rank`, `no-such-pipe` and `no-such-entry`. A hello can get `error too-many-consoles`. Any other datagram is ignored.
 
-**A session ends, and its keys come up, when the timeout passes with no new request in order, and none that gets `busy`.** So an idle console should ping about once a second. One whose `release` was lost has to send it again, or lose its session. Repeating a request that was answered doesn't keep a session alive, even for a long reply. Datagrams are taken as they come, so a flood of them, from anyone, can cost a live console its session.
+**A session ends, and its keys come up, when the timeout passes with no new request in order, and none that gets `busy`.** The knobs stay as they are. An idle console should ping about once a second. One whose `release` was lost has to send it again, or lose its session. Repeating a request that was answered doesn't keep a session alive, even for a long reply. Datagrams are taken as they come, so a flood of them, from anyone, can cost a live console its session.
 
 A slow disk holds up only the requests that get `busy`. The combinations and the log are written by a thread of their own, so the rest are answered as usual.
 
