@@ -2,8 +2,9 @@
 import tasks
 import server/scenarios {
   DiskFault, main_host, checkpoint, power_loss, send_sigterm, set_disk_fault, start, udp_connect_to,
-  wait, write_bytes,
+  wait, write_bytes, write_file,
 }
+import ./organ_file { with_stops_reversed }
 import ./replay { Replay }
 import ./village
 
@@ -82,6 +83,49 @@ test "a console that pings is kept, and a silent one is dropped" {
     wait(4.5s)
     expect since.was_logged("console console vanished")
     expect console.send("ping") == "no-session\n"
+  })
+}
+
+test "a repeated poll gets its first reply, and doesn't keep its console alive" {
+  with_server(() => {
+    var a = connect("a"), b = connect("b")
+    a.play(["on principal-8", "press great 60"])
+    asked_at = checkpoint().at
+    expect a.read("pipes") == "ok / principal 60"
+    b.play(["press great 64"])
+    repeats = [(1000, "ok\nprincipal 60\n"), (2000, "ok\nprincipal 60\n"), (3500, "no-session\n")]
+    for (after_ms, reply) in repeats {
+      wait(1ms * (asked_at + after_ms - checkpoint().at))
+      expect a.send_as(3, "pipes") == reply
+      b.play(["ping"])
+    }
+
+    expect b.read("pipes") == "ok / principal 64"
+  })
+}
+
+test "a hello that was refused gets the place of a console that has said bye" {
+  with_server("1m", () => {
+    var consoles = List.filled_by(256, i => connect("console-{i}"))
+    for edit console in consoles { console.play(["ping"]) }
+
+    udp_connect_to("late", 8090)
+    hello = "hello pipe-organ-action/1 late"
+    expect exchange("late", hello) == "error too-many-consoles\n"
+    consoles[100].play(["bye"])
+    token = exchange("late", hello).trim().strip_prefix("ok ") else panic("no welcome")
+    var late = Client { name: "late", token }
+    expect late.read("history 1") == "ok"
+  })
+}
+
+test "a datagram of 8,192 bytes is carried out, and a longer one is ignored" {
+  with_server(() => {
+    var a = connect("a")
+    a.play(["on principal-8"])
+    expect exchange("a", "{a.token} 2 press great 60".pad_end(8193)) == ""
+    expect exchange("a", "{a.token} 2 press great 64".pad_end(8192)) == "2 ok\n"
+    expect a.send_as(3, "pipes") == "ok\nprincipal 64\n"
   })
 }
 
@@ -390,6 +434,32 @@ test "combinations outlast a power cut, and keys and stops don't" {
     expect after.poll("drawn").is_empty()
     after.play(["recall 7"])
     expect after.poll("drawn") == ["mixture"] and after.poll("pipes").is_empty()
+  })
+}
+
+fn restart_with(organ: Str) {
+  send_sigterm()
+  write_file("organ.json", organ)
+  start([])
+}
+
+test "combinations go by name, so they outlast changes to the organ file" {
+  with_server(() => {
+    var a = connect("a")
+    a.play(["on flute-8 mixture", "store 1", "off mixture", "store 2"])
+
+    restart_with(with_stops_reversed(village.file.replace("mixture", "fourniture")))
+    a = a.greet_again()
+    a.play(["on fourniture"])
+    expect a.read("recall 1") == "error no-such-knob mixture"
+    expect a.read("drawn") == "ok / fourniture"
+    a.play(["recall 2"])
+    expect a.read("drawn") == "ok / flute-8"
+
+    restart_with(village.file)
+    a = a.greet_again()
+    a.play(["recall 1"])
+    expect a.read("drawn") == "ok / flute-8 / mixture"
   })
 }
 

@@ -1,5 +1,12 @@
 import ./village
 
+// For tests of other modules, which can't edit an OrganFile.
+pub fn with_stops_reversed(text: Str) -> Text {
+  var file = json.decode_strict<OrganFile>(text)
+  file.stops.reverse()
+  json.encode(file)
+}
+
 fn with_edit(before: Str, after: Str) -> Layout {
   village.build(village.file.replace(before, after))
 }

@@ -2,6 +2,7 @@
 """Types into the demo console, and checks what it prints and how it ends."""
 import os
 import random
+import re
 import signal
 import socket
 import subprocess
@@ -15,9 +16,9 @@ LOCALES = [{"LC_ALL": "C"}, {"PYTHONIOENCODING": "utf-8"}, {"PYTHONIOENCODING": 
 
 
 class Demo:
-    def __init__(self, server, locale={}):
+    def __init__(self, server, locale={}, flags=()):
         self.process = server.spawn(
-            [sys.executable, PROJECT / "demo" / "console.py", "%s:%d" % server.address],
+            [sys.executable, PROJECT / "demo" / "console.py", "%s:%d" % server.address, *flags],
             stdin=subprocess.PIPE, stdout=subprocess.PIPE, stderr=subprocess.PIPE,
             env={**os.environ, **locale})
 
@@ -163,11 +164,25 @@ def the_reply_to_bye_is_lost(server):
         assert demo.process.wait(20) == 0
 
 
+def ctrl_c_ends_the_live_view(server):
+    server.start()
+    Client(server, "a").play("on mixture")
+    # A shell's background job ignores SIGINT, and the demo console would inherit that.
+    signal.signal(signal.SIGINT, signal.default_int_handler)
+    demo = Demo(server, flags=["--watch"]).process
+    entry = demo.stdout.readline() + demo.stdout.readline()
+    assert re.fullmatch(rb"request 1 \d+ a on mixture\non mixture\n", entry), entry
+    demo.send_signal(signal.SIGINT)
+    ending = demo.wait(20), demo.stdout.read(), demo.stderr.read()
+    assert ending == (0, b"", b""), ending
+
+
 def no_organ(server):
     assert Demo(server).expect_failure() == []
 
 
 run(the_server_stops, the_server_restarts, no_organ, the_reply_to_bye_is_lost,
+    ctrl_c_ends_the_live_view,
     *map(odd_input, LOCALES), *map(any_input, range(4)),
     *(any_loss(loss, next_input) for loss in ["stop", "restart", "timeout", "silence"]
       for next_input in [None, [], [b"ping", b"pipes"], [b"bye"]]),

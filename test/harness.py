@@ -16,6 +16,7 @@ import time
 PROJECT = pathlib.Path(__file__).resolve().parent.parent
 VILLAGE = json.loads((PROJECT / "organs" / "village.json").read_text())
 PROGRAM = os.path.abspath(os.environ["PROGRAM"])
+LANES = 4  # how many cases run at once, each on its own port
 
 
 class Server:
@@ -28,6 +29,13 @@ class Server:
     def spawn(self, arguments, **options):
         self.children.append(subprocess.Popen(arguments, **options))
         return self.children[-1]
+
+    def another(self, folder):
+        """A second server, on a port of its own. Stopping this one stops that too."""
+        folder.mkdir(exist_ok=True)
+        other = Server(self.address[1] + LANES, folder)
+        other.children, other.log = self.children, folder / "other-log"
+        return other
 
     def launch(self, organ=VILLAGE, memory=None, timeout="3s"):
         (self.folder / "organ.json").write_text(json.dumps(organ))
@@ -175,13 +183,13 @@ def undisturbed_player(server):
 
 
 def run(*cases):
-    """Runs the cases in four processes, each case with a Server that it has to start."""
+    """Runs the cases in a process for each lane, each case with a Server that it has to start."""
     def run_lane(lane):
         # Waking a process on another core can take ten times as long as a request.
         if hasattr(os, "sched_setaffinity"):
             cores = sorted(os.sched_getaffinity(0))
             os.sched_setaffinity(0, {cores[lane % len(cores)]})
-        for case in cases[lane::4]:
+        for case in cases[lane::LANES]:
             with tempfile.TemporaryDirectory(dir=".") as folder:
                 server = Server(int(os.environ["PORT"]) + lane, pathlib.Path(folder).resolve())
                 try:
@@ -190,7 +198,7 @@ def run(*cases):
                     server.stop()
 
     lanes = [multiprocessing.get_context("fork").Process(target=run_lane, args=[lane])
-             for lane in range(4)]
+             for lane in range(LANES)]
     for lane in lanes:
         lane.start()
     for lane in lanes:
