@@ -1,19 +1,16 @@
-// What each command means, as README.md has it. Only claims use this, so that they don't share a
-// slip with the code in src/organ.stet.
-import ./action { Key }
-import ./layout { Knob, KnobId, Layout, Note }
-import ./names { Name }
-import ./protocol { Command }
-import ./registration { Combination, fits, governs }
-import ./sessions { SessionId, Sessions }
+// What each command should do, as README.md has it. Only claims use this, so that they don't share
+// a slip with the code that carries the commands out.
+part of organ
 
-pub spec fn has_keys(layout: Layout, keyboard: Name, notes: [Note]) -> Bool {
+// ## Which commands are valid
+
+spec fn has_keys(layout: Layout, keyboard: Name, notes: [Note]) -> Bool {
   layout.find_keyboard(keyboard) is some(id)
     and layout.keyboards.get(Int(id)) is some(found)
     and every note in notes { found.compass.low <= note <= found.compass.high }
 }
 
-pub spec fn has_pipe(layout: Layout, rank: Name, note: Note) -> Bool {
+spec fn has_pipe(layout: Layout, rank: Name, note: Note) -> Bool {
   layout.find_rank(rank) is some(id)
     and layout.ranks.get(Int(id)) is some(found)
     and found.compass.low <= note <= found.compass.high
@@ -21,7 +18,7 @@ pub spec fn has_pipe(layout: Layout, rank: Name, note: Note) -> Bool {
 
 // Any other command is refused. `stored` is what the piston holds, if it's a recall, and `newest`
 // is the number of the history's newest entry.
-pub spec fn is_valid(layout: Layout, command: Command, stored: Combination?, newest: Int) -> Bool {
+spec fn is_valid(layout: Layout, command: Command, stored: Combination?, newest: Int) -> Bool {
   match command {
     :change(:press(keyboard, notes) | :release(keyboard, notes)) =>
       has_keys(layout, keyboard, notes)
@@ -35,17 +32,14 @@ pub spec fn is_valid(layout: Layout, command: Command, stored: Combination?, new
   }
 }
 
-pub spec fn is_listed(layout: Layout, key: Key, keyboard: Name, notes: [Note]) -> Bool {
+// ## What a valid command does to the keys and knobs
+
+spec fn is_listed(layout: Layout, key: Key, keyboard: Name, notes: [Note]) -> Bool {
   layout.find_keyboard(keyboard) == key.keyboard and notes.has(key.note)
 }
 
 // Whether a console presses this key after its own valid command.
-pub spec fn is_pressed_after(
-  layout: Layout,
-  command: Command,
-  key: Key,
-  was_pressed: Bool,
-) -> Bool {
+spec fn is_pressed_after(layout: Layout, command: Command, key: Key, was_pressed: Bool) -> Bool {
   match command {
     :change(:press(keyboard, notes)) => was_pressed or is_listed(layout, key, keyboard, notes)
     :change(:release(keyboard, notes)) =>
@@ -57,7 +51,7 @@ pub spec fn is_pressed_after(
 }
 
 // Whether a latch of `latcher`'s keeps this key of `holder`'s down, after `sender`'s valid command.
-pub spec fn is_caught_after(
+spec fn is_caught_after(
   layout: Layout,
   command: Command,
   sender: SessionId,
@@ -80,7 +74,7 @@ pub spec fn is_caught_after(
 }
 
 // Whether this knob is on after a valid command.
-pub spec fn is_on_after(
+spec fn is_on_after(
   layout: Layout,
   command: Command,
   stored: Combination?,
@@ -97,5 +91,174 @@ pub spec fn is_on_after(
     :recall(_) => was_on
     :change(:press(_, _) | :release(_, _) | :latch(_) | :unlatch(_) | :bye) => was_on
     :store(_, _) | :poll(_) | :ping => was_on
+  }
+}
+
+// This console's pressed keys, and everyone's caught keys, are as the command should leave them.
+spec fn has_played(
+  layout: Layout,
+  before: Sessions,
+  after: Sessions,
+  id: SessionId,
+  command: Command,
+) -> Bool {
+  opaque
+  (every key: Key {
+    after.presses(id, key) == is_pressed_after(layout, command, key, before.presses(id, key))
+  })
+    and every latcher: SessionId {
+      every holder: SessionId {
+        every key: Key {
+          after.has_caught(latcher, holder, key)
+            == is_caught_after(layout, command, id, before, latcher, holder, key)
+        }
+      }
+    }
+}
+
+// The keys and all the knobs are as the command should leave them.
+spec fn Organ.has_obeyed(
+  self,
+  before: Organ,
+  id: SessionId,
+  command: Command,
+  stored: Combination?,
+) -> Bool {
+  layout = before.layout.value
+  has_played(layout, before.sessions, @sessions, id, command)
+    and every at: KnobId, knob in layout.knobs {
+      @registration.drawn.has(at)
+        == is_on_after(layout, command, stored, at, knob, before.registration.drawn.has(at))
+    }
+}
+
+// ## What a command must leave alone
+
+spec fn cuts_off_no_finger(before: Sessions, after: Sessions) -> Bool {
+  opaque
+  every id: SessionId {
+    every key: Key {
+      if before.presses(id, key) { after.holds(id, key) }
+    }
+  }
+}
+
+spec fn lifts_just_the_uncaught(
+  layout: Layout,
+  before: Sessions,
+  after: Sessions,
+  id: SessionId,
+  keyboard: Name,
+  notes: [Note],
+) -> Bool {
+  opaque
+  every key: Key {
+    if is_listed(layout, key, keyboard, notes) {
+      after.holds(id, key) == any latcher: SessionId { before.has_caught(latcher, id, key) }
+    }
+  }
+}
+
+// Every other session is as it was, except that these three commands may catch or free its keys.
+spec fn spares_others(before: Sessions, after: Sessions, id: SessionId, command: Command?) -> Bool {
+  if command is some(:change(:latch(_) | :unlatch(_) | :bye)) {
+    every other: SessionId { other == id or after.has_kept(other, before) }
+  } else {
+    after.differs_only_in(id, before)
+  }
+}
+
+// A command leaves its session's name and numbering alone, and only `bye` ends it. Of other
+// sessions' keys, only caught ones move, and only at an `unlatch` or a `bye`.
+spec fn keeps_to_itself(
+  before: Sessions,
+  after: Sessions,
+  id: SessionId,
+  command: Command?,
+) -> Bool {
+  spares_others(before, after, id, command)
+    and (if command is some(:change(:bye)) {
+      not after.by_id.has(id)
+    } else {
+      after.by_id.get(id)?.name == before.by_id.get(id)?.name
+        and after.by_id.get(id)?.last_number == before.by_id.get(id)?.last_number
+    })
+    and every other, session in before.by_id {
+      every key: Key {
+        other == id
+          or after.holds(other, key) == session.holds(key)
+          or (command is some(:change(:unlatch(_) | :bye)) and not session.caught.is_empty())
+      }
+    }
+}
+
+// ## What a command is answered
+
+spec fn Organ.is_sounding(self, name: Name, note: Note) -> Bool {
+  @layout.find_rank(name) is some(rank)
+    and sounds(@layout.value, @registration, @sessions, Pipe { rank, note })
+}
+
+// A store hands over the knobs as they are, to be saved before its reply. Any other valid command
+// gets `ok`, and for `why`, lines follow exactly if the pipe sounds.
+spec fn Organ.is_answered(self, command: Command, answer: Answer) -> Bool {
+  match answer {
+    :save(save) => command is :store(piston, keyboard)
+      and save.piston == piston
+      and @registration.is_captured(@layout.value, keyboard, save.combination)
+    :reply(reply) => command is not :store(_, _)
+      and reply.starts_with("ok\n")
+      and if command is :poll(:why(rank, note)) { (reply != "ok\n") == @is_sounding(rank, note) }
+  }
+}
+
+// ## What the history is told
+
+// These are just the keys, knobs and pipes that have moved since `before`.
+spec fn Organ.has_made(self, before: Organ, moves: Moves) -> Bool {
+  (every name: Name {
+    every key: Key {
+      lists(moves.up, name, key) == before.sessions.alone_has(@sessions, name, key)
+        and lists(moves.down, name, key) == @sessions.alone_has(before.sessions, name, key)
+    }
+  })
+    and is_difference(moves.off, before.registration.drawn, @registration.drawn)
+    and is_difference(moves.on, @registration.drawn, before.registration.drawn)
+    and is_difference(moves.silent, before.sounding.value, @sounding.value)
+    and is_difference(moves.speak, @sounding.value, before.sounding.value)
+}
+
+// The history has one more entry than `before`, which lists all that has moved since.
+spec fn Organ.has_entered(self, before: Organ, cause: Cause, error: Text?) -> Bool {
+  @history.all.last() is some(entry)
+    and @history.all == before.history.all + [entry]
+    and entry.cause == cause
+    and entry.error == error
+    and @has_made(before, entry.moves)
+}
+
+// Nothing has been entered, and nothing has moved.
+spec fn Organ.has_no_news(self, before: Organ) -> Bool {
+  identical(@history, before.history)
+    and @sessions.has_same_keys(before.sessions)
+    and identical(@registration, before.registration)
+    and @sounding.value == before.sounding.value
+}
+
+// The rule for a request that has used up its number.
+spec fn Organ.has_entered_request(
+  self,
+  before: Organ,
+  console: Name,
+  request: Request,
+  answer: Answer,
+) -> Bool {
+  cause = Cause.request(console, request.words)
+  if answer is :reply(reply) and reply.starts_with("error ") {
+    @has_entered(before, cause, reply)
+  } else if request.command is some(:ping | :poll(_)) {
+    @has_no_news(before)
+  } else {
+    @has_entered(before, cause, none)
   }
 }

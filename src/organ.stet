@@ -1,16 +1,15 @@
 // The whole instrument, and what each message does to it. Nothing here waits or reads the clock.
-part proofs/organ
+part meaning, proofs/organ
 
 import shared_state { Visitor }
 import ./action { Action, Key, Pipe, Reason, drawn_action, reaches }
 import ./history {
   Cause, Entry, History, Moves, Snapshot, is_difference, keys_only_in, lists, only_in,
 }
-import ./layout { BellowsId, KeyboardId, KnobId, Layout, Note }
-import ./meaning { has_keys, is_caught_after, is_listed, is_on_after, is_pressed_after, is_valid }
+import ./layout { BellowsId, KeyboardId, Knob, KnobId, Layout, Note }
 import ./names { Name }
 import ./protocol { Change, Command, Numeral, Piston, Poll, Refusal, Request }
-import ./registration { Combination, Registration }
+import ./registration { Combination, Registration, fits, governs }
 import ./reports
 import ./sessions { Session, SessionId, Sessions, held_is_pressed_or_caught, is_only_in }
 import ./wind { Wind }
@@ -58,55 +57,6 @@ spec fn is_in_step(
 ) -> Bool {
   every pipe: Pipe {
     pipes.has(pipe) == sounds(layout, registration, sessions, pipe)
-  }
-}
-
-// These are just the keys, knobs and pipes that have moved since `before`.
-spec fn Organ.has_made(self, before: Organ, moves: Moves) -> Bool {
-  (every name: Name {
-    every key: Key {
-      lists(moves.up, name, key) == before.sessions.alone_has(@sessions, name, key)
-        and lists(moves.down, name, key) == @sessions.alone_has(before.sessions, name, key)
-    }
-  })
-    and is_difference(moves.off, before.registration.drawn, @registration.drawn)
-    and is_difference(moves.on, @registration.drawn, before.registration.drawn)
-    and is_difference(moves.silent, before.sounding.value, @sounding.value)
-    and is_difference(moves.speak, @sounding.value, before.sounding.value)
-}
-
-// The history has one more entry than `before`, which lists all that has moved since.
-spec fn Organ.has_entered(self, before: Organ, cause: Cause, error: Text?) -> Bool {
-  @history.all.last() is some(entry)
-    and @history.all == before.history.all + [entry]
-    and entry.cause == cause
-    and entry.error == error
-    and @has_made(before, entry.moves)
-}
-
-// Nothing has been entered, and nothing has moved.
-spec fn Organ.has_no_news(self, before: Organ) -> Bool {
-  identical(@history, before.history)
-    and @sessions.has_same_keys(before.sessions)
-    and identical(@registration, before.registration)
-    and @sounding.value == before.sounding.value
-}
-
-// The rule for a request that has used up its number.
-spec fn Organ.has_entered_request(
-  self,
-  before: Organ,
-  console: Name,
-  request: Request,
-  answer: Answer,
-) -> Bool {
-  cause = Cause.request(console, request.words)
-  if answer is :reply(reply) and reply.starts_with("error ") {
-    @has_entered(before, cause, reply)
-  } else if request.command is some(:ping | :poll(_)) {
-    @has_no_news(before)
-  } else {
-    @has_entered(before, cause, none)
   }
 }
 
@@ -306,96 +256,6 @@ pub data Save { piston: Piston, combination: Combination }
 
 // A reply doesn't include its request's number.
 pub type Answer = reply(Text) | save(Save)
-
-spec fn Organ.is_sounding(self, name: Name, note: Note) -> Bool {
-  @layout.find_rank(name) is some(rank)
-    and sounds(@layout.value, @registration, @sessions, Pipe { rank, note })
-}
-
-// A store hands over the knobs as they are, to be saved before its reply. Any other valid command
-// gets `ok`, and for `why`, lines follow exactly if the pipe sounds.
-spec fn Organ.is_answered(self, command: Command, answer: Answer) -> Bool {
-  match answer {
-    :save(save) => command is :store(piston, keyboard)
-      and save.piston == piston
-      and @registration.is_captured(@layout.value, keyboard, save.combination)
-    :reply(reply) => command is not :store(_, _)
-      and reply.starts_with("ok\n")
-      and if command is :poll(:why(rank, note)) { (reply != "ok\n") == @is_sounding(rank, note) }
-  }
-}
-
-// This console's pressed keys, and everyone's caught keys, are as the command should leave them.
-spec fn has_played(
-  layout: Layout,
-  before: Sessions,
-  after: Sessions,
-  id: SessionId,
-  command: Command,
-) -> Bool {
-  opaque
-  (every key: Key {
-    after.presses(id, key) == is_pressed_after(layout, command, key, before.presses(id, key))
-  })
-    and every latcher: SessionId {
-      every holder: SessionId {
-        every key: Key {
-          after.has_caught(latcher, holder, key)
-            == is_caught_after(layout, command, id, before, latcher, holder, key)
-        }
-      }
-    }
-}
-
-spec fn cuts_off_no_finger(before: Sessions, after: Sessions) -> Bool {
-  opaque
-  every id: SessionId {
-    every key: Key {
-      if before.presses(id, key) { after.holds(id, key) }
-    }
-  }
-}
-
-spec fn lifts_just_the_uncaught(
-  layout: Layout,
-  before: Sessions,
-  after: Sessions,
-  id: SessionId,
-  keyboard: Name,
-  notes: [Note],
-) -> Bool {
-  opaque
-  every key: Key {
-    if is_listed(layout, key, keyboard, notes) {
-      after.holds(id, key) == any latcher: SessionId { before.has_caught(latcher, id, key) }
-    }
-  }
-}
-
-// The keys and all the knobs are as the command should leave them.
-spec fn Organ.has_obeyed(
-  self,
-  before: Organ,
-  id: SessionId,
-  command: Command,
-  stored: Combination?,
-) -> Bool {
-  layout = before.layout.value
-  has_played(layout, before.sessions, @sessions, id, command)
-    and every at: KnobId, knob in layout.knobs {
-      @registration.drawn.has(at)
-        == is_on_after(layout, command, stored, at, knob, before.registration.drawn.has(at))
-    }
-}
-
-// Every other session is as it was, except that these three commands may catch or free its keys.
-spec fn spares_others(before: Sessions, after: Sessions, id: SessionId, command: Command?) -> Bool {
-  if command is some(:change(:latch(_) | :unlatch(_) | :bye)) {
-    every other: SessionId { other == id or after.has_kept(other, before) }
-  } else {
-    after.differs_only_in(id, before)
-  }
-}
 
 // The request is a store that's still being saved, or it's next and can't begin until a save ends.
 spec fn Organ.awaits_disk(self, id: SessionId, request: Request) -> Bool {

@@ -1,30 +1,6 @@
 // The lemmas about which keys a step can move, and which pipes sound when only keys have moved.
 part of organ
 
-// A command leaves its session's name and numbering alone, and only `bye` ends it. Of other
-// sessions' keys, only caught ones move, and only at an `unlatch` or a `bye`.
-spec fn keeps_to_itself(
-  before: Sessions,
-  after: Sessions,
-  id: SessionId,
-  command: Command?,
-) -> Bool {
-  spares_others(before, after, id, command)
-    and (if command is some(:change(:bye)) {
-      not after.by_id.has(id)
-    } else {
-      after.by_id.get(id)?.name == before.by_id.get(id)?.name
-        and after.by_id.get(id)?.last_number == before.by_id.get(id)?.last_number
-    })
-    and every other, session in before.by_id {
-      every key: Key {
-        other == id
-          or after.holds(other, key) == session.holds(key)
-          or (command is some(:change(:unlatch(_) | :bye)) and not session.caught.is_empty())
-      }
-    }
-}
-
 // To find the keys that are held in `these` and not in `others`, it's enough to compare the
 // sessions that have any.
 proof fn movers_show_all(
