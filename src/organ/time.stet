@@ -1,0 +1,148 @@
+// Time passing: the wind runs, and consoles that have gone silent are dropped.
+part of organ
+
+pub const tick = 100ms  // the longest that the organ goes without catching up, unless it's held up
+
+pub fn Organ.is_behind(self, now: MonotonicTime) -> Bool { now - @wind.time >= 1ms }
+
+// If the organ has missed a whole tick it was held up, and couldn't hear its consoles. Call this
+// before catching up. The first tick still counts, since the organ may have been listening, and so
+// no run of pauses can keep a console forever.
+pub fn Organ.allow_for_pause(edit self, now: MonotonicTime) {
+  spec caught_up = (old @wind).time
+
+  // **No pause costs a console more than 200 ms, or gives it more time than it had left.**
+  claim every id, was in (old @sessions).by_id {
+    left = was.expires_at - caught_up
+    @sessions.deadline(id) is some(deadline)
+      and if caught_up <= now { now + (left - 200ms) <= deadline <= now + left }
+  }
+
+  // Ordinary time always counts, and so does some of each pause.
+  claim every id, was in (old @sessions).by_id {
+    @sessions.deadline(id)
+      == was.expires_at + if now - caught_up <= 200ms { 0s } else { now - caught_up - 100ms }
+  }
+
+  // Only deadlines move.
+  claim identical(self, Organ { ..old self, sessions: @sessions })
+  claim @sessions.differs_only_in_deadlines(old @sessions)
+
+  pause = now - @wind.time - tick
+  if pause > tick {
+    @sessions.postpone(pause)
+    proof same_keys_same_pipes(
+      @sounding.value,
+      @layout.value,
+      @registration,
+      old @sessions,
+      @sessions,
+    )
+  }
+}
+
+// Brings the organ up to the present, and returns the sessions that ran out on the way. Call it
+// before each message.
+pub fn Organ.catch_up(edit self, now: MonotonicTime) -> List<Session> {
+  // **No stuck notes.** A key is still held only if its console is in time, and either presses it
+  // or had it caught by a console that's in time too.
+  claim every id: SessionId {
+    every key: Key {
+      @sessions.holds(id, key)
+        == ((old @sessions).is_alive(id, now)
+          and ((old @sessions).presses(id, key) or any latcher: SessionId {
+            (old @sessions).has_caught(latcher, id, key) and (old @sessions).is_alive(latcher, now)
+          }))
+    }
+  }
+
+  // Those keep their deadlines and latches, the rest are gone, no knob moves, and every save goes
+  // on.
+  claim every id: SessionId {
+    if (old @sessions).is_alive(id, now) {
+      @sessions.has_kept(id, old @sessions)
+    } else {
+      not @sessions.by_id.has(id)
+    }
+  }
+
+  claim every latcher: SessionId {
+    every holder: SessionId {
+      every key: Key {
+        @sessions.has_caught(latcher, holder, key)
+          == ((old @sessions).has_caught(latcher, holder, key)
+            and (old @sessions).is_alive(latcher, now)
+            and (old @sessions).is_alive(holder, now))
+      }
+    }
+  }
+
+  claim identical(self, Organ {
+    ..old self,
+    sessions: @sessions,
+    sounding: @sounding,
+    wind: @wind,
+    history: @history,
+  })
+
+  // **They share one entry,** unless no key comes up.
+  claim if @sessions.has_same_keys(old @sessions) {
+    @has_no_news(old self)
+  } else {
+    @has_entered(old self, :vanish, none)
+  }
+
+  var vanished = List<Session>()
+
+  // All that have run out since the last call stop drawing air at the first one's deadline. To work
+  // out the pipes again for each could stall a large organ until live consoles ran out too.
+  if @sessions.first_deadline() is some(deadline) and deadline <= now {
+    @wind.run_until(deadline)
+    sounded = @sounding
+    before = @sessions.by_id.filter((_, session) => {
+      session.expires_at <= now or not session.caught.is_empty()
+    })
+
+    vanished = @sessions.expire(now)
+    @sounding = supply_wind(edit @wind, @layout.value, @registration, @sessions)
+    proof fewer_keys_fewer_pipes(
+      sounded.value,
+      @sounding.value,
+      @layout.value,
+      @registration,
+      old @sessions,
+      @sessions,
+    )
+    up = keys_only_in(before, @sessions.by_id)
+    proof movers_show_all(old @sessions, @sessions, before, @sessions.by_id)
+    prove every name: Name {
+      every key: Key { not @sessions.alone_has(old @sessions, name, key) }
+    }
+
+    prove every name: Name {
+      every key: Key {
+        lists(up, name, key) == (old @sessions).alone_has(@sessions, name, key)
+      }
+    }
+
+    prove if not up.is_empty() { not @sessions.has_same_keys(old @sessions) } by {
+      prove lists(up, up[0].console, up[0].keys[0])
+    }
+
+    prove every id, session in (old @sessions).by_id {
+      every key: Key {
+        if session.holds(key) and not @sessions.holds(id, key) { lists(up, session.name, key) }
+      }
+    }
+
+    prove if up.is_empty() { @sessions.has_same_keys(old @sessions) }
+
+    if not up.is_empty() {
+      @enter(:vanish, Moves { up, silent: only_in(sounded.value, @sounding.value) })
+    }
+  }
+
+  @wind.run_until(now)
+  proof held_is_pressed_or_caught(@sessions)
+  vanished
+}
