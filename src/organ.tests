@@ -15,7 +15,7 @@ test "a vanished console's pipes stop drawing air at its deadline, however late 
   start = Clock.monotonic()
   var vanishing = organ_with_chord(start), leaving = organ_with_chord(start)
   expect leaving.catch_up(start + 2999ms).is_empty()
-  leaving.wind.run_until(start + 3s)
+  leaving.advance_clock(start + 3s)
   leaving.apply(id, :bye)
   _ = leaving.catch_up(start + 3200ms)
 
@@ -103,7 +103,7 @@ type RunLength = Int where 1 <= it <= 70
 fn Organ.send(edit self, number: Int, command: Str) -> Text {
   some(:request(request)) =
     protocol.parse("{"t".repeat(22)} {number} {command}") else panic("no request")
-  match @answer(id, request, none, @wind.time) {
+  match @answer(id, request, none, @caught_up_at()) {
     :reply(reply) => reply
     :save(save) => {
       expect @finish_save(id, number, save.piston, "ok\n")

@@ -72,7 +72,7 @@ fn Organ.snapshot(self, ids: [SessionId]) -> Snapshot {
   Snapshot { sessions, drawn: @registration.drawn, sounding: @sounding }
 }
 
-// An entry goes by the wind's clock, which counts whole milliseconds from the start.
+// An entry is timed by the organ's clock.
 fn Organ.enter(
   edit self,
   take cause: Cause,
@@ -88,7 +88,7 @@ fn Organ.enter(
     and entry.moves == moves
 
   pressures = pressures_under(moves, @layout.value, @wind)
-  @history.add(Entry { ms: (@wind.time - @started).ms(), cause, error, moves, pressures })
+  @history.add(Entry { ms: (@caught_up_at() - @started).ms(), cause, error, moves, pressures })
 }
 
 // The pressure in each bellows that feeds a pipe that moved, in the layout's order.

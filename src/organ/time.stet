@@ -3,13 +3,24 @@ part of organ
 
 pub const tick = 100ms  // the longest that the organ goes without catching up, unless it's held up
 
-pub fn Organ.is_behind(self, now: MonotonicTime) -> Bool { now - @wind.time >= 1ms }
+// The organ's clock, which stands still until it catches up, and then moves by whole milliseconds.
+// It's kept in the wind so that the two can't disagree.
+fn Organ.caught_up_at(self) -> MonotonicTime { @wind.time }
+
+// The wind runs meanwhile, with the pipes that sound now.
+fn Organ.advance_clock(edit self, time: MonotonicTime) {
+  claim @caught_up_at() <= time and time - @caught_up_at() < 1ms
+
+  @wind.run_until(time)
+}
+
+pub fn Organ.is_behind(self, now: MonotonicTime) -> Bool { now - @caught_up_at() >= 1ms }
 
 // If the organ has missed a whole tick it was held up, and couldn't hear its consoles. Call this
 // before catching up. The first tick still counts, since the organ may have been listening, and so
 // no run of pauses can keep a console forever.
 pub fn Organ.allow_for_pause(edit self, now: MonotonicTime) {
-  spec caught_up = (old @wind).time
+  spec caught_up = (old self).caught_up_at()
 
   // **No pause costs a console more than 200 ms, or gives it more time than it had left.**
   claim every id, was in (old @sessions).by_id {
@@ -28,7 +39,7 @@ pub fn Organ.allow_for_pause(edit self, now: MonotonicTime) {
   claim identical(self, Organ { ..old self, sessions: @sessions })
   claim @sessions.differs_only_in_deadlines(old @sessions)
 
-  pause = now - @wind.time - tick
+  pause = now - @caught_up_at() - tick
   if pause > tick {
     @sessions.postpone(pause)
     proof same_keys_same_pipes(
@@ -97,7 +108,7 @@ pub fn Organ.catch_up(edit self, now: MonotonicTime) -> List<Session> {
   // All that have run out since the last call stop drawing air at the first one's deadline. To work
   // out the pipes again for each could stall a large organ until live consoles ran out too.
   if @sessions.first_deadline() is some(deadline) and deadline <= now {
-    @wind.run_until(deadline)
+    @advance_clock(deadline)
     sounded = @sounding
     before = @sessions.by_id.filter((_, session) => {
       session.expires_at <= now or not session.caught.is_empty()
@@ -142,7 +153,7 @@ pub fn Organ.catch_up(edit self, now: MonotonicTime) -> List<Session> {
     }
   }
 
-  @wind.run_until(now)
+  @advance_clock(now)
   proof held_is_pressed_or_caught(@sessions)
   vanished
 }
