@@ -6,7 +6,7 @@ part meaning, proofs/organ
 import shared_state { Visitor }
 import ./action { Action, Key, Pipe, Reason, drawn_action, reaches }
 import ./history {
-  Cause, Entry, History, Moves, Snapshot, is_difference, keys_only_in, lists, only_in,
+  Cause, ConsoleKeys, Entry, History, Moves, Snapshot, is_difference, keys_only_in, lists, only_in,
 }
 import ./layout { BellowsId, KeyboardId, Knob, KnobId, Layout, Note }
 import ./names { Name }

@@ -144,48 +144,35 @@ pub fn Organ.answer(
     :repeat(reply) => :reply(reply)
     :early(missing) => :reply("resend {missing}\n")
     :next if @must_wait(request.command) => @keep_waiting(id, now)
-    :next => {
-      console = @sessions.by_id[id].name
-      answer = @run_and_enter(id, console, request, stored)
-      spec after_command = @sessions
+    :next => @take_turn(id, request, stored, now)
+  }
+}
 
-      // The command leaves the numbering alone, and only `bye` ends the session.
-      prove if request.command is some(:change(:bye)) {
-        not @sessions.by_id.has(id)
-      } else {
-        @sessions.by_id.get(id) is some(session) and session.last_number + 1 == request.number
+// Carries out or refuses a console's next request, which uses up its number.
+fn Organ.take_turn(
+  edit self,
+  id: SessionId,
+  request: Request,
+  stored: Combination?,
+  now: MonotonicTime,
+) -> Answer {
+  console = @sessions.by_id[id].name
+  answer = @run_and_enter(id, console, request, stored)
+  spec played = self
+  @sessions.advance(id, if answer is :reply(reply) { reply } else { busy }, now)
+  if request.command is some(:store(piston, _)) {
+    match answer {
+      :save(_) => {
+        cause = Cause.request(console, request.words)
+        @saving[piston] = Storer { id, number: request.number, cause }
       }
-
-      @sessions.advance(id, if answer is :reply(reply) { reply } else { busy }, now)
-      if request.command is some(:store(piston, _)) {
-        match answer {
-          :save(_) => {
-            cause = Cause.request(console, request.words)
-            @saving[piston] = Storer { id, number: request.number, cause }
-          }
-          :reply(refusal) => @sessions.keep_receipt(id, request.number, refusal)
-        }
-      }
-
-      prove @sessions.is_played_as(after_command)
-      prove @sessions.differs_only_in(id, after_command)
-      proof same_keys_same_moves(old @sessions, after_command, @sessions)
-      prove spares_others(old @sessions, @sessions, id, request.command)
-      proof same_keys_same_play(
-        @layout.value,
-        old @sessions,
-        after_command,
-        @sessions,
-        id,
-        request.command,
-      )
-      proof playing_does_no_harm(@layout.value, old @sessions, @sessions, id, request.command)
-      proof same_keys_same_pipes(
-        @sounding.value, @layout.value, @registration, after_command, @sessions,
-      )
-      answer
+      :reply(refusal) => @sessions.keep_receipt(id, request.number, refusal)
     }
   }
+
+  proof numbering_undoes_nothing(old @sessions, played, @sessions, id, request.command)
+  proof playing_does_no_harm(@layout.value, old @sessions, @sessions, id, request.command)
+  answer
 }
 
 // The delay is the organ's own, so it doesn't count against the console.

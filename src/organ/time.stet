@@ -42,13 +42,7 @@ pub fn Organ.allow_for_pause(edit self, now: MonotonicTime) {
   pause = now - @caught_up_at() - tick
   if pause > tick {
     @sessions.postpone(pause)
-    proof same_keys_same_pipes(
-      @sounding.value,
-      @layout.value,
-      @registration,
-      old @sessions,
-      @sessions,
-    )
+    proof same_keys_same_pipes(old self, @sessions)
   }
 }
 
@@ -109,51 +103,28 @@ pub fn Organ.catch_up(edit self, now: MonotonicTime) -> List<Session> {
   // out the pipes again for each could stall a large organ until live consoles ran out too.
   if @sessions.first_deadline() is some(deadline) and deadline <= now {
     @advance_clock(deadline)
-    sounded = @sounding
-    before = @sessions.by_id.filter((_, session) => {
-      session.expires_at <= now or not session.caught.is_empty()
-    })
-
-    vanished = @sessions.expire(now)
-    @sounding = supply_wind(edit @wind, @layout.value, @registration, @sessions)
-    proof fewer_keys_fewer_pipes(
-      sounded.value,
-      @sounding.value,
-      @layout.value,
-      @registration,
-      old @sessions,
-      @sessions,
-    )
-    up = keys_only_in(before, @sessions.by_id)
-    proof movers_show_all(old @sessions, @sessions, before, @sessions.by_id)
-    prove every name: Name {
-      every key: Key { not @sessions.alone_has(old @sessions, name, key) }
-    }
-
-    prove every name: Name {
-      every key: Key {
-        lists(up, name, key) == (old @sessions).alone_has(@sessions, name, key)
-      }
-    }
-
-    prove if not up.is_empty() { not @sessions.has_same_keys(old @sessions) } by {
-      prove lists(up, up[0].console, up[0].keys[0])
-    }
-
-    prove every id, session in (old @sessions).by_id {
-      every key: Key {
-        if session.holds(key) and not @sessions.holds(id, key) { lists(up, session.name, key) }
-      }
-    }
-
-    prove if up.is_empty() { @sessions.has_same_keys(old @sessions) }
-
-    if not up.is_empty() {
-      @enter(:vanish, Moves { up, silent: only_in(sounded.value, @sounding.value) })
-    }
+    vanished = @drop_expired(now)
   }
 
   @advance_clock(now)
   proof held_is_pressed_or_caught(@sessions)
+  vanished
+}
+
+// Returns the sessions that it drops, and enters the keys that come up.
+fn Organ.drop_expired(edit self, now: MonotonicTime) -> List<Session> {
+  sounded = @sounding
+  movers = @sessions.by_id.filter((_, session) => {
+    session.expires_at <= now or not session.caught.is_empty()
+  })
+
+  vanished = @sessions.expire(now)
+  @sounding = supply_wind(edit @wind, @layout.value, @registration, @sessions)
+  up = keys_only_in(movers, @sessions.by_id)
+  proof expiry_only_lifts(old self, self, movers, up)
+  if not up.is_empty() {
+    @enter(:vanish, Moves { up, silent: only_in(sounded.value, @sounding.value) })
+  }
+
   vanished
 }
