@@ -3,6 +3,7 @@ import shared_state { Table, Visitor }
 import ./action { Key, Pipe }
 import ./layout { BellowsId, KnobId }
 import ./names { Name }
+import ./protocol { Refusal }
 import ./sessions { Session, SessionId, is_only_in }
 
 const max_entries = 100_000
@@ -115,7 +116,7 @@ pub type Cause = request(console: Name, words: Text) | vanish
 pub data Entry {
   ms: Int,  // since the start
   cause: Cause,
-  error: Text? = none,  // the reply, if it was a refusal
+  refusal: Refusal? = none,
   moves: Moves = Moves {},
   pressures: List<(BellowsId, Int)> = [],  // of the bellows that feed the pipes that moved
 }

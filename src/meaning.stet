@@ -207,8 +207,8 @@ spec fn Organ.is_answered(self, command: Command, answer: Answer) -> Bool {
       and save.piston == piston
       and @registration.is_captured(@layout.value, keyboard, save.combination)
     :reply(reply) => command is not :store(_, _)
-      and reply.starts_with("ok\n")
-      and if command is :poll(:why(rank, note)) { (reply != "ok\n") == @is_sounding(rank, note) }
+      and reply is :ok(lines)
+      and if command is :poll(:why(rank, note)) { (lines != "") == @is_sounding(rank, note) }
   }
 }
 
@@ -229,11 +229,11 @@ spec fn Organ.has_made(self, before: Organ, moves: Moves) -> Bool {
 }
 
 // The history has one more entry than `before`, which lists all that has moved since.
-spec fn Organ.has_entered(self, before: Organ, cause: Cause, error: Text?) -> Bool {
+spec fn Organ.has_entered(self, before: Organ, cause: Cause, refusal: Refusal?) -> Bool {
   @history.all.last() is some(entry)
     and @history.all == before.history.all + [entry]
     and entry.cause == cause
-    and entry.error == error
+    and entry.refusal == refusal
     and @has_made(before, entry.moves)
 }
 
@@ -254,8 +254,8 @@ spec fn Organ.has_entered_request(
   answer: Answer,
 ) -> Bool {
   cause = Cause.request(console, request.words)
-  if answer is :reply(reply) and reply.starts_with("error ") {
-    @has_entered(before, cause, reply)
+  if answer is :reply(:refused(refusal)) {
+    @has_entered(before, cause, refusal)
   } else if request.command is some(:ping | :poll(_)) {
     @has_no_news(before)
   } else {

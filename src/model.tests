@@ -270,7 +270,7 @@ fn Bench.hello(edit self, name: Str) {
   @hellos += 1
   id = SessionId { address: name, token: @hellos.zero_pad(22) }
   _ = @organ.catch_up(@now)
-  expect @organ.greet(id, name, @now) == "ok {id.token}\n"
+  expect @organ.greet(id, name, @now).text() == "ok {id.token}\n"
   @clients[name] = Client { id }
 }
 
@@ -280,10 +280,10 @@ fn Bench.send_as(edit self, name: Str, number: Int, command: Str) -> List<Text> 
   stored = if request.command is some(:recall(piston)) { @disk.get(piston) } else { none }
   _ = @organ.catch_up(@now)
   match @organ.answer(id, request, stored, @now) {
-    :reply(reply) => reply.lines().map(line => copy line)
+    :reply(reply) => reply.text().lines().map(line => copy line)
     :save(save) => {
       @disk[save.piston] = save.combination
-      expect @organ.finish_save(id, number, save.piston, "ok\n")
+      expect @organ.finish_save(id, number, save.piston, :ok(""))
       ["ok"]
     }
   }

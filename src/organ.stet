@@ -10,7 +10,7 @@ import ./history {
 }
 import ./layout { BellowsId, KeyboardId, Knob, KnobId, Layout, Note }
 import ./names { Name }
-import ./protocol { Change, Command, Numeral, Piston, Poll, Refusal, Request }
+import ./protocol { Change, Command, Numeral, Piston, Poll, Refusal, Reply, Request }
 import ./registration { Combination, Registration, fits, governs }
 import ./reports
 import ./sessions { Session, SessionId, Sessions, held_is_pressed_or_caught, is_only_in }

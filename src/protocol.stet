@@ -60,7 +60,38 @@ pub type Refusal =
   | not_saved
   | maybe_saved
 
-pub fn Refusal.reply(self) -> Text {
+// What the organ answers. It's put into words only when it's sent.
+pub type Reply =
+  | welcome(token: Text)
+  | ok(lines: Text)
+  | refused(Refusal)
+  | resend(missing: Int)
+  | busy
+  | old
+  | no_session
+
+// This leaves out the request's number.
+pub fn Reply.text(self) -> Text {
+  // A console can tell from the words what became of its hello or its request.
+  claim result.starts_with("ok ") == (self is :welcome(_))
+  claim result.starts_with("ok\n") == (self is :ok(_))
+  claim result.starts_with("error ") == (self is :refused(_))
+  claim (result == "ok\n") == (self is :ok(""))
+  claim (result == "busy\n") == (self is :busy)
+
+  match self {
+    :welcome(token) => "ok {token}\n"
+    :ok(lines) => "ok\n{lines}"
+    :refused(refusal) => refusal.line()
+    :resend(missing) => "resend {missing}\n"
+    :busy => "busy\n"
+    :old => "old\n"
+    :no_session => "no-session\n"
+  }
+}
+
+// It reads the same in a reply and in the history.
+pub fn Refusal.line(self) -> Text {
   match self {
     :bad_command => "error bad-command\n"
     :too_many_consoles => "error too-many-consoles\n"

@@ -22,10 +22,10 @@ test "no datagram is shorter than the reply that it gets without a session" (
       for datagram in [concat([word, " {number}"]), concat(["hello pipe-organ-action/1 ", word])] {
         replies = match (parse(datagram) else continue) {
           :hello(_) => [
-            concat(["ok {"t".repeat(token_size)}\n"]),
-            concat([Refusal.too_many_consoles.reply()]),
+            concat([Reply.welcome("t".repeat(token_size)).text()]),
+            concat([Reply.refused(:too_many_consoles).text()]),
           ]
-          :request(request) => datagrams(request.number, "no-session\n")
+          :request(request) => datagrams(request.number, Reply.no_session.text())
         }
 
         expect replies.all(reply => reply.size <= datagram.size)

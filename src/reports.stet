@@ -77,7 +77,7 @@ fn entry_lines(layout: Layout, number: Int, entry: Entry) -> Text {
     :vanish => "vanish {number} {entry.ms}\n"
   }
 
-  if entry.error is some(reply) { lines.add(reply) }
+  if entry.refusal is some(refusal) { lines.add(refusal.line()) }
   lines.add(move_lines(layout, entry.moves))
   for (bellows, pressure) in entry.pressures {
     lines.add("wind {layout.bellows[bellows].name} {pressure}\n")

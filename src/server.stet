@@ -8,7 +8,7 @@ import tasks
 import server/saved_state
 import ./disk
 import ./organ { Organ, Save, tick }
-import ./protocol { Refusal, Request }
+import ./protocol { Reply, Request }
 import ./sessions { SessionId }
 
 pub locked port Instrument = SharedState<Organ>
@@ -117,17 +117,20 @@ fn handle_datagram(socket: net.Socket, datagram: Datagram) {
   match message {
     :hello(name) => {
       id = SessionId { address, token: codec.base64_url(Random.bytes(16)) }
-      send(socket, datagram.sender, change_organ((organ, now) => organ.greet(id, name, now)))
+      reply = change_organ((organ, now) => organ.greet(id, name, now))
+      send(socket, datagram.sender, reply.text())
     }
     :request(request) => {
       reply = handle_request(SessionId { address, token: request.token }, request) else return
-      for part in protocol.datagrams(request.number, reply) { send(socket, datagram.sender, part) }
+      for part in protocol.datagrams(request.number, reply.text()) {
+        send(socket, datagram.sender, part)
+      }
     }
   }
 }
 
 // Returns the reply, unless a newer session at that address could mistake it for one of its own.
-fn handle_request(id: SessionId, request: Request) -> Text? {
+fn handle_request(id: SessionId, request: Request) -> Reply? {
   // The combination that's written is the one that the organ handed over.
   claim before write_to_disk(written) { last Organ.answer returned :save(save) and save == written }
 
@@ -159,16 +162,16 @@ fn handle_request(id: SessionId, request: Request) -> Text? {
 }
 
 // Returns the reply, even if the save panics or is stopped, so that the piston is freed.
-fn write_to_disk(save: Save) -> Text {
+fn write_to_disk(save: Save) -> Reply {
   // It says `ok` only once the store has taken this combination for this piston.
-  claim if result == "ok\n" { disk.save(save) returned _ }
+  claim if result is :ok(_) { disk.save(save) returned _ }
 
   disk.save(save) catch e {
     disk.log("couldn't save piston {save.piston}: {e}")
-    return if e.had_no_effect() { Refusal.not_saved.reply() } else { Refusal.maybe_saved.reply() }
+    return :refused(if e.had_no_effect() { :not_saved } else { :maybe_saved })
   }
 
-  "ok\n"
+  :ok("")
 }
 
 // If this fails the console asks again, as it does when a reply is lost on the way.

@@ -3,7 +3,7 @@
 import ./action { Key }
 import ./layout { KeyboardId }
 import ./names { Name }
-import ./protocol { Refusal }
+import ./protocol { Refusal, Reply }
 
 const max_consoles = 256
 const max_receipts = 64  // of each kind, for each console
@@ -14,12 +14,12 @@ pub data SessionId { address: Text, token: Text }
 
 // How a store ended, or why a request was refused. Its console may send later requests before it
 // hears, so this is kept for longer than other replies are.
-data Receipt { number: Int, reply: Text }
+data Receipt { number: Int, reply: Reply }
 
 // Newest first.
 type Receipts = Frozen<List<Receipt>>
 
-fn with_newest(receipts: Receipts, number: Int, reply: Str) -> Receipts {
+fn with_newest(receipts: Receipts, number: Int, reply: Reply) -> Receipts {
   Frozen.of([Receipt { number, reply }] + receipts.first_items(max_receipts - 1))
 }
 
@@ -34,7 +34,7 @@ pub type Session {
   pub readonly pressed: Set<Key> = Set(),
   pub readonly caught: Map<Key, LatchNumber> = Map(),  // by the first latch that caught each
   last_latch: Map<KeyboardId, LatchNumber> = Map(),
-  last_reply: Frozen<Text> = Frozen.of(""),  // It can be long, and each change copies the session.
+  last_reply: Frozen<Reply> = Frozen.of(:old),  // It can be long, and each change copies a session.
   stores: Receipts = Frozen.of([]),
   refusals: Receipts = Frozen.of([]),
 }
@@ -157,7 +157,7 @@ pub fn Sessions.leave(edit self, id: SessionId) {
 }
 
 // How a request's number compares with those that its console has already sent.
-pub type Turn = next | repeat(reply: Text) | old | early(missing: Int) | no_session
+pub type Turn = next | repeat(Reply) | old | early(missing: Int) | no_session
 
 pub fn Sessions.turn(self, id: SessionId, number: Int) -> Turn {
   claim (result is :next) == (@by_id.get(id) is some(known) and number == known.last_number + 1)
@@ -204,7 +204,7 @@ pub fn Sessions.postpone(edit self, delay: Duration) {
 
 // Records that a console's next request was carried out. Only this and waiting for the disk keep a
 // console alive, so one that never makes good a lost request is dropped, however much it sends.
-pub fn Sessions.advance(edit self, id: SessionId, reply: Str, now: MonotonicTime) {
+pub fn Sessions.advance(edit self, id: SessionId, reply: Reply, now: MonotonicTime) {
   claim @is_played_as(old self) and @differs_only_in(id, old self)
   claim @by_id.get(id)?.name == (old @by_id).get(id)?.name
   claim if (old @by_id).get(id) is some(was) {
@@ -215,13 +215,13 @@ pub fn Sessions.advance(edit self, id: SessionId, reply: Str, now: MonotonicTime
   session.last_number += 1
   session.last_reply = Frozen.of(copy reply)
   session.expires_at = now + @timeout
-  if reply.starts_with("error ") {
+  if reply is :refused(_) {
     session.refusals = with_newest(session.refusals, session.last_number, reply)
   }
 }
 
 // Records how a store ended, as the reply to any repeat of it, unless its console has gone.
-pub fn Sessions.keep_receipt(edit self, id: SessionId, number: Int, reply: Str) {
+pub fn Sessions.keep_receipt(edit self, id: SessionId, number: Int, reply: Reply) {
   claim @is_played_as(old self) and @differs_only_in(id, old self)
   claim @by_id.get(id)?.name == (old @by_id).get(id)?.name
   claim @by_id.get(id)?.last_number == (old @by_id).get(id)?.last_number

@@ -15,7 +15,7 @@ fn Organ.run(edit self, id: SessionId, command: Command?, stored: Combination?) 
 
   match (command else fail :bad_command) {
     :ping => {}
-    :poll(poll) => return :reply("ok\n{@report(poll)}")
+    :poll(poll) => return :reply(:ok(@report(poll)))
     :change(change) => @apply(id, change)
     :recall(_) => {
       @registration.recall(@layout.value, stored else fail :empty_piston)
@@ -25,7 +25,7 @@ fn Organ.run(edit self, id: SessionId, command: Command?, stored: Combination?) 
       return :save(Save { piston, combination: @registration.capture(@layout.value, keyboard) })
   }
 
-  :reply("ok\n")
+  :reply(:ok(""))
 }
 
 fn Organ.apply(edit self, id: SessionId, change: Change) fails Refusal {

@@ -17,8 +17,7 @@ fn Organ.run_and_enter(
       and is_valid(@layout.value, command, stored, old @history.newest) {
     (old self).is_answered(command, result) and @has_obeyed(old self, id, command, stored)
   } else {
-    result is :reply(reply)
-      and reply.starts_with("error ")
+    result is :reply(:refused(_))
       and identical(@sessions, old @sessions)
       and identical(@registration, old @registration)
   }
@@ -27,8 +26,8 @@ fn Organ.run_and_enter(
   movers = @movers(id, request.command)
   before = @snapshot(movers)
   answer = @run(id, request.command, stored) catch refusal {
-    @enter(cause, error: refusal.reply())
-    return :reply(refusal.reply())
+    @enter(cause, refusal: refusal)
+    return :reply(:refused(refusal))
   }
 
   if request.command is not some(:ping | :poll(_)) {
@@ -77,18 +76,18 @@ fn Organ.enter(
   edit self,
   take cause: Cause,
   take moves: Moves = Moves {},
-  take error: Text? = none,
+  take refusal: Refusal? = none,
 ) {
   // **Keeping the history changes nothing else.**
   claim identical(self, Organ { ..old self, history: @history })
   claim @history.all.last() is some(entry)
     and @history.all == old @history.all + [entry]
     and entry.cause == cause
-    and entry.error == error
+    and entry.refusal == refusal
     and entry.moves == moves
 
   pressures = pressures_under(moves, @layout.value, @wind)
-  @history.add(Entry { ms: (@caught_up_at() - @started).ms(), cause, error, moves, pressures })
+  @history.add(Entry { ms: (@caught_up_at() - @started).ms(), cause, refusal, moves, pressures })
 }
 
 // The pressure in each bellows that feeds a pipe that moved, in the layout's order.

@@ -1,12 +1,10 @@
 // Hellos, and the numbering that has each request carried out once and in order.
 part of organ
 
-const busy = "busy\n"
-
-pub fn Organ.greet(edit self, id: SessionId, name: Name, now: MonotonicTime) -> Text {
+pub fn Organ.greet(edit self, id: SessionId, name: Name, now: MonotonicTime) -> Reply {
   // A new console has one timeout in which to make a request. It's refused only if the organ is
   // full of consoles that are in use.
-  claim if result.starts_with("ok ") {
+  claim if result is :welcome(_) {
     @sessions.deadline(id) == now + @sessions.timeout
   } else {
     identical(self, old self) and @sessions.is_full()
@@ -21,7 +19,7 @@ pub fn Organ.greet(edit self, id: SessionId, name: Name, now: MonotonicTime) -> 
   }
 
   // Every save goes on, and just those from this address are superseded.
-  claim if result.starts_with("ok ") {
+  claim if result is :welcome(_) {
     every piston: Piston {
       @saving.get(piston) == (old @saving).get(piston).map(storer => Storer {
         ..storer,
@@ -30,16 +28,16 @@ pub fn Organ.greet(edit self, id: SessionId, name: Name, now: MonotonicTime) -> 
     }
   }
 
-  @sessions.join(id, name, now) catch refusal { return refusal.reply() }
+  @sessions.join(id, name, now) catch refusal { return :refused(refusal) }
   for _, edit storer in @saving {
     if storer.id.address == id.address { storer.is_superseded = true }
   }
 
-  "ok {id.token}\n"
+  :welcome(id.token)
 }
 
-// A reply doesn't include its request's number.
-pub type Answer = reply(Text) | save(Save)
+// A store's reply has to wait for its save.
+pub type Answer = reply(Reply) | save(Save)
 
 // The request is a store that's still being saved, or it's next and can't begin until a save ends.
 spec fn Organ.awaits_disk(self, id: SessionId, request: Request) -> Bool {
@@ -66,7 +64,7 @@ pub fn Organ.answer(
   // **A slow disk never costs a console its session,** as long as it goes on asking. Only its
   // deadline moves.
   claim if is_waiting {
-    result == :reply(busy)
+    result == :reply(:busy)
       and @sessions.is_renewed(id, now, old @sessions)
       and identical(self, Organ { ..old self, sessions: @sessions })
   }
@@ -106,8 +104,7 @@ pub fn Organ.answer(
         and is_valid(@layout.value, command, stored, old @history.newest) {
       (old self).is_answered(command, result) and @has_obeyed(old self, id, command, stored)
     } else {
-      result is :reply(reply)
-        and reply.starts_with("error ")
+      result is :reply(:refused(_))
         and @sessions.is_played_as(old @sessions)
         and identical(@registration, old @registration)
     }
@@ -138,11 +135,11 @@ pub fn Organ.answer(
   claim @wind.has_same_air(old @wind)
 
   match @sessions.turn(id, request.number) {
-    :no_session => :reply("no-session\n")
+    :no_session => :reply(:no_session)
     :old | :repeat(_) if @is_saving_for(id, request.number) => @keep_waiting(id, now)
-    :old => :reply("old\n")
+    :old => :reply(:old)
     :repeat(reply) => :reply(reply)
-    :early(missing) => :reply("resend {missing}\n")
+    :early(missing) => :reply(:resend(missing))
     :next if @must_wait(request.command) => @keep_waiting(id, now)
     :next => @take_turn(id, request, stored, now)
   }
@@ -159,14 +156,14 @@ fn Organ.take_turn(
   console = @sessions.by_id[id].name
   answer = @run_and_enter(id, console, request, stored)
   spec played = self
-  @sessions.advance(id, if answer is :reply(reply) { reply } else { busy }, now)
+  @sessions.advance(id, if answer is :reply(reply) { reply } else { :busy }, now)
   if request.command is some(:store(piston, _)) {
     match answer {
       :save(_) => {
         cause = Cause.request(console, request.words)
         @saving[piston] = Storer { id, number: request.number, cause }
       }
-      :reply(refusal) => @sessions.keep_receipt(id, request.number, refusal)
+      :reply(reply) => @sessions.keep_receipt(id, request.number, reply)
     }
   }
 
@@ -178,5 +175,5 @@ fn Organ.take_turn(
 // The delay is the organ's own, so it doesn't count against the console.
 fn Organ.keep_waiting(edit self, id: SessionId, now: MonotonicTime) -> Answer {
   @sessions.renew(id, now)
-  :reply(busy)
+  :reply(:busy)
 }

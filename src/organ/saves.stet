@@ -36,7 +36,7 @@ pub fn Organ.finish_save(
   id: SessionId,
   number: Int,
   piston: Piston,
-  reply: Str,
+  reply: Reply,
 ) -> Bool {
   claim (old @saving).get(piston) is some(storer) and result == not storer.is_superseded
 
@@ -65,14 +65,14 @@ pub fn Organ.finish_save(
   claim @sessions.by_id.get(id)?.last_number == (old @sessions).by_id.get(id)?.last_number
 
   // A store is entered again if its save failed, and only then.
-  claim if reply.starts_with("error ") {
-    @has_entered(old self, (old @saving)[piston].cause, reply)
+  claim if reply is :refused(refusal) {
+    @has_entered(old self, (old @saving)[piston].cause, refusal)
   } else {
     @has_no_news(old self)
   }
 
   storer = @saving.swap_remove(piston) else panic("that piston isn't being saved")
   @sessions.keep_receipt(id, number, reply)
-  if reply.starts_with("error ") { @enter(storer.cause, error: copy reply) }
+  if reply is :refused(refusal) { @enter(storer.cause, refusal: refusal) }
   not storer.is_superseded
 }
