@@ -212,6 +212,25 @@ spec fn Organ.is_answered(self, command: Command, answer: Answer) -> Bool {
   }
 }
 
+// The piston that a store hands over is being saved for that request, and the rest are as before.
+spec fn Organ.has_noted_save(
+  self,
+  before: Organ,
+  id: SessionId,
+  request: Request,
+  answer: Answer,
+) -> Bool {
+  every piston: Piston {
+    if answer is :save(save) and save.piston == piston {
+      before.sessions.by_id.get(id) is some(session)
+        and @saving.get(piston)
+          == Storer { id, number: request.number, cause: :request(session.name, request.words) }
+    } else {
+      @saving.get(piston) == before.saving.get(piston)
+    }
+  }
+}
+
 // ## What the history is told
 
 // These are just the keys, knobs and pipes that have moved since `before`.

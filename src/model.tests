@@ -283,7 +283,7 @@ fn Bench.send_as(edit self, name: Str, number: Int, command: Str) -> List<Text> 
     :reply(reply) => reply.text().lines().map(line => copy line)
     :save(save) => {
       @disk[save.piston] = save.combination
-      expect @organ.finish_save(id, number, save.piston, :ok(""))
+      expect @organ.finish_save(save.piston, :ok(""))
       ["ok"]
     }
   }

@@ -37,7 +37,7 @@ test "only so many pistons are saved at once" {
     expect if number <= 64 { answer is :save(_) } else { answer == :reply(:busy) }
   }
 
-  expect organ.finish_save(id, 1, 1, :ok(""))
+  expect organ.finish_save(1, :ok(""))
   expect organ.sessions.turn(id, 64) == :repeat(:busy)
   last = Request { token: id.token, number: 65, command: :store(65, none) }
   expect organ.answer(id, last, none, now) is :save(_)
@@ -106,7 +106,7 @@ fn Organ.send(edit self, number: Int, command: Str) -> Text {
   match @answer(id, request, none, @caught_up_at()) {
     :reply(reply) => reply.text()
     :save(save) => {
-      expect @finish_save(id, number, save.piston, :ok(""))
+      expect @finish_save(save.piston, :ok(""))
       "ok\n"
     }
   }
@@ -181,7 +181,7 @@ test "a save that fails is entered when it ends, even if its console has gone" {
   expect organ.answer(id, request, none, start) is :save(_)
   if each(true, false) { organ.apply(id, :bye) }
   _ = organ.catch_up(start + 5s)
-  _ = organ.finish_save(id, 1, 1, :refused(:not_saved))
+  _ = organ.finish_save(1, :refused(:not_saved))
   expect organ.report(:history("0"))
     == "request 1 0 a store 01\nrequest 2 5000 a store 01\nerror not-saved\n"
 }

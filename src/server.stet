@@ -135,12 +135,8 @@ fn handle_request(id: SessionId, request: Request) -> Reply? {
   claim before write_to_disk(written) { last Organ.answer returned :save(save) and save == written }
 
   // The store's console is told what came of that, now or when it asks again.
-  claim before Organ.finish_save(id: storer, number: number, piston: piston, reply: kept) {
-    last write_to_disk(written) returned reply
-      and kept == reply
-      and piston == written.piston
-      and storer == id
-      and number == request.number
+  claim before Organ.finish_save(piston: piston, reply: kept) {
+    last write_to_disk(written) returned reply and kept == reply and piston == written.piston
   }
 
   claim after write_to_disk(_) returned _ { Organ.finish_save called }
@@ -154,8 +150,7 @@ fn handle_request(id: SessionId, request: Request) -> Reply? {
     :reply(reply) => reply
     :save(save) => {
       reply = write_to_disk(save)
-      is_awaited =
-        change_organ((organ, _) => organ.finish_save(id, request.number, save.piston, reply))
+      is_awaited = change_organ((organ, _) => organ.finish_save(save.piston, reply))
       if is_awaited { reply } else { none }
     }
   }

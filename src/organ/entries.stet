@@ -1,17 +1,13 @@
 // Works out what a request has moved, and makes the history's entries.
 part of organ
 
-// Carries out a command or refuses it, and tells the history.
-fn Organ.run_and_enter(
-  edit self,
-  id: SessionId,
-  console: Name,
-  request: Request,
-  stored: Combination?,
-) -> Answer {
-  proved require @sessions.by_id.get(id)?.name == console
+// Carries out a command or refuses it, and tells the history. A store keeps its entry's cause, in
+// case its save fails.
+fn Organ.run_and_enter(edit self, id: SessionId, request: Request, stored: Combination?) -> Answer {
+  proved require @sessions.by_id.has(id)
 
-  claim @has_entered_request(old self, console, request, result)
+  claim @has_entered_request(old self, (old @sessions).by_id[id].name, request, result)
+  claim @has_noted_save(old self, id, request, result)
   claim keeps_to_itself(old @sessions, @sessions, id, request.command)
   claim if request.command is some(command)
       and is_valid(@layout.value, command, stored, old @history.newest) {
@@ -22,12 +18,16 @@ fn Organ.run_and_enter(
       and identical(@registration, old @registration)
   }
 
-  cause = Cause.request(console, request.words)
+  cause = Cause.request(@sessions.by_id[id].name, request.words)
   movers = @movers(id, request.command)
   before = @snapshot(movers)
   answer = @run(id, request.command, stored) catch refusal {
     @enter(cause, refusal: refusal)
     return :reply(:refused(refusal))
+  }
+
+  if answer is :save(save) {
+    @saving[save.piston] = Storer { id, number: request.number, cause }
   }
 
   if request.command is not some(:ping | :poll(_)) {

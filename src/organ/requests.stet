@@ -111,14 +111,7 @@ pub fn Organ.answer(
   }
 
   // **A store is busy until its save ends,** whatever its console has sent since.
-  claim every piston: Piston {
-    if result is :save(save) and save.piston == piston {
-      cause = Cause.request((old @sessions).by_id[id].name, request.words)
-      @saving.get(piston) == Storer { id, number: request.number, cause }
-    } else {
-      @saving.get(piston) == (old @saving).get(piston)
-    }
-  }
+  claim @has_noted_save(old self, id, request, result)
 
   // Meanwhile, nobody recalls that piston's old combination, or races to store another.
   claim if request.command is some(:recall(piston) | :store(piston, _))
@@ -153,18 +146,13 @@ fn Organ.take_turn(
   stored: Combination?,
   now: MonotonicTime,
 ) -> Answer {
-  console = @sessions.by_id[id].name
-  answer = @run_and_enter(id, console, request, stored)
+  proved require @sessions.by_id.has(id)
+
+  answer = @run_and_enter(id, request, stored)
   spec played = self
   @sessions.advance(id, if answer is :reply(reply) { reply } else { :busy }, now)
-  if request.command is some(:store(piston, _)) {
-    match answer {
-      :save(_) => {
-        cause = Cause.request(console, request.words)
-        @saving[piston] = Storer { id, number: request.number, cause }
-      }
-      :reply(reply) => @sessions.keep_receipt(id, request.number, reply)
-    }
+  if request.command is some(:store(_, _)) and answer is :reply(refused) {
+    @sessions.keep_receipt(id, request.number, refused)
   }
 
   proof numbering_undoes_nothing(old @sessions, played, @sessions, id, request.command)

@@ -31,13 +31,10 @@ fn Organ.must_wait(self, command: Command?) -> Bool {
 }
 
 // Call this once for each Save, however it ended. Returns whether to send the reply now.
-pub fn Organ.finish_save(
-  edit self,
-  id: SessionId,
-  number: Int,
-  piston: Piston,
-  reply: Reply,
-) -> Bool {
+pub fn Organ.finish_save(edit self, piston: Piston, reply: Reply) -> Bool {
+  spec id = (old @saving)[piston].id
+  spec number = (old @saving)[piston].number
+
   claim (old @saving).get(piston) is some(storer) and result == not storer.is_superseded
 
   // A repeat of the store now gets its own reply, even if later requests have been carried out.
@@ -72,7 +69,7 @@ pub fn Organ.finish_save(
   }
 
   storer = @saving.swap_remove(piston) else panic("that piston isn't being saved")
-  @sessions.keep_receipt(id, number, reply)
+  @sessions.keep_receipt(storer.id, storer.number, reply)
   if reply is :refused(refusal) { @enter(storer.cause, refusal: refusal) }
   not storer.is_superseded
 }
