@@ -6,7 +6,7 @@ import tasks
 import server/mailbox
 import ./organ { Save }
 import ./pistons { Pistons }
-import ./protocol { Piston }
+import ./protocol { Piston, Reply }
 import ./registration { Combination }
 
 const max_unwritten_lines = 4096  // so that a log that's stuck can't use up the memory
@@ -32,13 +32,18 @@ fn lines(take request: queue.Request<LogLine>) -> queue.Response<LogLine> { Line
 
 pub fn stored_on(piston: Piston) -> Combination? { Shelf.get(piston) }
 
-// Returns once it's on disk, and `stored_on` gives it.
-pub fn save(wanted: Save) {
-  claim if succeeds {
+// Hands a combination to the disk's core, and waits. It returns the store's reply even if the save
+// panics or is stopped, so that the piston is freed. After `ok`, `stored_on` gives the combination.
+pub fn ask_to_save(wanted: Save) -> Reply {
+  // It says `ok` only once the disk's core has reported no failure for this save.
+  claim if result is :ok(_) {
     any mailbox.call<Save, error.Error?>(request: sent) returned none { sent == wanted }
   }
 
-  if mailbox.call(Saves, wanted) is some(failure) { fail failure }
+  outcome = mailbox.call(Saves, wanted) catch unanswered { unanswered }
+  failure = outcome else return :ok("")
+  log("couldn't save piston {wanted.piston}: {failure}")
+  :refused(if failure.had_no_effect() { :not_saved } else { :maybe_saved })
 }
 
 // The line is dropped if the log is too far behind, as Stet drops those that nobody reads.
@@ -49,7 +54,7 @@ pub fn log(take line: LogLine) { _ = queue.try_put(lines, line) }
 // Runs until it's canceled.
 pub fn serve() {
   _ = tasks.all(
-    () => mailbox.serve_each(Saves, wanted => write(wanted)),
+    () => mailbox.serve_each(Saves, wanted => handle_save(wanted)),
     () => {
       while queue.pop(lines) is :ok(line) { Log.line(line) }
     },
@@ -61,7 +66,8 @@ pub fn finish_log() {
   for line in queue.drain(lines) { Log.line(line) }
 }
 
-fn write(wanted: Save) -> error.Error? {
+// The other end of `ask_to_save`.
+fn handle_save(wanted: Save) -> error.Error? {
   // There's no failure only once the store has taken this combination for this piston.
   claim if result is none {
     any pistons.save(piston, combination) returned _ {

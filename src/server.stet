@@ -7,7 +7,7 @@ import shared_state { SharedState }
 import tasks
 import server/saved_state
 import ./disk
-import ./organ { Organ, Save, tick }
+import ./organ { Organ, tick }
 import ./protocol { Reply, Request }
 import ./sessions { SessionId }
 
@@ -132,41 +132,30 @@ fn handle_datagram(socket: net.Socket, datagram: Datagram) {
 // Returns the reply, unless a newer session at that address could mistake it for one of its own.
 fn handle_request(id: SessionId, request: Request) -> Reply? {
   // The combination that's written is the one that the organ handed over.
-  claim before write_to_disk(written) { last Organ.answer returned :save(save) and save == written }
+  claim before disk.ask_to_save(written) {
+    last Organ.answer returned :save(save) and save == written
+  }
 
   // The store's console is told what came of that, now or when it asks again.
   claim before Organ.finish_save(piston: piston, reply: kept) {
-    last write_to_disk(written) returned reply and kept == reply and piston == written.piston
+    last disk.ask_to_save(written) returned reply and kept == reply and piston == written.piston
   }
 
-  claim after write_to_disk(_) returned _ { Organ.finish_save called }
+  claim after disk.ask_to_save(_) returned _ { Organ.finish_save called }
   claim if result is some(given) {
     (last Organ.answer returned :reply(reply) and given == reply)
-      or (last write_to_disk returned reply and given == reply)
+      or (last disk.ask_to_save returned reply and given == reply)
   }
 
   stored = if request.command is some(:recall(piston)) { disk.stored_on(piston) } else { none }
   match change_organ((organ, now) => organ.answer(id, request, stored, now)) {
     :reply(reply) => reply
     :save(save) => {
-      reply = write_to_disk(save)
+      reply = disk.ask_to_save(save)
       is_awaited = change_organ((organ, _) => organ.finish_save(save.piston, reply))
       if is_awaited { reply } else { none }
     }
   }
-}
-
-// Returns the reply, even if the save panics or is stopped, so that the piston is freed.
-fn write_to_disk(save: Save) -> Reply {
-  // It says `ok` only once the store has taken this combination for this piston.
-  claim if result is :ok(_) { disk.save(save) returned _ }
-
-  disk.save(save) catch e {
-    disk.log("couldn't save piston {save.piston}: {e}")
-    return :refused(if e.had_no_effect() { :not_saved } else { :maybe_saved })
-  }
-
-  :ok("")
 }
 
 // If this fails the console asks again, as it does when a reply is lost on the way.
