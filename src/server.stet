@@ -1,12 +1,11 @@
 // Receives datagrams, hands them to the organ, and sends the replies.
 import codec
 import net
-import runtime
-import serving
 import shared_state { SharedState }
 import tasks
 import server/saved_state
 import ./disk
+import ./memory
 import ./organ { Organ, tick }
 import ./protocol { Reply, Request }
 import ./sessions { SessionId }
@@ -18,14 +17,14 @@ data Datagram { sender: net.Peer, bytes: List<u8> }
 // Time passes for the organ even when nobody sends anything.
 type Event = datagram(Datagram) | silence
 
-// Runs until it's canceled or the socket fails. Each event has a task, so a panic ends only that.
-// But if memory is short it ends the program, which would otherwise hang with its notes stuck.
+// Runs until it's canceled or the socket fails. Each event has a task, so a panic ends only that,
+// unless src/memory.stet ends the program.
 pub fn serve(socket: net.Socket) {
   // **No disk holds up a console.** Nothing here touches a file, the store or the log, each of
   // which can block the core. A change writes to the log only if it's asked to.
   claim never uses files
   claim never uses saved_state.Store
-  claim never uses Log except [shared_state.change, exit_for_memory]
+  claim never uses Log except [shared_state.change, memory.exit]
   claim shared_state.Tx.log_after_commit never called
 
   tasks.cancel_when(
@@ -34,7 +33,7 @@ pub fn serve(socket: net.Socket) {
       () => next_event(socket),
       event => handle_event(socket, event),
     ),
-    watch_memory,
+    memory.watch,
   )
 }
 
@@ -43,24 +42,8 @@ fn handle_event(socket: net.Socket, event: Event) {
     :datagram(datagram) => handle_datagram(socket, datagram)
     :silence => let_time_pass()
   }) catch stop {
-    // A change that has no room panics. Its repeats would too, even with this one's memory freed.
-    had_no_room = runtime.last_stop() is some(last) and last.message.contains("memory limit")
-    if stop.reason is :memory or had_no_room { exit_for_memory() }
+    memory.exit_if_to_blame(stop)
   }
-}
-
-// Past 75% of the limit, shared_state takes no new entry, and further on a worker is stopped before
-// it has an event. No limit stops this task.
-fn watch_memory() {
-  while tasks.sleep(tick) is :woke {
-    if serving.lasts_past(75, 0) { exit_for_memory() }
-  }
-}
-
-// It doesn't wait for the disk, which may be stalled. To the store, this is like a crash.
-fn exit_for_memory() {
-  Log.line("exiting, because memory is short. README.md says how much the organ needs")
-  tasks.quit(1)
 }
 
 fn next_event(socket: net.Socket) -> tasks.Next<Event> {
