@@ -26,15 +26,29 @@ fn exchange(socket: Str, text: Str) -> Text {
 
 type Client { name: Text, token: Text, number: Int = 0 }
 
+// Begins a session from a new socket, which has the console's name.
 fn connect(name: Str) -> Client {
   udp_connect_to(name, 8090)
+  say_hello(name)
+}
+
+// Begins a session from a socket that's open already, as a console does after a reboot.
+fn say_hello(name: Str) -> Client {
   reply = exchange(name, "hello pipe-organ-action/1 {name}")
   Client { name, token: reply.trim().strip_prefix("ok ") else panic("no welcome: {reply}") }
 }
 
+// Sends a request under any number, and returns the next datagram, which is empty if none comes.
+fn Client.exchange_as(self, number: Int, command: Str) -> Text {
+  exchange(@name, "{@token} {number} {command}")
+}
+
+// Sends nothing, and returns the next datagram, which is empty if none comes.
+fn Client.listen(self) -> Text { exchange(@name, "") }
+
 // Sends a request under any number, and returns its reply without that number.
 fn Client.send_as(self, number: Int, command: Str) -> Text {
-  reply = exchange(@name, "{@token} {number} {command}")
+  reply = @exchange_as(number, command)
   reply.strip_prefix("{number} ") else panic("not the reply to {number}: {reply}")
 }
 
@@ -48,11 +62,58 @@ fn Client.play(edit self, commands: [Str]) {
   for command in commands { expect @send(command) == "ok\n" }
 }
 
-// Returns the lines of a poll's answer.
-fn Client.poll(edit self, command: Str) -> List<Text> {
+// Sends a store to a slow disk, and doesn't wait for it.
+fn Client.begin_store(edit self, piston: Int) {
+  @number += 1
+  expect @exchange_as(@number, "store {piston}") == ""
+}
+
+// Sends a request twice a second until it's answered, as a console that waits for replies does.
+fn Client.insist(edit self, command: Str) -> Text {
+  @number += 1
+  for _ in 0..60 {
+    reply = @exchange_as(@number, command).trim_prefix("{@number} ")
+    if reply is not "" | "busy\n" { return copy reply }
+    wait(500ms)
+  }
+
+  panic("no answer to {command}")
+}
+
+// Each of the next three sends a request, and returns its reply in another form.
+
+// It has to succeed.
+fn Client.lines_after_ok(edit self, command: Str) -> List<Text> {
   lines = @send(command).lines().map(line => copy line)
   expect lines[0] == "ok"
   copy lines[1..]
+}
+
+// The reply is on one line, with " / " between its own. Each entry's time is masked as T, and a
+// pressure that isn't its bellows' full one as P.
+fn Client.masked_reply(edit self, command: Str) -> Text {
+  @send(command)
+    .lines()
+    .map(line => {
+      var words = line.split(' ').map(word => copy word)
+      if words[0] is "request" | "vanish" { words[2] = "T" }
+      if words[0] == "wind" and line is not "wind main 800" | "wind swell-box 950" {
+        words[2] = "P"
+      }
+
+      words.join(" ")
+    })
+    .join(" / ")
+}
+
+// The reply has to come in parts.
+fn Client.joined_parts(edit self, command: Str) -> Text {
+  var received = @send(command), reply = ""
+  for _ in 0..10 { received.add(@listen()) }
+
+  for part in received.split_text("{@number} part ") { reply.add(part.cut('\n').1 else "") }
+
+  reply
 }
 
 test "requests are carried out once each, and in order" {
@@ -91,7 +152,7 @@ test "a repeated poll gets its first reply, and doesn't keep its console alive" 
     var a = connect("a"), b = connect("b")
     a.play(["on principal-8", "press great 60"])
     asked_at = checkpoint().at
-    expect a.read("pipes") == "ok / principal 60"
+    expect a.masked_reply("pipes") == "ok / principal 60"
     b.play(["press great 64"])
     repeats = [(1000, "ok\nprincipal 60\n"), (2000, "ok\nprincipal 60\n"), (3500, "no-session\n")]
     for (after_ms, reply) in repeats {
@@ -100,7 +161,7 @@ test "a repeated poll gets its first reply, and doesn't keep its console alive" 
       b.play(["ping"])
     }
 
-    expect b.read("pipes") == "ok / principal 64"
+    expect b.masked_reply("pipes") == "ok / principal 64"
   })
 }
 
@@ -110,12 +171,10 @@ test "a hello that was refused gets the place of a console that has said bye" {
     for edit console in consoles { console.play(["ping"]) }
 
     udp_connect_to("late", 8090)
-    hello = "hello pipe-organ-action/1 late"
-    expect exchange("late", hello) == "error too-many-consoles\n"
+    expect exchange("late", "hello pipe-organ-action/1 late") == "error too-many-consoles\n"
     consoles[100].play(["bye"])
-    token = exchange("late", hello).trim().strip_prefix("ok ") else panic("no welcome")
-    var late = Client { name: "late", token }
-    expect late.read("history 1") == "ok"
+    var late = say_hello("late")
+    expect late.masked_reply("history 1") == "ok"
   })
 }
 
@@ -176,7 +235,7 @@ test "a shutdown doesn't wait for a console" {
 test "a console can ask how the organ is built" {
   with_server(() => {
     var console = connect("console")
-    lines = console.poll("layout")
+    lines = console.lines_after_ok("layout")
     expect lines[..2] == ["timeout 3000", "bellows main 800"]
     expect lines.has("rank celeste 48 96") and lines.has("keyboard pedal 36 67")
     expect lines.has("stop mixture great") and lines.has("coupler great-to-pedal pedal")
@@ -200,14 +259,14 @@ test "stops and couplers change under a held chord" {
   with_server(() => {
     var console = connect("console")
     console.play(["press great 67 60 64"])
-    expect console.poll("pipes").is_empty()
+    expect console.lines_after_ok("pipes").is_empty()
     console.play(["on swell-to-great gamba-8 principal-8"])
-    expect console.poll("drawn") == ["principal-8", "gamba-8", "swell-to-great"]
-    expect console.poll("pipes") == ["principal 60 64 67", "gamba 60 64 67"]
+    expect console.lines_after_ok("drawn") == ["principal-8", "gamba-8", "swell-to-great"]
+    expect console.lines_after_ok("pipes") == ["principal 60 64 67", "gamba 60 64 67"]
     console.play(["off swell-to-great", "release great 64"])
-    expect console.poll("pipes") == ["principal 60 67"]
+    expect console.lines_after_ok("pipes") == ["principal 60 67"]
     console.play(["cancel"])
-    expect console.poll("pipes").is_empty() and console.poll("drawn").is_empty()
+    expect console.lines_after_ok("pipes").is_empty() and console.lines_after_ok("drawn").is_empty()
   })
 }
 
@@ -215,11 +274,11 @@ test "a borrowed pipe sounds until the last key that reaches it comes up" {
   with_server(() => {
     var console = connect("console")
     console.play(["on principal-8 octave-4 bass-8", "press great 48 60", "press pedal 60"])
-    expect console.poll("pipes") == ["principal 48 60 72"]
+    expect console.lines_after_ok("pipes") == ["principal 48 60 72"]
     console.play(["release great 60", "release pedal 60"])
-    expect console.poll("pipes") == ["principal 48 60"]
+    expect console.lines_after_ok("pipes") == ["principal 48 60"]
     console.play(["release great 48"])
-    expect console.poll("pipes").is_empty()
+    expect console.lines_after_ok("pipes").is_empty()
   })
 }
 
@@ -236,7 +295,7 @@ test "a command with a mistake in it changes nothing" {
       expect console.send(command) == "error bad-command\n"
     }
 
-    expect console.poll("pipes") == ["principal 36"]
+    expect console.lines_after_ok("pipes") == ["principal 36"]
   })
 }
 
@@ -247,9 +306,9 @@ test "a console that vanishes or leaves takes only its own keys with it" {
     polite.play(["press great 60 64", "bye"])
     staying.play(["press great 60", "release great 62"])
     wait(2s)
-    expect staying.poll("pipes") == ["principal 60 62"]
+    expect staying.lines_after_ok("pipes") == ["principal 60 62"]
     wait(1s)
-    expect staying.poll("pipes") == ["principal 60"]
+    expect staying.lines_after_ok("pipes") == ["principal 60"]
     expect gone.send("press great 65") == "no-session\n"
   })
 }
@@ -259,7 +318,7 @@ test "a late copy of a press doesn't undo its release" {
     var console = connect("console")
     console.play(["on principal-8", "press great 60", "release great 60"])
     expect console.send_as(2, "press great 60") == "old\n"
-    expect console.poll("pipes").is_empty()
+    expect console.lines_after_ok("pipes").is_empty()
   })
 }
 
@@ -275,7 +334,7 @@ test "a lost release can't leave a note stuck, even if its console goes on sendi
 
     wait(200ms)
     var monitor = connect("monitor")
-    expect monitor.poll("pipes").is_empty()
+    expect monitor.lines_after_ok("pipes").is_empty()
   })
 }
 
@@ -288,7 +347,7 @@ test "consoles that play at the same time don't disturb one another" {
       if i > 0 { client.play(["release great 48"]) }
     }))
 
-    expect clients[1].poll("pipes") == ["principal 48 60 61 62"]
+    expect clients[1].lines_after_ok("pipes") == ["principal 48 60 61 62"]
   })
 }
 
@@ -298,12 +357,12 @@ test "a pipe gives every key and stop that sound it" {
     nave.play(["on flute-8 flute-4 subbass-16 swell-to-great great-to-swell great-to-pedal"])
     nave.play(["press pedal 48", "press great 60 61"])
     loft.play(["press great 60"])
-    expect nave.poll("why bourdon 60") == [
+    expect nave.lines_after_ok("why bourdon 60") == [
       "loft great 60 flute-8",
       "nave great 60 flute-8",
       "nave pedal 48 great-to-pedal swell-to-great flute-4",
     ]
-    expect nave.poll("why bourdon 62").is_empty()
+    expect nave.lines_after_ok("why bourdon 62").is_empty()
     expect nave.send("why tuba 60") == "error no-such-rank tuba\n"
     expect nave.send("why celeste 47") == "error no-such-pipe 47\n"
   })
@@ -313,12 +372,12 @@ test "two consoles of one name that hold a key each get a line" {
   with_server(() => {
     var before = connect("console")
     before.play(["on principal-8", "press great 60"])
-    var after = before.greet_again()
+    var after = say_hello(before.name)
     after.play(["press great 60"])
     line: Text = "console great 60 principal-8"
-    expect after.poll("why principal 60") == [line, line]
+    expect after.lines_after_ok("why principal 60") == [line, line]
     before.play(["bye"])
-    expect after.poll("why principal 60") == [line]
+    expect after.lines_after_ok("why principal 60") == [line]
   })
 }
 
@@ -326,7 +385,7 @@ test "a reason names the shortest of several ways to a stop" {
   with_server(() => {
     var console = connect("console")
     console.play(["on gamba-8 great-to-pedal swell-to-great swell-to-pedal", "press pedal 36"])
-    expect console.poll("why gamba 36") == ["console pedal 36 swell-to-pedal gamba-8"]
+    expect console.lines_after_ok("why gamba 36") == ["console pedal 36 swell-to-pedal gamba-8"]
   })
 }
 
@@ -336,28 +395,30 @@ test "a stop that has a rank at several pitches is one reason, by its shortest w
   with_server(organ: village.file.replace(`{"rank": "celeste"}`, ranks), () => {
     var console = connect("console")
     console.play(["on celeste-8 swell-octave", "press swell 60"])
-    expect console.poll("why gamba 84") == ["console swell 60 celeste-8"]
-    expect console.poll("why gamba 96") == ["console swell 60 swell-octave celeste-8"]
+    expect console.lines_after_ok("why gamba 84") == ["console swell 60 celeste-8"]
+    expect console.lines_after_ok("why gamba 96") == ["console swell 60 swell-octave celeste-8"]
   })
 }
 
 // ## Wind
 
 fn Client.pressures(edit self) -> List<Int> {
-  @poll("wind")
+  @lines_after_ok("wind")
     .map(line => (line.words().get(1) else "").to_int() else panic("no pressure: {line}"))
 }
 
 test "a chord sags only the bellows that it draws on, which then recovers" {
   with_server("1m", () => {
     var console = connect("console")
-    expect console.poll("wind") == ["main 800 0", "swell-box 950 0"]
+    expect console.lines_after_ok("wind") == ["main 800 0", "swell-box 950 0"]
     console.play(["on principal-8", "press great 36 48 60"])
     wait(10s)
-    expect console.poll("wind") == ["main 794 4186", "swell-box 950 0"]  // 4200 at full pressure
+
+    // 4200 at full pressure
+    expect console.lines_after_ok("wind") == ["main 794 4186", "swell-box 950 0"]
     console.play(["release great 36 48 60"])
     wait(10s)
-    expect console.poll("wind") == ["main 800 0", "swell-box 950 0"]
+    expect console.lines_after_ok("wind") == ["main 800 0", "swell-box 950 0"]
   })
 }
 
@@ -366,10 +427,10 @@ test "a pipe draws its air once, however many stops borrow it" {
     var console = connect("console")
     console.play(["on octave-4", "press great 36"])
     wait(10s)
-    alone = console.poll("wind")
+    alone = console.lines_after_ok("wind")
     console.play(["on bass-8", "press pedal 48"])
     wait(10s)
-    expect console.poll("wind") == alone and alone[0] == "main 798 1199"
+    expect console.lines_after_ok("wind") == alone and alone[0] == "main 798 1199"
   })
 }
 
@@ -378,9 +439,9 @@ test "pipes go on sounding when an arm on the keys exhausts the wind" {
     var console = connect("console")
     cluster = List.filled_by(24, i => "{36 + i}").join(" ")
     console.play(["on trombone-16 trumpet-8 swell-to-pedal", "press pedal {cluster}"])
-    pipes = console.poll("pipes")
+    pipes = console.lines_after_ok("pipes")
     wait(30s)
-    expect console.pressures() == [800, 152] and console.poll("pipes") == pipes
+    expect console.pressures() == [800, 152] and console.lines_after_ok("pipes") == pipes
   })
 }
 
@@ -391,11 +452,11 @@ test "a recall changes the stops and the wind under a held chord" {
     var console = connect("console")
     console.play(["on gamba-8 swell-to-great", "store 1", "on flute-4", "store 2 swell", "cancel"])
     console.play(["on principal-8", "press great 60 64", "recall 1"])
-    expect console.poll("pipes") == ["gamba 60 64"]
+    expect console.lines_after_ok("pipes") == ["gamba 60 64"]
     wait(10s)
     expect console.pressures() == [800, 947]
     console.play(["on flute-8 trumpet-8", "recall 2"])
-    expect console.poll("drawn") == ["flute-8", "gamba-8", "flute-4", "swell-to-great"]
+    expect console.lines_after_ok("drawn") == ["flute-8", "gamba-8", "flute-4", "swell-to-great"]
     expect console.send("recall 9999") == "error empty-piston\n"
     expect console.send("store 3 choir") == "error no-such-keyboard choir\n"
     expect console.send(each("store 0", "recall 10000")) == "error bad-command\n"
@@ -417,7 +478,7 @@ test "a console that polls during recalls never sees half of one" {
     simulate(only: [], () => tasks.each(edit clients, (i, client) => {
       for piston in [1, 2, 1] {
         if i == 0 { client.play(["recall {piston}"]) }
-        expect whole.has(client.poll("pipes").join(", "))
+        expect whole.has(client.lines_after_ok("pipes").join(", "))
       }
     }))
   })
@@ -431,9 +492,9 @@ test "combinations outlast a power cut, and keys and stops don't" {
     start([])
     expect before.send("ping") == "no-session\n"
     var after = connect("after")
-    expect after.poll("drawn").is_empty()
+    expect after.lines_after_ok("drawn").is_empty()
     after.play(["recall 7"])
-    expect after.poll("drawn") == ["mixture"] and after.poll("pipes").is_empty()
+    expect after.lines_after_ok("drawn") == ["mixture"] and after.lines_after_ok("pipes").is_empty()
   })
 }
 
@@ -449,17 +510,17 @@ test "combinations go by name, so they outlast changes to the organ file" {
     a.play(["on flute-8 mixture", "store 1", "off mixture", "store 2"])
 
     restart_with(with_stops_reversed(village.file.replace("mixture", "fourniture")))
-    a = a.greet_again()
+    a = say_hello(a.name)
     a.play(["on fourniture"])
-    expect a.read("recall 1") == "error no-such-knob mixture"
-    expect a.read("drawn") == "ok / fourniture"
+    expect a.masked_reply("recall 1") == "error no-such-knob mixture"
+    expect a.masked_reply("drawn") == "ok / fourniture"
     a.play(["recall 2"])
-    expect a.read("drawn") == "ok / flute-8"
+    expect a.masked_reply("drawn") == "ok / flute-8"
 
     restart_with(village.file)
-    a = a.greet_again()
+    a = say_hello(a.name)
     a.play(["recall 1"])
-    expect a.read("drawn") == "ok / flute-8 / mixture"
+    expect a.masked_reply("drawn") == "ok / flute-8 / mixture"
   })
 }
 
@@ -467,12 +528,12 @@ test "whatever fails, a piston holds its old combination or its new one, and the
   with_server(() => {
     var console = connect("console")
     console.play(["on flute-8 mixture", "store 1", "cancel", "on gamba-8 celeste-8"])
-    reply = simulate(() => exchange("console", "{console.token} 5 store 1"))
+    reply = simulate(() => console.exchange_as(5, "store 1"))
     power_loss()
     start([])
     var after = connect("after")
     after.play(["recall 1"])
-    drawn = after.poll("drawn")
+    drawn = after.lines_after_ok("drawn")
     if drawn == ["gamba-8", "celeste-8"] {
       expect reply != "5 error not-saved\n"
     } else {
@@ -486,29 +547,17 @@ test "a slow disk holds up only the piston that's being saved" {
     var storer = connect("storer"), player = connect("player")
     storer.play(["on principal-8"])
     set_disk_fault(:slow(2s))
-    expect exchange("storer", "{storer.token} 2 store 1") == ""
+    storer.begin_store(1)
     expect storer.send_as(2, "store 1") == "busy\n"
     player.play(["on flute-8", "press great 60"])
-    expect player.poll("pipes") == ["principal 60", "bourdon 60"]
+    expect player.lines_after_ok("pipes") == ["principal 60", "bourdon 60"]
     expect player.send(each("store 1", "recall 1")) == "busy\n"
 
     wait(10s)
-    expect exchange("storer", "") == "2 ok\n" and storer.send_as(2, "store 1") == "ok\n"
+    expect storer.listen() == "2 ok\n" and storer.send_as(2, "store 1") == "ok\n"
     expect player.send_as(player.number, "recall 1") == "ok\n"
-    expect player.poll("pipes") == ["principal 60"]
+    expect player.lines_after_ok("pipes") == ["principal 60"]
   })
-}
-
-// Sends a request twice a second until it's answered, as a console that waits for replies does.
-fn Client.insist(edit self, command: Str) -> Text {
-  @number += 1
-  for _ in 0..60 {
-    reply = exchange(@name, "{@token} {@number} {command}").trim_prefix("{@number} ")
-    if reply is not "" | "busy\n" { return copy reply }
-    wait(500ms)
-  }
-
-  panic("no answer to {command}")
 }
 
 test "a console that waits for a slow disk keeps its chord, and learns how its store ended" {
@@ -518,7 +567,7 @@ test "a console that waits for a slow disk keeps its chord, and learns how its s
     set_disk_fault(:slow(8s))
     expect console.insist("store 1") == "ok\n"
     var monitor = connect("monitor")
-    expect monitor.poll("pipes") == ["principal 60"]
+    expect monitor.lines_after_ok("pipes") == ["principal 60"]
   })
 }
 
@@ -527,10 +576,10 @@ test "a console that waits for another's store keeps its chord" {
     var storer = connect("storer"), player = connect("player")
     player.play(["on principal-8", "press great 60"])
     set_disk_fault(:slow(8s))
-    expect exchange("storer", "{storer.token} 1 store 1") == ""
+    storer.begin_store(1)
     expect player.insist(each("recall 1", "store 1")) == "ok\n"
     var monitor = connect("monitor")
-    expect monitor.poll("pipes") == ["principal 60"]
+    expect monitor.lines_after_ok("pipes") == ["principal 60"]
   })
 }
 
@@ -539,11 +588,11 @@ test "a console that vanishes during a slow save leaves no note stuck" {
     var console = connect("console")
     console.play(["on principal-8", "press great 60"])
     set_disk_fault(:slow(20s))
-    expect exchange("console", "{console.token} 3 store 1") == ""
+    console.begin_store(1)
     expect console.send_as(3, "store 1") == "busy\n"
     wait(3s)
     var monitor = connect("monitor")
-    expect monitor.poll("pipes").is_empty()
+    expect monitor.lines_after_ok("pipes").is_empty()
   })
 }
 
@@ -552,9 +601,9 @@ test "a recall gives what was last saved, while another piston is being saved" {
     var storer = connect("storer"), player = connect("player")
     player.play(["on mixture", "store 2", "on flute-8", "store 2", "cancel"])
     set_disk_fault(:slow(2s))
-    expect exchange("storer", "{storer.token} 1 store 1") == ""
+    storer.begin_store(1)
     player.play(["recall 2"])
-    expect player.poll("drawn") == ["flute-8", "mixture"]
+    expect player.lines_after_ok("drawn") == ["flute-8", "mixture"]
   })
 }
 
@@ -564,11 +613,11 @@ test "a sync that fails gets maybe-saved, and the organ plays on" {
     console.play(["on principal-8", "press great 60"])
     set_disk_fault(:error)
     expect console.send("store 1") == "error maybe-saved\n"
-    expect console.poll("pipes") == ["principal 60"]
+    expect console.lines_after_ok("pipes") == ["principal 60"]
     set_disk_fault(:ok)
     wait(30s)
     console.play(["store 1", "cancel", "recall 1"])
-    expect console.poll("pipes") == ["principal 60"]
+    expect console.lines_after_ok("pipes") == ["principal 60"]
   })
 }
 
@@ -579,7 +628,7 @@ test "a full disk refuses a store, and the organ plays on" {
     set_disk_fault(:full)
     expect console.send("store 1") == "error not-saved\n"
     console.play(["recall 1"])
-    expect console.poll("drawn") == ["mixture"]
+    expect console.lines_after_ok("drawn") == ["mixture"]
     set_disk_fault(:ok)
     wait(30s)
     console.play(["store 2"])
@@ -590,13 +639,13 @@ test "a full disk refuses a store, and the organ plays on" {
 
 test "a store that's repeated after a later request is busy until it's on disk" {
   with_server("1m", () => {
-    console = connect("console")
+    var console = connect("console")
     set_disk_fault(:slow(2s))
-    expect exchange("console", "{console.token} 1 store 1") == ""
+    console.begin_store(1)
     expect console.send_as(2, "ping") == "ok\n"
     expect console.send_as(1, "store 1") == "busy\n"
     wait(10s)
-    expect exchange("console", "") == "1 ok\n"
+    expect console.listen() == "1 ok\n"
     expect console.send_as(1, "store 1") == "ok\n"
   })
 }
@@ -635,13 +684,13 @@ test "a store goes on after its console has said bye" {
     var leaver = connect("leaver"), other = connect("other")
     leaver.play(["on mixture"])
     set_disk_fault(:slow(2s))
-    expect exchange("leaver", "{leaver.token} 2 store 1") == ""
+    leaver.begin_store(1)
     expect leaver.send_as(3, "bye") == "ok\n"
     expect leaver.send_as(2, "store 1") == "no-session\n"
     wait(10s)
-    expect exchange("leaver", "") == "2 ok\n"
+    expect leaver.listen() == "2 ok\n"
     other.play(["cancel", "recall 1"])
-    expect other.poll("drawn") == ["mixture"]
+    expect other.lines_after_ok("drawn") == ["mixture"]
   })
 }
 
@@ -653,7 +702,7 @@ fn Client.send_burst(self, requests: [Str]) -> List<Text> {
   }
 
   wait(10s)
-  for _ in requests { received.add(exchange(@name, "")) }
+  for _ in requests { received.add(@listen()) }
 
   received.lines().map(line => copy line)
 }
@@ -678,7 +727,7 @@ test "whatever fails, a store in a burst is told only what became of it" {
     start([])
     var after = connect("after")
     after.play(["recall 1"])
-    drawn = after.poll("drawn")
+    drawn = after.lines_after_ok("drawn")
     if drawn == ["gamba-8"] {
       expect not replies.has("5 error not-saved")
     } else {
@@ -689,17 +738,12 @@ test "whatever fails, a store in a burst is told only what became of it" {
 
 // ## A console that starts again from the same port
 
-fn Client.greet_again(self) -> Client {
-  reply = exchange(@name, "hello pipe-organ-action/1 {@name}")
-  Client { name: @name, token: reply.trim().strip_prefix("ok ") else panic("no welcome: {reply}") }
-}
-
 test "a rebooted console isn't told ok for its store by the end of an earlier one" {
   with_server("1m", () => {
-    before = connect("console")
+    var before = connect("console")
     set_disk_fault(:slow(2s))
-    expect exchange("console", "{before.token} 1 store 1") == ""
-    after = before.greet_again()
+    before.begin_store(1)
+    after = say_hello(before.name)
     wait(10s)
 
     // It takes the next datagram for its reply, and this store is never saved.
@@ -717,9 +761,7 @@ test "however the last session ended, a new one is sent nothing that it didn't a
   with_server(() => {
     var console = connect("console")
     set_disk_fault(:slow(5s))
-    for number in 1..=stores {
-      expect exchange("console", "{console.token} {number} store {number}") == ""
-    }
+    for piston in 1..=stores { console.begin_store(piston) }
 
     match parting {
       :reboot => {}
@@ -727,11 +769,11 @@ test "however the last session ended, a new one is sent nothing that it didn't a
       :timeout => wait(3.5s)
     }
 
-    for _ in 0..hellos { console = console.greet_again() }
+    for _ in 0..hellos { console = say_hello(console.name) }
 
     for _ in 0..10 {
       wait(2s)
-      expect exchange("console", "") == ""
+      expect console.listen() == ""
       console.play(["ping"])
     }
 
@@ -741,36 +783,18 @@ test "however the last session ended, a new one is sent nothing that it didn't a
 
 test "a hello during a save costs its own port a repeat, and other consoles nothing" {
   with_server("1m", () => {
-    console = connect("console")
-    other = connect("other")
+    var console = connect("console"), other = connect("other")
     set_disk_fault(:slow(2s))
-    expect exchange("console", "{console.token} 1 store 1") == ""
-    expect exchange("other", "{other.token} 1 store 2") == ""
-    _ = console.greet_again()  // It's a late copy of the first hello.
+    console.begin_store(1)
+    other.begin_store(2)
+    _ = say_hello(console.name)  // It's a late copy of the first hello.
     wait(10s)
-    expect exchange("other", "") == "1 ok\n"
-    expect exchange("console", "") == "" and console.send_as(1, "store 1") == "ok\n"
+    expect other.listen() == "1 ok\n"
+    expect console.listen() == "" and console.send_as(1, "store 1") == "ok\n"
   })
 }
 
 // ## The history
-
-// Returns the whole reply to a poll, with " / " between its lines and T for each entry's time.
-// A pressure that isn't its bellows' full one is P.
-fn Client.read(edit self, command: Str) -> Text {
-  @send(command)
-    .lines()
-    .map(line => {
-      var words = line.split(' ').map(word => copy word)
-      if words[0] is "request" | "vanish" { words[2] = "T" }
-      if words[0] == "wind" and line is not "wind main 800" | "wind swell-box 950" {
-        words[2] = "P"
-      }
-
-      words.join(" ")
-    })
-    .join(" / ")
-}
 
 test "any console can read another's refusals" {
   with_server(() => {
@@ -781,28 +805,28 @@ test "any console can read another's refusals" {
 
     expect a.send_as(3, "cancel") == "resend 2\n"
     expect a.send_as(2, "prés   60") == "error bad-command\n"
-    expect b.read("history 0")
+    expect b.masked_reply("history 0")
       == "ok / request 1 T a press great 60 6 / error no-such-key 6"
         + " / request 2 T a pr?s 60 / error bad-command"
-    expect b.read("history 9") == "error no-such-entry 9"
-    expect b.read("history 2") == "ok / request 3 T b history 9 / error no-such-entry 9"
+    expect b.masked_reply("history 9") == "error no-such-entry 9"
+    expect b.masked_reply("history 2") == "ok / request 3 T b history 9 / error no-such-entry 9"
     for command in ["history", "history -1", "history +1", "history 0 1", "history 0x", ""] {
-      expect b.read(command) == "error bad-command"
+      expect b.masked_reply(command) == "error bad-command"
     }
 
-    expect b.read("history 8") == "ok / request 9 T b / error bad-command"
+    expect b.masked_reply("history 8") == "ok / request 9 T b / error bad-command"
   })
 }
 
 test "a number beyond the newest entry is refused, up to 100 digits" {
   with_server(() => {
     var a = connect("a")
-    expect a.read("history 00") == "ok"
+    expect a.masked_reply("history 00") == "ok"
     for number in ["1", "9223372036854775808", "9".repeat(100)] {
-      expect a.read("history 0{number}") == "error no-such-entry {number}"
+      expect a.masked_reply("history 0{number}") == "error no-such-entry {number}"
     }
 
-    expect a.read("history {"9".repeat(101)}") == "error bad-command"
+    expect a.masked_reply("history {"9".repeat(101)}") == "error bad-command"
   })
 }
 
@@ -811,13 +835,13 @@ test "hellos, pings, polls and requests out of turn make no entry" {
     var a = connect("a")
     a.play(["cancel", "ping"])
     for poll in ["layout", "drawn", "pipes", "wind", "why principal 60", "history 0", "state"] {
-      _ = a.poll(poll)
+      _ = a.lines_after_ok(poll)
     }
 
     a.play(["cancel"])
     for number in [1, a.number, a.number + 2] { _ = a.send_as(number, "cancel") }
 
-    expect a.read("history 0") == "ok / request 1 T a cancel / request 2 T a cancel"
+    expect a.masked_reply("history 0") == "ok / request 1 T a cancel / request 2 T a cancel"
   })
 }
 
@@ -825,12 +849,13 @@ test "a store is entered when it takes the knobs, and a request that waits for i
   with_server("1m", () => {
     var a = connect("a"), b = connect("b"), monitor = connect("monitor")
     set_disk_fault(:slow(2s))
-    expect exchange("a", "{a.token} 1 store 1") == ""
+    a.begin_store(1)
     expect a.send_as(1, "store 1") == "busy\n" and b.send_as(1, "recall 1") == "busy\n"
-    expect monitor.read("history 0") == "ok / request 1 T a store 1"
+    expect monitor.masked_reply("history 0") == "ok / request 1 T a store 1"
     wait(10s)
     b.play(["recall 1"])
-    expect monitor.read("history 0") == "ok / request 1 T a store 1 / request 2 T b recall 1"
+    expect monitor.masked_reply("history 0")
+      == "ok / request 1 T a store 1 / request 2 T b recall 1"
   })
 }
 
@@ -840,14 +865,14 @@ test "the history shows a contact that bounces" {
     a.play(["on principal-8", "press great 60"])
     wait(1s)
     a.play(["release great 60", "press great 60"])
-    expect b.read("history 1")
+    expect b.masked_reply("history 1")
       == [
         "ok",
         "request 2 T a press great 60 / down a great 60 / speak principal 60 / wind main 800",
         "request 3 T a release great 60 / up a great 60 / silent principal 60 / wind main P",
         "request 4 T a press great 60 / down a great 60 / speak principal 60 / wind main P",
       ].join(" / ")
-    expect b.read("history 4") == "ok"
+    expect b.masked_reply("history 4") == "ok"
   })
 }
 
@@ -856,14 +881,14 @@ test "an entry has just the keys and pipes that really moved" {
     var a = connect("a"), b = connect("b")
     a.play(["on principal-8 octave-4", "press great 48", "press great 60", "release great 48"])
     b.play(["press great 60", "press great 60"])
-    expect a.read("state")
+    expect a.masked_reply("state")
       == [
         "ok / at 6 / down a great 60 / down b great 60",
         "on principal-8 octave-4 / speak principal 60 72",
       ].join(" / ")
 
     a.play(["bye"])
-    expect b.read("history 2")
+    expect b.masked_reply("history 2")
       == [
         "ok",
         "request 3 T a press great 60 / down a great 60 / speak principal 72 / wind main P",
@@ -880,8 +905,8 @@ test "a recall under a key is one entry" {
     var a = connect("a")
     a.play(["on swell-to-great gamba-8 flute-8", "store 1", "cancel", "on principal-8 flute-8"])
     a.play(["press great 60", "recall 1"])
-    expect a.read("history 1").starts_with("ok / request 2 T a store 1 / request 3 ")
-    expect a.read("history 5")
+    expect a.masked_reply("history 1").starts_with("ok / request 2 T a store 1 / request 3 ")
+    expect a.masked_reply("history 5")
       == [
         "ok / request 6 T a recall 1 / off principal-8 / on gamba-8 swell-to-great",
         "silent principal 60 / speak gamba 60 / wind main P / wind swell-box 950",
@@ -895,7 +920,7 @@ test "a reply ends after the entry that brings it to 1,000 items" {
     notes = List.filled_by(61, at => "{36 + at}").join(" ")
     for _ in 0..10 { a.play(["press great {notes}", "release great {notes}"]) }
 
-    lines = a.read_parts("history 0").lines().map(line => copy line)
+    lines = a.joined_parts("history 0").lines().map(line => copy line)
     expect lines.size == 1 + 2 * 17 + 1 and lines[0] == "ok" and lines[35] == "more 3"
     for number in 1..=17 {
       (verb, move) = if number % 2 == 1 { ("press", "down") } else { ("release", "up") }
@@ -906,19 +931,9 @@ test "a reply ends after the entry that brings it to 1,000 items" {
   })
 }
 
-// Returns a reply that comes in parts.
-fn Client.read_parts(edit self, command: Str) -> Text {
-  var received = @send(command), reply = ""
-  for _ in 0..10 { received.add(exchange(@name, "")) }
-
-  for part in received.split_text("{@number} part ") { reply.add(part.cut('\n').1 else "") }
-
-  reply
-}
-
 // The times of the entries after this one.
 fn Client.times(edit self, after: Int) -> List<Int> {
-  @poll("history {after}")
+  @lines_after_ok("history {after}")
     .filter(line => line.starts_with("request ") or line.starts_with("vanish "))
     .map(line => (line.words().get(2) else "").to_int() else panic("no time: {line}"))
 }
@@ -933,13 +948,13 @@ test "a console that vanishes is entered at its deadline, if it held keys" {
     }
 
     entry = "ok / vanish 3 T / up a great 60 64 / silent principal 60 64 / wind main P"
-    expect b.read("history 2") == entry
+    expect b.masked_reply("history 2") == entry
     times = b.times(1)
     expect times[1] == times[0] + 3000
 
     wait(4s)
     var c = connect("c")
-    expect b.send("ping") == "no-session\n" and c.read("history 2") == entry
+    expect b.send("ping") == "no-session\n" and c.masked_reply("history 2") == entry
   })
 }
 
@@ -948,18 +963,21 @@ test "a store that fails is entered again, and a restart empties the history" {
     var a = connect("a")
     (fault, error) = each((DiskFault.full, "error not-saved"), (:error, "error maybe-saved"))
     set_disk_fault(fault)
-    expect a.read("store 1") == error and a.send_as(1, "store 1") == "{error}\n"
-    expect a.read("history 0") == "ok / request 1 T a store 1 / request 2 T a store 1 / {error}"
+    expect a.masked_reply("store 1") == error and a.send_as(1, "store 1") == "{error}\n"
+    expect a.masked_reply("history 0")
+      == "ok / request 1 T a store 1 / request 2 T a store 1 / {error}"
 
     set_disk_fault(:ok)
     power_loss()
     start([])
-    a = a.greet_again()
-    expect a.read("history 0") == "ok" and a.read("state") == "ok / at 0"
+    a = say_hello(a.name)
+    expect a.masked_reply("history 0") == "ok" and a.masked_reply("state") == "ok / at 0"
   })
 }
 
-fn Client.follow(edit self, edit replay: Replay) { replay.apply(@poll("history {replay.at}")) }
+fn Client.follow(edit self, edit replay: Replay) {
+  replay.apply(@lines_after_ok("history {replay.at}"))
+}
 
 data Reader { client: Client, replay: Replay = Replay {} }
 
@@ -969,7 +987,7 @@ test "a state and the entries after it give a later state, while consoles play a
     readers[0].client.play(["on flute-8 octave-4", "store 1", "on principal-8", "press great 48"])
     simulate(only: [], () => tasks.each(edit readers, (i, reader) => {
       reader.client.play(["press great 60 {61 + i}"])
-      reader.replay = Replay(reader.client.poll("state"))
+      reader.replay = Replay(reader.client.lines_after_ok("state"))
       for command in [["recall 1", "on mixture", "off flute-8"][i], "release great 60"] {
         reader.client.play([command])
         reader.client.follow(edit reader.replay)
@@ -978,7 +996,8 @@ test "a state and the entries after it give a later state, while consoles play a
 
     for edit reader in readers {
       reader.client.follow(edit reader.replay)
-      expect reader.replay == Replay(reader.client.poll("state")) and reader.replay.at == 13
+      expect reader.replay == Replay(reader.client.lines_after_ok("state"))
+        and reader.replay.at == 13
     }
   })
 }
@@ -988,15 +1007,15 @@ test "a rebooted console's key is listed for each session, and comes up for each
     var before = connect("a")
     before.play(["on principal-8", "press great 60"])
     wait(2s)
-    var after = before.greet_again()
+    var after = say_hello(before.name)
     after.play(["press great 60"])
-    expect after.read("state")
+    expect after.masked_reply("state")
       == "ok / at 3 / down a great 60 / down a great 60 / on principal-8 / speak principal 60"
-    var replay = Replay(after.poll("state"))
+    var replay = Replay(after.lines_after_ok("state"))
     wait(2s)
-    expect after.read("history 3") == "ok / vanish 4 T / up a great 60"
+    expect after.masked_reply("history 3") == "ok / vanish 4 T / up a great 60"
     after.follow(edit replay)
-    expect replay == Replay(after.poll("state"))
+    expect replay == Replay(after.lines_after_ok("state"))
   })
 }
 
@@ -1006,11 +1025,11 @@ test "a caught chord is held until it's unlatched" {
   with_server(() => {
     var a = connect("a")
     a.play(["on principal-8", "press great 60 64", "latch great", "release great 60 64"])
-    expect a.read("pipes") == "ok / principal 60 64"
-    expect a.read("state")
+    expect a.masked_reply("pipes") == "ok / principal 60 64"
+    expect a.masked_reply("state")
       == "ok / at 4 / down a great 60 64 / on principal-8 / speak principal 60 64"
     a.play(["unlatch great"])
-    expect a.read("history 2")
+    expect a.masked_reply("history 2")
       == [
         "ok / request 3 T a latch great / request 4 T a release great 60 64",
         "request 5 T a unlatch great / up a great 60 64 / silent principal 60 64 / wind main P",
@@ -1023,11 +1042,11 @@ test "a tune over a caught key isn't caught, unless another latch adds it" {
     var a = connect("a")
     a.play(["on principal-8", "press great 48", "latch great", "release great 48"])
     a.play(["press great 72", "release great 72"])
-    expect a.read("pipes") == "ok / principal 48"
+    expect a.masked_reply("pipes") == "ok / principal 48"
     a.play(["press great 55", "latch great", "release great 55"])
-    expect a.read("pipes") == "ok / principal 48 55"
+    expect a.masked_reply("pipes") == "ok / principal 48 55"
     a.play(["unlatch great"])
-    expect a.read("pipes") == "ok"
+    expect a.masked_reply("pipes") == "ok"
   })
 }
 
@@ -1036,14 +1055,14 @@ test "unlatch leaves down the keys that are still pressed, or pressed again" {
     var a = connect("a")
     a.play(["on principal-8", "press great 60 64 67", "latch great", "release great 60 64"])
     a.play(["press great 64", "unlatch great"])
-    expect a.read("history 4")
+    expect a.masked_reply("history 4")
       == [
         "ok / request 5 T a press great 64",
         "request 6 T a unlatch great / up a great 60 / silent principal 60 / wind main P",
       ].join(" / ")
-    expect a.read("pipes") == "ok / principal 64 67"
+    expect a.masked_reply("pipes") == "ok / principal 64 67"
     a.play(["release great 64 67"])
-    expect a.read("pipes") == "ok"
+    expect a.masked_reply("pipes") == "ok"
   })
 }
 
@@ -1052,11 +1071,11 @@ test "stops change under a caught key" {
     var a = connect("a")
     a.play(["on principal-8", "store 1", "press great 60", "latch great", "release great 60"])
     a.play(["cancel"])
-    expect a.read("pipes") == "ok"
+    expect a.masked_reply("pipes") == "ok"
     a.play(["on gamba-8 swell-to-great"])
-    expect a.read("pipes") == "ok / gamba 60"
+    expect a.masked_reply("pipes") == "ok / gamba 60"
     a.play(["recall 1"])
-    expect a.read("pipes") == "ok / principal 60"
+    expect a.masked_reply("pipes") == "ok / principal 60"
   })
 }
 
@@ -1065,9 +1084,9 @@ test "a latch catches only its keyboard's own keys" {
     var a = connect("a")
     a.play(["on gamba-8 swell-to-great", "press great 60", "press swell 67", "latch swell"])
     a.play(["release great 60", "release swell 67"])
-    expect a.read("pipes") == "ok / gamba 67"
+    expect a.masked_reply("pipes") == "ok / gamba 67"
     a.play(["unlatch great"])
-    expect a.read("pipes") == "ok / gamba 67"
+    expect a.masked_reply("pipes") == "ok / gamba 67"
   })
 }
 
@@ -1083,10 +1102,10 @@ fn catch_middle_c() -> (Client, Client) {
 test "a key that a separate toe stud catches is still its player's, and either can free it" {
   with_server(() => {
     var (a, b) = catch_middle_c()
-    expect a.read("why principal 60") == "ok / a great 60 principal-8"
+    expect a.masked_reply("why principal 60") == "ok / a great 60 principal-8"
     edit sender = if each(true, false) { a } else { b }
     sender.play(["unlatch great"])
-    expect sender.read("history 4")
+    expect sender.masked_reply("history 4")
       == "ok / request 5 T {sender.name} unlatch great"
         + " / up a great 60 / silent principal 60 / wind main P"
   })
@@ -1096,13 +1115,13 @@ test "a latch needs one known keyboard, and with nothing down catches nothing" {
   with_server(() => {
     var a = connect("a")
     for verb in ["latch", "unlatch"] {
-      expect a.read("{verb} choir") == "error no-such-keyboard choir"
-      expect a.read(verb) == "error bad-command"
-      expect a.read("{verb} great 60") == "error bad-command"
+      expect a.masked_reply("{verb} choir") == "error no-such-keyboard choir"
+      expect a.masked_reply(verb) == "error bad-command"
+      expect a.masked_reply("{verb} great 60") == "error bad-command"
     }
 
     a.play(["unlatch great", "on principal-8", "latch great", "press great 60", "release great 60"])
-    expect a.read("pipes") == "ok"
+    expect a.masked_reply("pipes") == "ok"
   })
 }
 
@@ -1112,7 +1131,7 @@ test "a key is caught for each console that holds it then, and not for one that 
     var c = connect("c")
     b.play(["press great 60", "latch great", "release great 60"])
     c.play(["press great 60", "release great 60", "unlatch great"])
-    expect a.read("history 7")
+    expect a.masked_reply("history 7")
       == [
         "ok / request 8 T c press great 60 / down c great 60",
         "request 9 T c release great 60 / up c great 60",
@@ -1125,14 +1144,14 @@ test "a key is caught for each console that holds it then, and not for one that 
 test "the sostenuto isn't a knob, and a restart forgets it" {
   with_server(() => {
     var a = connect("a")
-    parts = a.read("layout")
+    parts = a.masked_reply("layout")
     a.play(["on principal-8", "press great 60", "latch great", "store 1"])
-    expect a.read("drawn") == "ok / principal-8" and a.read("layout") == parts
+    expect a.masked_reply("drawn") == "ok / principal-8" and a.masked_reply("layout") == parts
     power_loss()
     start([])
-    a = a.greet_again()
+    a = say_hello(a.name)
     a.play(["press great 60", "recall 1", "release great 60"])
-    expect a.read("pipes") == "ok"
+    expect a.masked_reply("pipes") == "ok"
   })
 }
 
@@ -1155,11 +1174,11 @@ test "a toe stud that vanishes or leaves frees its keys, and cuts off none that'
     b.play(["latch great"])
     var staying = [a]
     heading = b.go(each(true, false), edit staying, 7)
-    expect staying[0].read("history 6")
+    expect staying[0].masked_reply("history 6")
       == "ok / {heading} / up a great 60 / silent principal 60 / wind main P"
-    expect staying[0].read("pipes") == "ok / principal 64"
+    expect staying[0].masked_reply("pipes") == "ok / principal 64"
     staying[0].play(["release great 64"])
-    expect staying[0].read("pipes") == "ok"
+    expect staying[0].masked_reply("pipes") == "ok"
   })
 }
 
@@ -1168,7 +1187,7 @@ test "a player that vanishes or leaves takes its caught keys with it" {
     var (a, b) = catch_middle_c()
     var staying = [b]
     heading = a.go(each(true, false), edit staying, 5)
-    expect staying[0].read("history 4")
+    expect staying[0].masked_reply("history 4")
       == "ok / {heading} / up a great 60 / silent principal 60 / wind main P"
   })
 }
@@ -1184,10 +1203,10 @@ test "a key stays caught while any console whose latch caught it is there" {
     if not is_first { (b, c) = (c, b) }
     var staying = [a, c]
     _ = b.go(is_polite, edit staying, 8)
-    expect staying[0].read("pipes")
+    expect staying[0].masked_reply("pipes")
       == if is_first { "ok / principal 60 64" } else { "ok / principal 60" }
     staying[1].play(["bye"])
-    expect staying[0].read("pipes") == "ok"
+    expect staying[0].masked_reply("pipes") == "ok"
   })
 }
 
@@ -1199,7 +1218,7 @@ test "a latch that was undone, or came too early, doesn't keep a later one's key
     c.play(["latch great"])
     a.play(["release great 60", "latch pedal"])
     c.play(["bye"])
-    expect b.read("pipes") == "ok"
+    expect b.masked_reply("pipes") == "ok"
   })
 }
 
@@ -1209,11 +1228,11 @@ test "a lost unlatch can't leave a note stuck, even if its toe stud goes on send
     for number in 3..7 {  // Request 2 was the unlatch.
       wait(700ms)
       expect b.send_as(number, "ping") == "resend 2\n" and b.send_as(1, "latch great") == "ok\n"
-      expect a.read("pipes") == "ok / principal 60"
+      expect a.masked_reply("pipes") == "ok / principal 60"
     }
 
     wait(200ms)
-    expect a.read("pipes") == "ok"
+    expect a.masked_reply("pipes") == "ok"
   })
 }
 
@@ -1223,7 +1242,7 @@ test "consoles that latch and unlatch at the same time cut off no finger, and ca
     readers[0].client.play(["on principal-8"])
     simulate(only: [], () => tasks.each(edit readers, (i, reader) => {
       reader.client.play(["press great {60 + i} {70 + i}"])
-      reader.replay = Replay(reader.client.poll("state"))
+      reader.replay = Replay(reader.client.lines_after_ok("state"))
       for command in ["latch great", "release great {70 + i}", "unlatch great"] {
         reader.client.play([command])
         reader.client.follow(edit reader.replay)
@@ -1233,8 +1252,8 @@ test "consoles that latch and unlatch at the same time cut off no finger, and ca
 
     for edit reader in readers {
       reader.client.follow(edit reader.replay)
-      expect reader.replay == Replay(reader.client.poll("state"))
-      expect reader.client.poll("pipes") == ["principal 60 61 62"]
+      expect reader.replay == Replay(reader.client.lines_after_ok("state"))
+      expect reader.client.lines_after_ok("pipes") == ["principal 60 61 62"]
     }
   })
 }
@@ -1267,7 +1286,7 @@ test "however the server is held up, a console has one timeout of the time that 
       wait(1ms * pause)
 
       // Up to 200 ms of each pause may pass for running.
-      match live.poll("pipes") {
+      match live.lines_after_ok("pipes") {
         ["principal 60 64"] => expect run_ms < 3000
         ["principal 60"] => expect run_ms > 3000 - 3 * 200 - 50
         else => panic("the live console's note has stopped")
@@ -1277,6 +1296,6 @@ test "however the server is held up, a console has one timeout of the time that 
     wait(2s)
     live.play(["ping"])
     wait(1s)
-    expect live.poll("pipes") == ["principal 60"]
+    expect live.lines_after_ok("pipes") == ["principal 60"]
   })
 }
