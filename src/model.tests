@@ -1,11 +1,9 @@
 // Compares the organ with a slow model that's written from README.md and NOTES.md, and works on
 // names alone. Three consoles play it, latch keys, store and recall pistons, leave and vanish.
+import ./bench { Bench, Client }
 import ./layout { Layout }
 import ./organ { Organ }
-import ./protocol
-import ./registration { Combination }
 import ./replay { Replay }
-import ./sessions { SessionId }
 import ./village
 
 // ## The organ
@@ -254,46 +252,6 @@ fn Model.state(self) -> List<Text> {
     + pipe_lines("speak", @pipes(), Set())
 }
 
-// ## The real organ, used as src/server.stet uses it
-
-data Client { id: SessionId, number: Int = 0 }
-
-type Bench {
-  organ: Organ,
-  now: MonotonicTime,
-  clients: Map<Text, Client> = Map(),
-  disk: Map<Int, Combination> = Map(),
-  hellos: Int = 0,
-}
-
-fn Bench.hello(edit self, name: Str) {
-  @hellos += 1
-  id = SessionId { address: name, token: @hellos.zero_pad(22) }
-  _ = @organ.catch_up(@now)
-  expect @organ.greet(id, name, @now).text() == "ok {id.token}\n"
-  @clients[name] = Client { id }
-}
-
-fn Bench.send_as(edit self, name: Str, number: Int, command: Str) -> List<Text> {
-  id = @clients[name].id
-  some(:request(request)) = protocol.parse("{id.token} {number} {command}") else panic("no request")
-  stored = if request.command is some(:recall(piston)) { @disk.get(piston) } else { none }
-  _ = @organ.catch_up(@now)
-  match @organ.answer(id, request, stored, @now) {
-    :reply(reply) => reply.text().lines().map(line => copy line)
-    :save(save) => {
-      @disk[save.piston] = save.combination
-      expect @organ.finish_save(save.piston, :ok(""))
-      ["ok"]
-    }
-  }
-}
-
-fn Bench.send(edit self, name: Str, command: Str) -> List<Text> {
-  @clients[name].number += 1
-  @send_as(name, @clients[name].number, command)
-}
-
 // ## Comparing them
 
 type PistonNumber = Int where 1 <= it <= 2
@@ -400,8 +358,8 @@ fn play(edit bench: Bench, edit model: Model, name: ConsoleName, move: Move) {
   }
 
   if move is :stray(is_early) {
-    last = bench.clients[name.name].number
-    _ = bench.send_as(name.name, if is_early or last == 0 { last + 2 } else { last }, "cancel")
+    Client { id, number: last } = bench.clients[name.name]
+    _ = bench.send_as(id, if is_early or last == 0 { last + 2 } else { last }, "cancel")
   } else {
     before = copy model
     (command, reply) = model.make(name, move)

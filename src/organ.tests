@@ -1,7 +1,7 @@
-import ./protocol
+import ./bench { Bench }
 import ./village
 
-const id = SessionId { address: "here", token: "token" }
+const id = SessionId { address: "here", token: "t".repeat(22) }
 
 fn organ_with_chord(start: MonotonicTime) -> Organ {
   var organ = Organ(village.build(), 3s, start)
@@ -99,25 +99,13 @@ table Sample  | command: Str {
 
 type RunLength = Int where 1 <= it <= 70
 
-// Any save succeeds at once.
-fn Organ.send(edit self, number: Int, command: Str) -> Text {
-  some(:request(request)) =
-    protocol.parse("{"t".repeat(22)} {number} {command}") else panic("no request")
-  match @answer(id, request, none, @caught_up_at()) {
-    :reply(reply) => reply.text()
-    :save(save) => {
-      expect @finish_save(save.piston, :ok(""))
-      "ok\n"
-    }
-  }
-}
-
 test "the latest request, and the last 64 refusals and stores, get the same replies again" (
   runs: [(Sample, RunLength); 4],
 ) {
-  var organ = organ_with_chord(Clock.monotonic()), replies = List<Text>()
+  now = Clock.monotonic()
+  var bench = Bench { organ: organ_with_chord(now), now }, replies = List<Text>()
   commands = runs.flat_map(((sample, length)) => List.filled(length, sample.command))
-  for at, command in commands { replies.push(organ.send(at + 1, command)) }
+  for at, command in commands { replies.push(bench.send_as(id, at + 1, command)) }
 
   var refusals = 0, stores = 0
   for at, command in reverse commands {
@@ -127,20 +115,19 @@ test "the latest request, and the last 64 refusals and stores, get the same repl
     if is_store { stores += 1 }
     is_kept =
       at == commands.size - 1 or (is_refusal and refusals <= 64) or (is_store and stores <= 64)
-    expect organ.send(at + 1, command) == if is_kept { replies[at] } else { "old\n" }
+    expect bench.send_as(id, at + 1, command) == if is_kept { replies[at] } else { "old\n" }
   }
 }
 
 test "a full history says what's lost, and how much more there is" {
   start = Clock.monotonic()
-  var organ = Organ(village.build(), 3s, start)
-  _ = organ.greet(id, "a", start)
-  _ = organ.catch_up(start + 7900us)
-  for number in 1..=100_050 { _ = organ.send(number, "cancel") }
+  var bench = Bench { organ: Organ(village.build(), 3s, start), now: start + 7900us }
+  _ = bench.organ.greet(id, "a", start)
+  for number in 1..=100_050 { _ = bench.send_as(id, number, "cancel") }
 
   rest = List.filled_by(100, at => "request {51 + at} 7 a cancel\n").join("") + "more 99900\n"
-  expect organ.send(100_051, "history 0") == "ok\nlost 50\n{rest}"
-  expect organ.send(100_052, "history 50") == "ok\n{rest}"
+  expect bench.send_as(id, 100_051, "history 0") == "ok\nlost 50\n{rest}"
+  expect bench.send_as(id, 100_052, "history 50") == "ok\n{rest}"
 }
 
 test "consoles that are dropped together share an entry, timed when they stop drawing air" {
