@@ -60,7 +60,7 @@ With a full history, every knob on every piston, and 256 consoles:
 | Organ | It takes about | Give it a limit of |
 |-|-|-|
 | The village organ | 85 MB | `128M` |
-| The largest, in [test/largest.py](test/largest.py) | 870 MB | `1200M` |
+| The largest, in [test/organs.py](test/organs.py) | 870 MB | `1200M` |
 
 Each console's latest reply is kept, and the largest organ's figures allow 250 KB for each. Give it more if hundreds of consoles will hold every key and ask for `state`, which then takes over 1 MB.
 

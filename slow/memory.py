@@ -8,9 +8,8 @@ import sys
 
 sys.dont_write_bytecode = True
 sys.path.insert(0, str(pathlib.Path(__file__).resolve().parent.parent / "test"))
-from harness import VILLAGE, Client, run
-from largest import ORGAN as LARGEST
-from short_memory import play_the_village_organ
+from harness import Client, play_the_village_organ, run
+from organs import LARGEST, VILLAGE
 
 
 def the_village_organ_with_one_piston(server):

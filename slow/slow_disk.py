@@ -8,7 +8,8 @@ import sys
 
 sys.dont_write_bytecode = True
 sys.path.insert(0, str(pathlib.Path(__file__).resolve().parent.parent / "test"))
-from harness import VILLAGE, Client, run, undisturbed_player
+from harness import Client, run, undisturbed_player
+from organs import VILLAGE
 
 
 def many_stores(server):

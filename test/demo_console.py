@@ -10,16 +10,15 @@ import sys
 import time
 
 sys.dont_write_bytecode = True
-from harness import PROJECT, Client, run
+from harness import Client, run
 
 LOCALES = [{"LC_ALL": "C"}, {"PYTHONIOENCODING": "utf-8"}, {"PYTHONIOENCODING": "latin-1"}]
 
 
 class Demo:
     def __init__(self, server, locale={}, flags=()):
-        self.process = server.spawn(
-            [sys.executable, PROJECT / "demo" / "console.py", "%s:%d" % server.address, *flags],
-            stdin=subprocess.PIPE, stdout=subprocess.PIPE, stderr=subprocess.PIPE,
+        self.process = server.start_demo(
+            *flags, stdin=subprocess.PIPE, stdout=subprocess.PIPE, stderr=subprocess.PIPE,
             env={**os.environ, **locale})
 
     def type(self, *lines):

@@ -13,8 +13,9 @@ import tempfile
 import threading
 import time
 
-PROJECT = pathlib.Path(__file__).resolve().parent.parent
-VILLAGE = json.loads((PROJECT / "organs" / "village.json").read_text())
+from organs import VILLAGE
+
+DEMO = pathlib.Path(__file__).resolve().parent.parent / "demo" / "console.py"
 PROGRAM = os.path.abspath(os.environ["PROGRAM"])
 LANES = 4  # how many cases run at once, each on its own port
 
@@ -49,6 +50,9 @@ class Server:
     def start(self, *arguments, **options):
         self.launch(*arguments, **options)
         assert self.process.stdout.readline().startswith(b"listening on"), self.log.read_text()
+
+    def start_demo(self, *flags, **options):
+        return self.spawn([sys.executable, DEMO, "%s:%d" % self.address, *flags], **options)
 
     def stop(self):
         for child in reversed(self.children):
@@ -180,6 +184,18 @@ def undisturbed_player(server):
     assert replies == {"ok / principal 60"}, replies
     assert max(a.longest_silence, b.longest_silence) < 2, (a.longest_silence, b.longest_silence)
     assert b.vanishings() == []
+
+
+def play_the_village_organ(server, memory):
+    """Fills the history under this memory limit, while a second console has to be answered."""
+    server.start(memory=memory)
+    a, b = Client(server, "a"), Client(server, "b")
+    a.draw_all(VILLAGE)
+    a.play("store 1")
+    b.play("press pedal 40")
+    with b.repeating("ping") as replies:
+        a.play(*["press great 60", "release great 60"] * 125_000)
+    assert replies == {"ok"}, replies
 
 
 def run(*cases):

@@ -1,5 +1,5 @@
 #!/usr/bin/env python3
-"""Plays the built server over real sockets, with the organ of largest.py."""
+"""Plays the built server over real sockets, with the largest organ."""
 import json
 import os
 import pathlib
@@ -11,7 +11,7 @@ import time
 sys.dont_write_bytecode = True
 sys.path.insert(0, str(pathlib.Path(__file__).resolve().parent.parent / "demo"))
 from console import Console
-from largest import ALL_NOTES, KEYBOARDS, KNOBS, ORGAN, RANKS
+from organs import ALL_NOTES, KEYBOARDS, KNOBS, LARGEST, RANKS
 
 ADDRESS = ("127.0.0.1", int(os.environ["PORT"]))
 
@@ -123,7 +123,7 @@ def a_console_vanishes():
 
 
 slowest = {}
-pathlib.Path("organ.json").write_text(json.dumps(ORGAN))
+pathlib.Path("organ.json").write_text(json.dumps(LARGEST))
 server = start("10m")
 try:
     everything_at_once()

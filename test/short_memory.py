@@ -6,8 +6,8 @@ import subprocess
 import sys
 
 sys.dont_write_bytecode = True
-from harness import VILLAGE, Client, run
-from largest import ALL_NOTES, KEYBOARDS, ORGAN as LARGEST
+from harness import Client, play_the_village_organ, run
+from organs import ALL_NOTES, KEYBOARDS, LARGEST
 
 
 @contextlib.contextmanager
@@ -22,17 +22,6 @@ def answering_or_exiting(server):
 def expect_exit(server, within=20):
     code = server.process.wait(within)
     assert code == 1 and "memory is short" in server.log.read_text(), (code, server.log.read_text())
-
-
-def play_the_village_organ(server, memory):
-    server.start(memory=memory)
-    a, b = Client(server, "a"), Client(server, "b")
-    a.draw_all(VILLAGE)
-    a.play("store 1")
-    b.play("press pedal 40")
-    with b.repeating("ping") as replies:
-        a.play(*["press great 60", "release great 60"] * 125_000)
-    assert replies == {"ok"}, replies
 
 
 def the_history_does_not_fit(server):
@@ -106,6 +95,5 @@ def a_restart_under_any_lower_limit(server):
         Client(server, "a").play("press keyboard-0 60")
 
 
-if __name__ == "__main__":
-    run(the_history_does_not_fit, the_history_fits, the_pistons_do_not_fit,
-        a_restart_under_any_lower_limit, *map(any_load, range(16)))
+run(the_history_does_not_fit, the_history_fits, the_pistons_do_not_fit,
+    a_restart_under_any_lower_limit, *map(any_load, range(16)))

@@ -5,7 +5,7 @@ import sys
 import time
 
 sys.dont_write_bytecode = True
-from harness import PROJECT, Client, run, skip_without_strace, undisturbed_player
+from harness import Client, run, skip_without_strace, undisturbed_player
 
 
 def a_stalled_write(server):
@@ -52,10 +52,9 @@ def a_log_on_the_slow_disk(server):
 def the_demo_console_waits_for_a_long_save(server):
     server.start()
     server.slow_down("fdatasync", "delay_exit=12s:when=1")
-    demo = subprocess.run(
-        [sys.executable, PROJECT / "demo" / "console.py", "%s:%d" % server.address],
-        input=b"store 1\nping\n", capture_output=True, timeout=40)
-    assert (demo.returncode, demo.stdout, demo.stderr) == (0, b"ok\nok\n", b""), demo
+    demo = server.start_demo(stdin=subprocess.PIPE, stdout=subprocess.PIPE, stderr=subprocess.PIPE)
+    ending = *demo.communicate(b"store 1\nping\n", timeout=40), demo.returncode
+    assert ending == (b"ok\nok\n", b"", 0), ending
     assert server.delays() > 0
 
 
