@@ -11,6 +11,7 @@ import time
 
 sys.dont_write_bytecode = True
 from harness import Client, run
+from organs import ALL_NOTES, KEYBOARDS, KNOBS, LARGEST, RANKS
 
 LOCALES = [{"LC_ALL": "C"}, {"PYTHONIOENCODING": "utf-8"}, {"PYTHONIOENCODING": "latin-1"}]
 
@@ -84,6 +85,20 @@ def any_input(seed):
         assert ending == (0, expected + ["ok", "principal 60", "ok", "ok"], []), ending
         assert Client(server, "other").vanishings() == []
     return case
+
+
+def long_replies_are_joined(server):
+    """Each of these polls comes in over 150 parts."""
+    server.start(LARGEST, timeout="10m")
+    organist = Client(server, "organist")
+    organist.draw_all(LARGEST)
+    organist.play(*(f"press {keyboard} {ALL_NOTES}" for keyboard in KEYBOARDS))
+    demo = Demo(server)
+    demo.type(b"pipes", b"state")
+    pipes = [f"{rank} {ALL_NOTES}" for rank in RANKS]
+    state = (["at 16"] + [f"down organist {keyboard} {ALL_NOTES}" for keyboard in KEYBOARDS]
+             + ["on " + " ".join(KNOBS)] + [f"speak {line}" for line in pipes])
+    assert demo.finish() == (0, ["ok", *pipes, "ok", *state], [])
 
 
 def the_server_stops(server):
@@ -181,7 +196,7 @@ def no_organ(server):
 
 
 run(the_server_stops, the_server_restarts, no_organ, the_reply_to_bye_is_lost,
-    ctrl_c_ends_the_live_view,
+    ctrl_c_ends_the_live_view, long_replies_are_joined,
     *map(odd_input, LOCALES), *map(any_input, range(4)),
     *(any_loss(loss, next_input) for loss in ["stop", "restart", "timeout", "silence"]
       for next_input in [None, [], [b"ping", b"pipes"], [b"bye"]]),

@@ -127,6 +127,16 @@ class Client:
                     return " / ".join(reply.splitlines())
         raise TimeoutError(f"no reply to {request[:60]}")
 
+    def send_burst(self, requests):
+        """Sends requests that have their own numbers, once each, and then reads as many datagrams."""
+        for request in requests:
+            self.socket.send(f"{self.token} {request}".encode())
+        self.socket.settimeout(self.patience)
+        try:
+            return [self.socket.recv(2048) for _ in requests]
+        finally:
+            self.socket.settimeout(0.5)
+
     def play(self, *commands):
         for command in commands:
             reply = self.send(command)
@@ -201,13 +211,15 @@ def play_the_village_organ(server, memory):
 def run(*cases):
     """Runs the cases in a process for each lane, each case with a Server that it has to start."""
     def run_lane(lane):
-        # Waking a process on another core can take ten times as long as a request.
+        port = int(os.environ["PORT"]) + lane
+        # Waking a process on another core can take ten times as long as a request. Going by the
+        # port spreads out the scripts that have only one case.
         if hasattr(os, "sched_setaffinity"):
             cores = sorted(os.sched_getaffinity(0))
-            os.sched_setaffinity(0, {cores[lane % len(cores)]})
+            os.sched_setaffinity(0, {cores[port % len(cores)]})
         for case in cases[lane::LANES]:
             with tempfile.TemporaryDirectory(dir=".") as folder:
-                server = Server(int(os.environ["PORT"]) + lane, pathlib.Path(folder).resolve())
+                server = Server(port, pathlib.Path(folder).resolve())
                 try:
                     case(server)
                 finally:

@@ -1,41 +1,28 @@
 #!/usr/bin/env python3
 """Plays the built server over real sockets, with the largest organ."""
-import json
-import os
-import pathlib
 import random
-import subprocess
 import sys
 import time
 
 sys.dont_write_bytecode = True
-sys.path.insert(0, str(pathlib.Path(__file__).resolve().parent.parent / "demo"))
-from console import Console
+from harness import Client, run
 from organs import ALL_NOTES, KEYBOARDS, KNOBS, LARGEST, RANKS
 
-ADDRESS = ("127.0.0.1", int(os.environ["PORT"]))
-
-
-def start(timeout):
-    server = subprocess.Popen(
-        [os.environ["PROGRAM"], "--listen", "%s:%d" % ADDRESS, "--organ", "organ.json",
-         "--timeout", timeout], stdout=subprocess.PIPE)
-    assert server.stdout.readline().startswith(b"listening on")
-    return server
+slowest = {}  # in ms, for each command
 
 
 def ask(console, command):
     """Returns the lines that follow "ok"."""
     began = time.monotonic()
-    status, *lines = console.send(command).splitlines()
+    status, *lines = console.send(command).split(" / ")
     assert status == "ok", (command, status)
     verb = command.split()[0]
     slowest[verb] = max(slowest.get(verb, 0), round(1000 * (time.monotonic() - began), 1))
     return lines
 
 
-def everything_at_once():
-    console = Console(ADDRESS, "organist")
+def everything_at_once(server):
+    console = Client(server, "organist")
     for at in range(0, len(KNOBS), 200):
         ask(console, "on " + " ".join(KNOBS[at:at + 200]))
     ask(console, "store 9999")
@@ -48,7 +35,7 @@ def everything_at_once():
     time.sleep(0.5)
     assert all(int(line.split()[1]) < 2500 for line in ask(console, "wind"))
 
-    others = [Console(ADDRESS, f"console-{n}") for n in range(255)]
+    others = [Client(server, f"console-{n}") for n in range(255)]
     for other in others:
         ask(other, f"press keyboard-0 {ALL_NOTES}")
     reasons = ask(console, "why rank-0 60")
@@ -67,8 +54,8 @@ def everything_at_once():
     ask(console, "ping")
 
 
-def every_console_latches_every_key():
-    console, *others = [Console(ADDRESS, f"console-{n:03}") for n in range(256)]
+def every_console_latches_every_key(server):
+    console, *others = [Client(server, f"console-{n:03}") for n in range(256)]
     for other in others:
         for keyboard in KEYBOARDS:
             ask(other, f"press {keyboard} {ALL_NOTES}")
@@ -89,8 +76,8 @@ def every_console_latches_every_key():
         f"up console-{n:03} keyboard-0 {ALL_NOTES}" for n in range(1, 256)]
 
 
-def large_entries_fill_the_history():
-    console = Console(ADDRESS, "organist")
+def large_entries_fill_the_history(server):
+    console = Client(server, "organist")
     newest = int(ask(console, "state")[0].split()[1])
     for verb in ["press", "release"] * 16:
         ask(console, f"{verb} keyboard-0 {ALL_NOTES}")
@@ -103,42 +90,38 @@ def large_entries_fill_the_history():
     assert [line.split()[:2] for line in lines[512:]] == [["wind", f"bellows-{n}"] for n in range(32)]
 
 
-def a_burst_is_played_in_order():
-    console = Console(ADDRESS, "organist")
-    console.socket.settimeout(10)
-    for number in range(1, 101):
-        verb = "press" if number % 2 else "release"
-        console.socket.send(f"{console.token} {number} {verb} keyboard-0 60".encode())
-    assert [console.socket.recv(99) for _ in range(100)] == [b"%d ok\n" % n for n in range(1, 101)]
+def a_burst_is_played_in_order(server):
+    verbs = ["press", "release"] * 50
+    replies = Client(server, "organist").send_burst(
+        [f"{number} {verb} keyboard-0 60" for number, verb in enumerate(verbs, 1)])
+    assert replies == [b"%d ok\n" % number for number in range(1, 101)], replies
 
 
-def a_console_vanishes():
-    console = Console(ADDRESS, "organist")
+def a_console_vanishes(server):
+    console = Client(server, "organist")
     ask(console, "recall 9999")
     assert ask(console, "drawn") == KNOBS
     ask(console, "press keyboard-0 60")
     assert len(ask(console, "pipes")) == 512
     time.sleep(3)
-    assert ask(Console(ADDRESS, "monitor"), "pipes") == []
+    assert ask(Client(server, "monitor"), "pipes") == []
 
 
-slowest = {}
-pathlib.Path("organ.json").write_text(json.dumps(LARGEST))
-server = start("10m")
-try:
-    everything_at_once()
-    server.kill()
-    server.wait()
-    server = start("10m")
-    every_console_latches_every_key()
-    server.kill()
-    server.wait()
-    server = start("3s")
-    a_console_vanishes()
-    a_burst_is_played_in_order()
-    large_entries_fill_the_history()
-    server.terminate()
-    assert server.wait(10) == 0
-finally:
-    server.kill()
-print("slowest replies, in ms:", slowest)
+def three_runs_on_one_data_folder(server):
+    """The first stores every knob on a piston, which the others recall after it's killed."""
+    server.start(LARGEST, timeout="10m")
+    everything_at_once(server)
+    server.stop()
+    server.start(LARGEST, timeout="10m")
+    every_console_latches_every_key(server)
+    server.stop()
+    server.start(LARGEST)
+    a_console_vanishes(server)
+    a_burst_is_played_in_order(server)
+    large_entries_fill_the_history(server)
+    server.process.terminate()
+    assert server.process.wait(10) == 0
+    print("slowest replies, in ms:", slowest)
+
+
+run(three_runs_on_one_data_folder)
