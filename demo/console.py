@@ -13,35 +13,50 @@ import threading
 import time
 
 MAX_REQUEST = 8192  # in bytes. The organ ignores a longer datagram.
-PING_INTERVAL = 0.5
+PING_INTERVAL = 0.5  # These three are in seconds.
+REPEAT_INTERVAL = 0.25
+PATIENCE = 10
 BAD_COMMAND = "error bad-command\n"
+NO_SESSION = "no-session\n"
 
 
 class Console:
+    """A session with the organ. It numbers the requests, and repeats each until it's answered."""
+
     def __init__(self, address, name):
         self.socket = socket.socket(socket.AF_INET, socket.SOCK_DGRAM)
         self.socket.setsockopt(socket.SOL_SOCKET, socket.SO_RCVBUF, 1 << 20)
         self.socket.connect(address)
-        self.socket.settimeout(0.25)
+        self.socket.settimeout(REPEAT_INTERVAL)
         self.number = 0
-        welcome = self._ask(f"hello pipe-organ-action/1 {name}", "")
+        welcome, _ = self._ask(f"hello pipe-organ-action/1 {name}", "")
         if not welcome.startswith("ok "):
             raise ConnectionError(welcome.strip())
         self.token = welcome.split()[1]
 
     def send(self, command):
+        """Returns the whole reply."""
         request = f"{self.token} {self.number + 1} {command}"
         if len(request.encode()) > MAX_REQUEST:
             return BAD_COMMAND
         self.number += 1
-        return self._ask(request, f"{self.number} ")
+        reply, was_repeated = self._ask(request, f"{self.number} ")
+        if command == "bye" and reply == NO_SESSION and was_repeated:
+            return "ok\n"  # The first `bye` ended the session, and its reply was lost.
+        return reply
+
+    def until_ping(self):
+        """How many seconds are left before the session should be kept alive."""
+        return max(0, self._asked_at + PING_INTERVAL - time.monotonic())
 
     def _ask(self, request, prefix):
-        """Sends the request until its whole reply has arrived, or 10 s pass without a `busy`."""
-        self.asked_at, self.tries = time.monotonic(), 0
-        parts = {}
-        while self.tries < 40:
-            self.tries += 1
+        """Returns the whole reply, and whether the request had to be sent more than once."""
+        self._asked_at = time.monotonic()
+        parts, was_repeated = {}, False
+        # Patience goes by the tries and not the clock, so that being suspended doesn't use it up.
+        patience = PATIENCE
+        while patience > 0:
+            patience -= REPEAT_INTERVAL
             self.socket.send(request.encode())
             for reply in self._replies(prefix):
                 if reply.startswith("part "):
@@ -49,11 +64,12 @@ class Console:
                     index, count = map(int, heading[5:].split("/"))
                     parts[index] = text
                     if len(parts) == count:
-                        return "".join(parts[i] for i in sorted(parts))
+                        return "".join(parts[i] for i in sorted(parts)), was_repeated
                 elif reply == "busy\n":
-                    self.tries = 0
+                    patience = PATIENCE
                 else:
-                    return reply
+                    return reply, was_repeated
+            was_repeated = True
         raise TimeoutError("the organ doesn't answer")
 
     def _replies(self, prefix):
@@ -101,45 +117,66 @@ def read_input(lines):
         lines.put(error)
 
 
-def play(console):
-    """Sends each line of the input, and pings whenever it has sent nothing for a while."""
-    lines, has_left = queue.Queue(1), False
+def input_lines(while_waiting):
+    """Yields each line of the input, as bytes.
+
+    Before each wait it calls `while_waiting`, which returns how long to wait at most, or None.
+    """
+    lines = queue.Queue(1)
     threading.Thread(target=read_input, args=[lines], daemon=True).start()
-
-    def send(command):
-        reply = console.send(command)
-        if reply != "no-session\n":
-            return reply
-        if command == "bye" and console.tries > 1:  # The first one's reply was lost.
-            return "ok\n"
-        sys.exit("lost the session: it timed out, or the organ has restarted")
-
-    def until_ping():
-        return None if has_left else max(0, console.asked_at + PING_INTERVAL - time.monotonic())
-
     while True:
-        if until_ping() == 0:
-            send("ping")
         try:
-            line = lines.get(timeout=until_ping())
+            line = lines.get(timeout=while_waiting())
         except queue.Empty:
             continue
         if line is None:
-            break
+            return
         if isinstance(line, Exception):
             sys.exit(f"can't read the input: {line!r}")
+        yield line
+
+
+class Player:
+    """Turns typed lines into commands, and ends the program if they can't be carried out."""
+
+    def __init__(self, console):
+        self.console, self.has_left = console, False
+
+    def reply_to(self, line):
         try:
             command = line.decode().strip()
         except UnicodeDecodeError:
-            print(BAD_COMMAND, end="", flush=True)
-            continue
-        if command and has_left:
+            return BAD_COMMAND
+        return self._send(command) if command else ""
+
+    def keep_alive(self):
+        """Pings if it's time to. Returns the seconds until the next ping, or None after `bye`."""
+        if self.has_left:
+            return None
+        if self.console.until_ping() == 0:
+            self._send("ping")
+        return self.console.until_ping()
+
+    def leave(self):
+        if not self.has_left:
+            self._send("bye")
+
+    def _send(self, command):
+        if self.has_left:
             sys.exit("there's a command after bye")
-        if command:
-            print(send(command), end="", flush=True)
-            has_left = command == "bye"
-    if not has_left:
-        send("bye")
+        reply = self.console.send(command)
+        if reply == NO_SESSION:
+            sys.exit("lost the session: it timed out, or the organ has restarted")
+        self.has_left = command == "bye"
+        return reply
+
+
+def play(console):
+    """Sends each line of the input, and prints its reply."""
+    player = Player(console)
+    for line in input_lines(while_waiting=player.keep_alive):
+        print(player.reply_to(line), end="", flush=True)
+    player.leave()
 
 
 def main():
