@@ -104,10 +104,11 @@ fn handle_datagram(socket: net.Socket, datagram: Datagram) {
       send(socket, datagram.sender, reply.text())
     }
     :request(request) => {
-      reply = handle_request(SessionId { address, token: request.token }, request) else return
-      for part in protocol.datagrams(request.number, reply.text()) {
-        send(socket, datagram.sender, part)
-      }
+      id = SessionId { address, token: request.token }
+
+      // Only the text is kept, since a reply can be over a megabyte.
+      text = (handle_request(id, request) else return).text()
+      for part in protocol.datagrams(request.number, text) { send(socket, datagram.sender, part) }
     }
   }
 }
