@@ -1,14 +1,18 @@
 # Pipe Organ Action
 
-A simulated pipe organ, for testing a console before the pipes are installed. Consoles send key and stop changes over UDP, and can ask which pipes sound, why, how the wind is holding up, and what has happened so far.
+This is a simulated pipe organ, with which an organ builder can test a new console before the pipes are installed. You describe the instrument in a file, and the console sends its key and stop changes to it over UDP. The organ works out which pipes sound, and how much air they draw. You can ask it what's sounding, why a pipe is speaking, how the wind is holding up, and what every console has done so far.
 
-## Running it
+After you've tried the example, [describe your own organ](#describing-an-organ), and have your console speak [the protocol](#the-protocol). The later sections cover [running the server](#running-the-server) and [what's proved and what's only tested](#whats-proved-and-whats-only-tested).
+
+## Trying it
+You need Stet and Python 3. In this folder, build the server and start it with the sample organ:
+
     stet build
     tmp/main --listen 127.0.0.1:9000 --organ organs/village.json
 
-`--data DIR` is where combinations are kept (`data` by default), and `--timeout 3s` is how long a console may be silent. Stored combinations outlast a restart, but keys, stops and wind don't. There's no sign-in, so listen only on a network that you trust.
+It's ready when it prints `listening on 127.0.0.1:9000`. The first start also prints [three warnings](#the-warnings-at-a-first-start), which you can ignore for now.
 
-In another terminal, play it with the demo console:
+In a second terminal, play it with the demo console. This draws three stops and a coupler, presses two Cs on the great, and asks which pipes sound and why:
 
     python3 demo/console.py 127.0.0.1:9000 <<END
     on principal-8 octave-4 flute-4 swell-to-great
@@ -18,7 +22,7 @@ In another terminal, play it with the demo console:
     why bourdon 72
     END
 
-It prints:
+On a server that has just started, it always prints this:
 
     ok
     ok
@@ -31,13 +35,13 @@ It prints:
     ok
     demo great 60 swell-to-great flute-4
 
-The demo console needs IPv4, a `--timeout` of at least a second, and output that isn't blocked, so don't pipe it to a pager. It skips blank lines, and prints `error bad-command` for one that isn't UTF-8 or is too long to send. It waits for as long as the organ says `busy`. If it loses its session or the organ, it sends no more commands, prints one line on standard error, and exits with 1. A refused command isn't a failure.
+Each command gets an `ok`. Five pipes sound, and the principal's middle C sounds for two reasons, since `octave-4` borrows it for the key an octave below.
 
-To see what every console does as it happens, leave this running in a third terminal:
+To see what every console does as it happens, leave this running:
 
     python3 demo/console.py 127.0.0.1:9000 --watch
 
-It prints [the history](#the-history) so far, and then each new entry, until you press Ctrl-C or the server stops. For the session above, that's:
+It prints [the history](#the-history) so far, and then each new entry, until you press Ctrl-C or the server stops. After the example above, it prints:
 
     request 1 2140 demo on principal-8 octave-4 flute-4 swell-to-great
     on principal-8 octave-4 flute-4 swell-to-great
@@ -52,20 +56,12 @@ It prints [the history](#the-history) so far, and then each new entry, until you
     silent bourdon 60 72
     wind main 799
 
-## Memory
-The limit is `STET_MEMORY`, as in `STET_MEMORY=128M`, or else the container's or the machine's. The organ can keep about three quarters of it. Near that, a `store` that would add to what's kept gets `not-saved`, which leaves some room to play. If the organ runs out anyway, it writes a line to standard error that says that memory is short, and exits with 1. Stored combinations survive. If they alone are too large for the limit, it exits as soon as it has started.
+Two kinds of number vary from run to run. The times (2140 and 2141 here) are milliseconds since the server started. The last pressure (799 here) depends on how long the keys were down, so it may be 800, or a little lower.
 
-With a full history, every knob on every piston, and 256 consoles:
-
-| Organ | It takes about | Give it a limit of |
-|-|-|-|
-| The village organ | 85 MB | `128M` |
-| The largest, in [test/organs.py](test/organs.py) | 870 MB | `1200M` |
-
-Each console's latest reply is kept, and the largest organ's figures allow 250 KB for each. Give it more if hundreds of consoles will hold every key and ask for `state`, which then takes over 1 MB.
+The demo console needs IPv4, a `--timeout` of at least a second, and output that isn't blocked, so don't pipe it to a pager. It skips blank lines, and prints `error bad-command` for one that isn't UTF-8 or is too long to send. It waits for as long as the organ says `busy`. If it loses its session or the organ, it sends no more commands, prints one line on standard error, and exits with 1. A refused command isn't a failure.
 
 ## Describing an organ
-Start from [organs/village.json](organs/village.json). A note is a MIDI number, so middle C is 60, and a `shift` is in semitones. A name is 1 to 32 letters, digits or any of `- _ . /`.
+An organ is a JSON file with the lists below. Start from a copy of [organs/village.json](organs/village.json). A note is a MIDI number, so middle C is 60, and a `shift` is in semitones. A name is 1 to 32 letters, digits or any of `- _ . /`.
 
 | List | Each has a `name`, and |
 |-|-|
@@ -80,7 +76,7 @@ Stops and couplers are both *knobs*. Couplers act through one another, and may f
 A load that a blower can meet sags its bellows by up to a tenth, and a greater one drains it. [src/wind.stet](src/wind.stet) has the model.
 
 ## The protocol
-A datagram is one line of words, of up to 8,192 bytes. A console begins with a hello, which gets it a token for that address and port. It then numbers its requests from 1. Use a new port for each session if you can, so that a reply that the network delays can't reach the next one.
+A datagram is one line of words, of up to 8,192 bytes. A console begins with a hello, which gets it a token for that address and port. It then numbers its requests from 1. Any datagram that isn't a hello or a request is ignored.
 
     → hello pipe-organ-action/1 NAME
     ← ok TOKEN
@@ -107,6 +103,7 @@ A datagram is one line of words, of up to 8,192 bytes. A console begins with a h
 | `history N` | The [entries](#the-history) after number N, which may be 0, oldest first |
 | `state` | `at NUMBER`, which is the newest entry or 0. Then `down`, `on` and `speak` lines, as in an entry, for all that's held, drawn and sounding at that moment |
 
+### Replies and repeats
 Requests are carried out once each, in order. A console needn't wait for one reply before it sends the next request, but has to send a request again until it's answered. Repeating the latest request gets the same reply, and so does repeating any of that console's last 64 refused requests, or its last 64 `store`s to finish.
 
 | Reply, after the number | What it means |
@@ -114,18 +111,19 @@ Requests are carried out once each, in order. A console needn't wait for one rep
 | `ok` | It was carried out |
 | `error REASON` | It was refused, and its number is used up. Nothing changed, unless the reason is `maybe-saved` |
 | `resend N` | Request N hasn't been carried out. Send them all again from there |
-| `busy` | The piston is being saved. Send the same request again shortly. This keeps the session alive |
+| `busy` | The piston is being saved, or this is a `store` and 64 others are being saved. Send the same request again shortly. This keeps the session alive |
 | `old` | It was answered before, and that reply is no longer kept. It was `ok`, unless 64 later requests have been refused or 64 later `store`s have finished |
 | `no-session` | The session has ended, or the server has restarted. Say hello, and press any keys that are still down. An unanswered `store` may or may not have been saved |
 | `part I/N` | A reply of over 1,200 bytes comes in N datagrams. Join what follows their first lines. They're sent together, so give the socket room for them all |
 
-The reasons are `bad-command`, `empty-piston`, `not-saved`, `maybe-saved`, and with the word at fault, `no-such-keyboard`, `no-such-key`, `no-such-knob`, `no-such-rank`, `no-such-pipe` and `no-such-entry`. A hello can get `error too-many-consoles`. Any other datagram is ignored.
+The reasons are `bad-command`, `empty-piston`, `not-saved`, `maybe-saved`, and with the word at fault, `no-such-keyboard`, `no-such-key`, `no-such-knob`, `no-such-rank`, `no-such-pipe` and `no-such-entry`.
 
+### Keeping a session
 **A session ends, and its keys come up, when the timeout passes with no new request in order, and none that gets `busy`.** The knobs stay as they are. An idle console should ping about once a second. One whose `release` was lost has to send it again, or lose its session. Repeating a request that was answered doesn't keep a session alive, even for a long reply. Datagrams are taken as they come, so a flood of them, from anyone, can cost a live console its session.
 
-A slow disk holds up only the requests that get `busy`. The combinations and the log are written by a thread of their own, so the rest are answered as usual.
+There's room for 256 sessions. When they're all taken, a hello replaces one that hasn't used a request number, or gets `error too-many-consoles` if there's none.
 
-The organ can't answer while its whole process is held up, as when the machine swaps to a slow disk, or while Stet's runtime writes a warning of its own to a log that's stalled. That time doesn't count against any console, and one that has really gone vanishes at most one timeout after the organ can answer again. The organ notices a pause by missing a tick of 100 ms, so up to 200 ms of one can pass for ordinary time.
+A reply doesn't name its session, so use a new port for each hello if you can. Otherwise a reply that the network delays can pass for the new session's. If a hello comes from the same address and port while a `store` is being saved, that store's reply is only given to a repeat.
 
 ## The sostenuto
 Each keyboard has one, which keeps a chord sounding while the hands move on. Any console can work it, so a toe stud may have a session of its own.
@@ -156,62 +154,126 @@ An *item* is a note or a knob in one of those lines. A reply to `history` has at
 
 To keep a copy of the organ's state, ask for `state`, and apply the entries after its number. After `lost` or `no-session`, begin again from `state`. Two sessions can have the same name, so count a key once for each `down`. An entry is never split, so on a huge organ one can take hundreds of parts, as `state` can.
 
-## What's proved
-The proofs start from a parsed request and the organ as it was read. They cover what the organ does and works out. Writing that as a reply's lines, and sending it, is only tested. `stet prove --list-claims` lists the claims.
+## Running the server
+There's no sign-in, so anyone who can reach the port may play. Listen only on a network that you trust. Ctrl-C or SIGTERM stops the server. Stored combinations outlast a restart, but keys, stops and wind don't.
+
+| Option | What it gives |
+|-|-|
+| `--listen HOST:PORT` | Where consoles send their datagrams. It's required |
+| `--organ FILE` | The file that describes the organ. It's required |
+| `--data DIR` | The folder in which combinations are kept, which is `data` by default |
+| `--timeout TIME` | How long a console may be silent, which is `3s` by default |
+
+### The warnings at a first start
+These come from the library that keeps the combinations, and go to standard error.
+
+- `app: WARNING: the data folder has no store` means that there are no combinations yet. If you see it at a later start, the server is looking in the wrong folder. Once you have combinations to keep, set `DATA_THERE=1` in the environment, and it will refuse to start without them.
+- `journal: state wasn't in data, so a new empty one was created there` says that it has made the files for them.
+- `backup: the server doesn't know of any backup` comes at every start, and means that nothing copies the combinations off this machine. If you can do without a backup, set `BACKUP_SENT=none` to silence it.
+
+### Exit codes
+| Code | What it means |
+|-|-|
+| 0 | You stopped it |
+| 1 | It failed for a reason that isn't below, as when the port is in use or memory is short |
+| 2 | An option or the organ file is wrong, or `DATA_THERE` is set and the data is missing |
+| 3 | Another server is using the data folder |
+| 4 | The data is damaged |
+
+Stet's runtime has a few of its own: 101 after a panic outside any request, 102 if memory runs out before the organ notices, and 143 if stopping it interrupted a write.
+
+### Memory
+The memory limit is `STET_MEMORY`, as in `STET_MEMORY=128M`, or else the container's or the machine's. The organ can keep about three quarters of it. Near that, a `store` that would add to what's kept gets `not-saved`, which leaves some room to play. If the organ runs out anyway, it writes a line to standard error that says that memory is short, and exits with 1. Stored combinations survive. If they alone are too large for the limit, it exits as soon as it has started.
+
+These figures are for a full history, every knob on every piston, and 256 consoles.
+
+| Organ | It takes about | Give it a limit of |
+|-|-|-|
+| The village organ | 85 MB | `128M` |
+| The largest, in [test/organs.py](test/organs.py) | 870 MB | `1200M` |
+
+Each console's latest reply is kept, and the largest organ's figures allow 250 KB for each. Give it more if hundreds of consoles will hold every key and ask for `state`, which then takes over 1 MB.
+
+### A slow disk or machine
+A slow disk holds up only the requests that get `busy`. The combinations and the log are written by a thread of their own, so the rest are answered as usual.
+
+The organ can't answer while its whole process is held up, as when the machine swaps to a slow disk, or while Stet's runtime writes a warning of its own to a log that's stalled. That time doesn't count against any console, and one that has really gone vanishes at most one timeout after the organ can answer again. The organ notices a pause by missing a tick of 100 ms, so up to 200 ms of one can pass for ordinary time.
+
+## What's proved and what's only tested
+What's *proved* holds for every organ and every order of requests, and Stet's prover has checked it. What's *tested* has been tried on examples and on generated cases.
+
+| You rely on | It's proved that | It's only tested that |
+|-|-|-|
+| The right pipes | A pipe sounds exactly while a held key reaches it, and couplers can't loop | The organ has just the parts in your file |
+| Your commands | A valid command moves just the keys and knobs that it should, and any other is refused and moves none. A repeat isn't carried out again | A repeat gets the right reply |
+| No stuck notes | When the organ catches up with the clock, a console that's past its deadline is gone, with its keys and latches | The organ catches up between requests too, reads requests in time, and exits if memory is short |
+| Combinations | A recall sets all of its knobs together, or none | The right combination comes back from the disk, even after a crash |
+| Reasons | A pipe has a reason exactly when it sounds, and each reason is true | The reply has one line for each |
+| Wind | A shared pipe draws its air once, and more pipes never raise the pressure | The flows and pressures are the right ones |
+| The history | Each step that moves a key, a knob or a pipe makes one entry, which never changes. A page of entries has no hidden gap | The entries' times and pressures are right |
+
+The proofs start from a parsed request and the organ as it was read, and cover what the organ does and works out. Parsing a command, writing a reply's lines, cutting it into parts and sending it are only tested, as are the demo console and all that happens when memory is short.
+
+The proofs are about calls that return, and trust Stet's libraries. Most indexes and sums, and that a new token isn't in use, are checked at run time. If such a check failed, that datagram would get no reply, and its change to the organ would be dropped.
+
+### In detail
+Each list has what's proved, and ends with what's only tested. `stet prove --list-claims` prints the claims themselves.
 
 **Pipes and couplers**
-- A pipe is counted as sounding exactly when a held key reaches it, through the couplers and stops that are on.
-- Following couplers always ends, whatever rings they form.
-- In an organ file that's accepted, no two parts of one kind share a name, and each stop and coupler keeps to the `low` and `high` notes of the rank or keyboard that it plays. That the organ has just the parts in the file is only tested.
+- A pipe is counted as sounding exactly when a held key reaches it, through the couplers and stops that are on. Following couplers always ends, whatever rings they form.
+- In an organ file that's accepted, no two parts of one kind share a name, and each stop and coupler keeps to the `low` and `high` notes of what it plays.
+- *It's only tested* that the organ has just the parts in the file.
 
 **Commands**
 - A request that's next in order is carried out if it's valid, unless it has to wait for the disk. An invalid one gets `error`, and moves no key or knob.
-- Only these have to wait: a `store` or a `recall` of a piston that's being saved, and a `store` while 64 are being saved. Such a request gets `busy`, and moves only its console's deadline.
+- Only a `store` or a `recall` of a piston that's being saved has to wait, and a `store` while 64 are being saved. It gets `busy`, and moves only its console's deadline.
 - `press` and `release` press and let go just the keys that they name, and `on` and `off` move just the knobs. `cancel` turns every knob off, and `bye` lifts all of that console's keys. Polls, `ping`, `store` and hellos move no key or knob.
-- A repeated, late or early request changes nothing, except that a `busy` moves its console's deadline. Which reply it gets is only tested. So it isn't proved that a repeated `store` gets `busy` and then the save's true result, or that the last 64 stores' and refusals' replies are kept.
+- A repeated, late or early request changes nothing, except that a `busy` moves its console's deadline.
+- *It's only tested* which reply such a request gets. That includes that a repeated `store` gets `busy` and then the save's true result, and that the last 64 stores' and refusals' replies are kept.
 
 **The sostenuto**
 - A key is held exactly while it's pressed, or is caught by the latch of a console that's still there.
-- `latch` catches just the keys that are down on its keyboard, and `unlatch` frees just that keyboard's. Neither moves a knob. When a console vanishes or says `bye`, just its own keys and its own latches end. Nothing else catches or frees a key.
-- `unlatch` never cuts off a key that any console is pressing.
-- After a valid `release`, each key that it names is up for that console, unless it was caught.
+- `latch` catches just the keys that are down on its keyboard, and `unlatch` frees just that keyboard's. Neither moves a knob. When a console vanishes or says `bye`, just its own keys and latches end. Nothing else catches or frees a key.
+- `unlatch` never cuts off a key that any console is pressing. After a valid `release`, each key that it names is up for that console, unless it was caught.
 
 **Vanished consoles**
-- A console's deadline is one timeout after its hello, and then after each request that uses up a number or gets `busy`. That counts from when the server reads the request, and nothing proves that it reads it in time.
-- Only a pause of the organ puts a deadline off further, and it's allowed for before anyone is dropped. That leaves each console the time that it had left at the last catching up, less at most 200 ms. That the organ dates its last catching up rightly, and so allows for each pause just once, is only tested.
-- The code that answers consoles never touches a file or the store, and writes to the log only to say that it's exiting. That it has a thread to itself, and so goes on answering while the disk stalls, is only tested.
+- A console's deadline is one timeout after the server reads its hello, and then each request that uses up a number or gets `busy`.
+- Only a pause of the organ puts a deadline off further, and it's allowed for before anyone is dropped. That leaves each console the time that it had left at the last catching up, less at most 200 ms.
+- The organ catches up with the clock before each hello and request. Then a console that's past its deadline is gone with its keys and latches, and the others are otherwise untouched.
 - No request changes another console's deadline or the keys that it presses. A hello can only displace a console that has used no request number, holds no key and has made no latch, when all 256 places are taken. It's refused only if there's no such console.
-- The organ catches up with the clock before each hello and request. Then a console that's past its deadline is gone with its keys and latches, and the others are otherwise untouched. That it also catches up between requests is only tested.
+- The code that answers consoles never touches a file or the store, and writes to the log only to say that it's exiting.
+- *It's only tested* that the server reads a request in time, and catches up between requests too. So is that it dates its last catching up rightly, and so allows for each pause just once, and that the answering code has a thread to itself, and so goes on while the disk stalls.
 
 **Combinations**
 - A `store` captures the knobs that it governs, as they are then. A recall sets every knob that it governs and no other, or else changes nothing. A stored combination is refused only if it names something that the organ no longer has there.
 - The reply that's made when a save ends is `ok` only if the call that saves it has succeeded, trusting Stet's mailbox to carry the save and its result between threads. No request recalls or replaces that piston during the save, and afterward it's free again.
-- If a new session begins at the same address and port during a save, that store's reply is marked not to be sent, so that the new session can't take it for its own. No other reply is marked. That a marked reply isn't sent is only tested.
-- What happens on the disk is only tested: that a combination survives crashes and a bad disk, and that a recall reads back the right one.
+- If a new session begins at the same address and port during a save, that store's reply is marked not to be sent. No other reply is marked.
+- *It's only tested* that a marked reply isn't sent, that a combination survives crashes and a bad disk, and that a recall reads back the right one.
 
 **Reasons**
 - The reply to `why` has lines exactly when the pipe sounds.
 - Each reason is true: that console holds the key, which sounds the pipe through those couplers and that stop, and no way to that stop has fewer couplers.
-- Every console, key and stop that sound the pipe have a reason, unless 1,000 are given. A key has one reason for each stop. That the reply has exactly one line for each session and reason, and the count in `more N`, are only tested.
+- Every console, key and stop that sound the pipe have a reason, unless 1,000 are given. A key has one reason for each stop.
+- *It's only tested* that the reply has exactly one line for each session and reason, and that the count in `more N` is right.
 
 **Wind**
-- After every hello, request and expiry, the air that's demanded of each bellows is the sum over its sounding pipes, each counted once. How much one pipe demands, and the flow that `wind` shows, are only tested.
-- More pipes never raise the pressure. Of two copies of any organ, if one always sounds all the pipes that the other does, its gauges are never higher, however the pipes change and however long they sound. That the server runs the wind up to the right moments is only tested.
-- In each millisecond, a bellows gains no more than its blower gives and loses no more than is demanded. It fills when no pipe sounds, and can't stay full when one does. Its pressure stays between zero and its rating. The pressure at which it settles is only tested.
+- After every hello, request and expiry, the air that's demanded of each bellows is the sum over its sounding pipes, each counted once.
+- Of two copies of any organ, if one always sounds all the pipes that the other does, its gauges are never higher, however the pipes change and however long they sound.
+- In each millisecond, a bellows gains no more than its blower gives and loses no more than is demanded. It fills when no pipe sounds, and can't stay full when one does. Its pressure stays between zero and its rating.
+- *It's only tested* how much one pipe demands, what flow `wind` shows, at what pressure a bellows settles, and that the server runs the wind up to the right moments.
 
-**History**
+**The history**
 - A request that uses up a number makes exactly one entry, with its console, its words and any refusal, unless it's a poll or a `ping` that isn't refused. So does a save that fails, and each dropping of consoles that brings a key up. Nothing else makes one, and no key, knob or pipe moves without one.
-- An entry lists just the knobs and pipes that moved in its step, once each, and just the keys, under their consoles' names. So no pipe speaks twice without falling silent. `state` has just what's held, drawn and sounding. That both list a key exactly once for each session is only tested.
+- An entry lists just the knobs and pipes that moved in its step, once each, and just the keys, under their consoles' names. So no pipe speaks twice without falling silent. `state` has just what's held, drawn and sounding.
 - An entry never changes. The oldest are dropped only as needed to keep within 100,000 entries and 2,000,000 items.
 - A page of the history has the entries that follow the number that it's given, with no gap, and ends just where the limits say. Its `lost` and `more` count all the rest. `history N` is refused exactly when N is beyond the newest entry.
 - Making an entry changes nothing else in the organ, and reading moves no key, knob or air.
-- Only tested: an entry's time and its `wind` lines, how a command is quoted, and that the replies to `history` and `state` give that page and that state, with the right numbers, words and order.
+- *It's only tested* that an entry and `state` list a key exactly once for each session, that an entry's time, `wind` lines and quoted command are right, and that the replies to `history` and `state` give that page and that state, with the right numbers, words and order.
 
-The proofs are about calls that return, and trust Stet's libraries. Most indexes and sums, and that a new token isn't in use, are checked at run time. If such a check failed, that datagram would get no reply, and its change to the organ would be dropped. What happens when memory is short is only tested.
+### The tests
+`stet prove --thorough` checks the proofs, and `stet test --thorough --scripts` runs all of these but the last.
 
-## What's only tested
-All that's named so above, and parsing commands and cutting long replies into parts.
-
-src/model.tests compares `pipes`, `why`, `drawn`, `wind`, `history` and `state` with a slow model, on generated organs where three consoles play, latch keys, use pistons, leave and vanish. src/main.tests runs the server on a simulated network and disk, with crashes, and with a console that doesn't wait for replies.
-
-test/slow_disk.py stalls the built server's writes, syncs and log with strace, and slow/slow_disk.py has the cases that take too long for the gate. test/short_memory.py plays it under drawn memory limits and loads, and slow/memory.py under the limits above. test/demo_console.py types into the demo console. test/bursts.py sends the built server datagrams back to back. test/history.py fills its history, checks that playing is no slower, and follows it with the demo console. test/largest_organ.py plays it with 65,536 pipes and 256 consoles. With every knob on, and every key down or caught, a reply takes up to about 50 ms.
+- src/model.tests compares `pipes`, `why`, `drawn`, `wind`, `history` and `state` with a slow model, on generated organs where three consoles play, latch keys, use pistons, leave and vanish.
+- The scenes in src/scenes/ run the server on a simulated network and disk, with crashes, and with consoles that don't wait for replies.
+- The scripts in test/ run the built server. They stall its writes, syncs and log with strace, limit its memory, send it datagrams back to back, start a second server on its data, and type into the demo console. One fills the history, and checks that playing is no slower. Another plays 65,536 pipes from 256 consoles, where with every knob on, and every key down or caught, a reply takes up to about 50 ms.
+- The scripts in slow/ have the longest stalls of the disk, and try the memory limits above. Each says how to run it.

@@ -22,8 +22,7 @@ data Options is cli.Cli {
   timeout: Duration = 3s,  // how long a console may be silent before its keys come up
 }
 
-// The exit code is 2 for a bad option or organ file, 3 if the data is in use, 4 if it's damaged,
-// and 1 for any other failure.
+// README.md lists the exit codes. Those for data that's in use or damaged come from `open_in`.
 fn main() {
   Options { listen: address, organ: file, data, timeout } = cli.read<Options>("organ")
   if timeout <= 0s { fail cli.invalid("organ", "--timeout must be more than 0s") }
