@@ -8,7 +8,7 @@ None.
 2. Couplers never feed back into an endless loop.
 3. Recalling a combination changes its stops together, and one that I was told is stored isn't lost. I can learn how a store ended, even if I didn't wait for its reply.
 4. No note is left stuck by a console that vanishes, by a lost, late or repeated datagram, or by anything that I type into the demo console. A key that wasn't caught comes up when I release it, and a console that has really gone vanishes even while the disk is slow.
-5. A key that I'm still pressing is never cut off by an `unlatch`, or dropped because of something that I typed into the demo console. A slow disk never makes my console count as vanished.
+5. No note is cut off that should go on: `unlatch` never lifts a key that I'm still pressing, nothing that I type into the demo console drops a note that I'm holding, and a slow disk never makes my console count as vanished.
 6. The reason that I'm given for a pipe is true, and every sounding pipe has one.
 7. Wind doesn't come from nowhere: more pipes never raise the pressure, and a shared pipe draws its air once.
 8. If I take any `state` and apply the entries after it, I get exactly the keys, knobs and pipes of any later `state`. No change is entered twice or in part, so a recall is one step, and no pipe speaks twice without falling silent between. An entry never changes, and I never miss one without being told.
